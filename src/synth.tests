@@ -1,0 +1,43 @@
+// Made-up sounds, for the tests.
+import math { tau }
+import random
+
+pub const rate = 8000
+
+fn count(seconds: F64) -> Int { (seconds * F64(rate)).to_int_clamped(0) }
+
+// A tone whose pitch and loudness are functions of the time. `harmonics` has their amplitudes.
+pub fn varying(
+  seconds: F64,
+  harmonics: [F64],
+  hz: fn(F64) -> F64,
+  gain: fn(F64) -> F64,
+) -> List<F64> {
+  var samples = List<F64>(), phase = 0.0
+  for i in 0..count(seconds) {
+    time = F64(i) / F64(rate)
+    phase += tau * hz(time) / F64(rate)
+    var value = 0.0
+    for index, amplitude in harmonics {
+      number = F64(index + 1)
+      if number * hz(time) < F64(rate / 2) {
+        value += amplitude * (number * (phase + number)).sin()
+      }
+    }
+
+    samples.push(0.1 * gain(time) * value)
+  }
+
+  samples
+}
+
+pub fn tone(hz: F64, harmonics: [F64], seconds: F64 = 1.0) -> List<F64> {
+  varying(seconds, harmonics, _ => hz, _ => 1.0)
+}
+
+pub fn noise(level: F64, seconds: F64 = 1.0, seed: Int = 1) -> List<F64> {
+  var rng = random.new(seed)
+  List.filled_by(count(seconds), _ => level * rng.normal())
+}
+
+pub fn mixed(a: [F64], b: [F64]) -> List<F64> { List.filled_by(a.size, i => a[i] + b[i]) }
