@@ -1,0 +1,75 @@
+// Follows a tone through time, to measure its pitch finely and see how still it holds.
+import math { tau }
+import ./audio { Rate }
+import ./harmonics { Series }
+import ./spectrum
+import ./tuning { cents_above }
+
+// The spreads leave out the highest and the lowest tenth of the readings, such as a key's click.
+pub data Course { hz: F64, pitch_spread_cents: F64, level_spread_db: F64 }
+
+// Readings are this long, so that a tremulant shows and noise doesn't.
+const reading_seconds = 0.05
+
+// Follows the strongest harmonic by how its phase advances. Returns none if there are too few
+// cycles to compare one part of the tone with another.
+pub fn follow(samples: [F64], rate: Rate, series: Series) -> Course? {
+  harmonic_hz = series.hz * F64(series.strongest)
+  cycle = F64(rate) / harmonic_hz
+
+  // Four periods shut out the other harmonics. More shut out noise, but lose a pitch that moves.
+  periods = max(4.0, min(reading_seconds * series.hz, 32.0 / F64(series.strongest)).floor())
+  width = whole_samples(periods * F64(rate) / series.hz)
+  hop = width / 4
+  hops_per_reading = whole_samples(max(reading_seconds * F64(rate), 4.0 * cycle)).ceil_div(hop)
+  probes = probe(samples, cycle, width, hop)
+  count = (probes.size - 1) / hops_per_reading
+  if count < 3 { return none }
+
+  var pitches = List<F64>(), levels = List<F64>()
+  for reading in 0..count {
+    span = probes[reading * hops_per_reading..][..hops_per_reading + 1]
+    var gained_cycles = 0.0
+    for i in 1..span.size {
+      gained = span[i].phase - span[i - 1].phase - F64(hop) / cycle
+      gained_cycles += gained - gained.round()
+    }
+
+    pitches.push(series.hz * (1.0 + gained_cycles * cycle / F64(hop * hops_per_reading)))
+    levels.push(span.sum(point => point.amplitude) / F64(span.size))
+  }
+
+  (usual_pitches, usual_levels) = (without_extremes(pitches), without_extremes(levels))
+  last = usual_pitches.size - 1
+  Course {
+    hz: usual_pitches.sum() / F64(usual_pitches.size),
+    pitch_spread_cents: cents_above(usual_pitches[last], usual_pitches[0]),
+    level_spread_db: 20.0 * (usual_levels[last] / usual_levels[0]).log10(),
+  }
+}
+
+fn whole_samples(count: F64) -> Int {
+  count.round().to_int() else panic("a pitch is finite, and above 0")
+}
+
+// The phase is in cycles.
+data Probe { amplitude: F64, phase: F64 }
+
+// Measures the wave whose cycle is this many samples, in windows that start `hop` apart.
+fn probe(samples: [F64], cycle: F64, width: Int, hop: Int) -> List<Probe> {
+  if width > samples.size { return [] }
+
+  window = spectrum.hann_window(width)
+  cosine = List.filled_by(width, i => window[i] * (tau * F64(i) / cycle).cos())
+  sine = List.filled_by(width, i => window[i] * (tau * F64(i) / cycle).sin())
+  List.filled_by((samples.size - width) / hop + 1, index => {
+    part = samples[index * hop..][..width]
+    (re, im) = (math.dot(part, cosine), -math.dot(part, sine))
+    Probe { amplitude: re.hypot(im), phase: im.atan2(re) / tau }
+  })
+}
+
+fn without_extremes(values: [F64]) -> List<F64> {
+  tenth = values.size / 10
+  copy values.sorted_by(value => value)[tenth..values.size - tenth]
+}
