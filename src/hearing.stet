@@ -1,0 +1,126 @@
+// Decides what a recording holds. It knows nothing of the row, so it can't hear what it expects.
+import ./audio { Rate, Recording }
+import ./harmonics
+import ./spectrum
+import ./steadiness
+import ./tuning { cents_above }
+
+pub data Tone { hz: F64, level_db: F64, may_be_octave_up: Bool }
+
+pub type Hearing = steady(Tone) | silent | unsteady(Flaw) | unreadable(audio.Unreadable)
+
+pub table Flaw    | text: Str {
+  too_short       | "too short"
+  noise           | "no clear pitch"
+  wavers          | "the pitch wavers"
+  fades           | "the tone fades or beats"
+  several_pitches | "more than one pitch"
+}
+
+// Levels are in decibels from full scale, and are measured in blocks of 50 ms.
+const blocks_per_second = 20
+const min_blocks = 6
+const silence_db = -70.0
+
+// A sound lasts while it's within this much of the loudest level that the recording holds.
+const release_db = 9.0
+
+const max_pitch_spread_cents = 15.0
+const max_level_spread_db = 8.0
+const min_harmonic_share = 0.2
+const min_purity = 0.75
+
+// A recording may have several sounds, such as a spoken word and then the pipe. The longest steady
+// one is the take, unless another steady one disagrees with it.
+pub fn hear(recording: Recording) -> Hearing {
+  block = recording.rate / blocks_per_second
+  levels = recording.samples.chunks(block).map(level_db)
+  if levels.all(level => level < silence_db) { return :silent }
+  if levels.size < min_blocks { return :unsteady(:too_short) }
+
+  held_db = loudest_held(levels)
+  if held_db < silence_db { return :silent }
+
+  var hearings = List<Hearing>()
+  for (from, to) in long_runs(levels, held_db - release_db) {
+    // A pipe's speech and its release are out of tune, so they're left out.
+    attack = min((to - from) / 5, blocks_per_second / 2)
+    release = min((to - from).ceil_div(10), blocks_per_second / 2)
+    hearings.push(
+      hear_sound(recording.samples[(from + attack) * block..(to - release) * block], recording.rate)
+    )
+  }
+
+  tones = hearings.filter_map(hearing => hearing.tone())
+  longest = tones.first() else return hearings[0]
+  agree = tones.all(tone => cents_above(tone.hz, longest.hz).abs() <= max_pitch_spread_cents)
+  if agree { :steady(longest) } else { :unsteady(:several_pitches) }
+}
+
+pub fn Hearing.tone(self) -> Tone? {
+  if self is :steady(tone) { tone } else { none }
+}
+
+fn hear_sound(samples: [F64], rate: Rate) -> Hearing {
+  series = harmonics.find(spectrum.of(samples, rate)) else return :unsteady(:noise)
+  if series.share < min_harmonic_share { return :unsteady(:noise) }
+
+  // These are written so that a spread that isn't a number fails them.
+  course = steadiness.follow(samples, rate, series) else return :unsteady(:too_short)
+  if not (course.pitch_spread_cents <= max_pitch_spread_cents) { return :unsteady(:wavers) }
+  if not (course.level_spread_db <= max_level_spread_db) { return :unsteady(:fades) }
+  if series.purity < min_purity { return :unsteady(:several_pitches) }
+
+  :steady(Tone {
+    hz: course.hz,
+    level_db: level_db(samples),
+    may_be_octave_up: series.may_be_octave_up,
+  })
+}
+
+fn level_db(samples: [F64]) -> F64 {
+  10.0 * (samples.sum(value => value * value) / F64(samples.size)).log10()
+}
+
+// The highest level that lasts for `min_blocks`, which a click or a dropped tool doesn't.
+fn loudest_held(levels: [F64]) -> F64 {
+  var loudest = -F64.infinity()
+  for end in min_blocks..=levels.size {
+    var held = F64.infinity()
+    for level in levels[end - min_blocks..end] { held = min(held, level) }
+    loudest = max(loudest, held)
+  }
+
+  loudest
+}
+
+// The start and end of each run of at least `min_blocks` loud blocks, longest first.
+fn long_runs(levels: [F64], loud_db: F64) -> List<(Int, Int)> {
+  var runs = List<(Int, Int)>(), from = 0
+  for at in 0..=levels.size {
+    if at < levels.size and levels[at] >= loud_db { continue }
+    if at - from >= min_blocks { runs.push((from, at)) }
+    from = at + 1
+  }
+
+  runs.sorted_by(run => run.0 - run.1)
+}
+
+// When a dead pipe is recorded, the blower's hum is left, and that has a steady pitch. So a tone is
+// taken for silence if it's this far below the usual level of the tones around it.
+const background_db = 25.0
+const neighbors = 3
+
+pub fn without_background(hearings: [Hearing]) -> List<Hearing> {
+  levels = hearings.filter_map(hearing => hearing.tone()?.level_db)
+  var judged = copy hearings, at = 0
+  for edit hearing in judged {
+    if hearing is not :steady(_) { continue }
+    nearby =
+      levels[max(at - neighbors, 0)..min(at + neighbors + 1, levels.size)].sorted_by(level => level)
+    if levels[at] < nearby[nearby.size / 2] - background_db { hearing = :silent }
+    at += 1
+  }
+
+  judged
+}

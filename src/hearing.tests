@@ -1,0 +1,120 @@
+import math { tau }
+import ./synth { mixed, noise, rate, tone, varying }
+
+const principal: List<F64> = [1.0, 0.6, 0.3, 0.1]
+
+// Puts the sound between two stretches of a quiet room.
+fn heard(sound: [F64]) -> Hearing {
+  hear(Recording { rate, samples: noise(0.0005, 0.43) + sound + noise(0.0005, 0.3) })
+}
+
+fn is_at(hearing: Hearing, hz: F64) -> Bool {
+  hearing is :steady(tone) and cents_above(tone.hz, hz).abs() < 0.5
+}
+
+test "a pipe is measured to half a cent, over noise and hum" {
+  hz = each(16.35, 32.7, 73.4, 261.6, 1318.5, 3520.0)
+  room = mixed(noise(0.005, 2.0), tone(50.0, [0.03, 0.03], 2.0))
+  expect is_at(heard(mixed(tone(hz, principal, 2.0), room)), hz)
+}
+
+test "a pipe that speaks flat and rings on is measured where it has settled" {
+  expect is_at(
+    heard(
+      varying(
+        2.0,
+        principal,
+        t => 220.0 - 10.0 * (-t / 0.06).exp(),
+        t => min(1.0, (6.0 * (1.5 - t)).exp()),
+      )
+    ),
+    220.0,
+  )
+}
+
+test "a loud knock or a spoken word before the pipe is passed over" {
+  before = if each(true, false) {
+    noise(0.5, 0.1)
+  } else {
+    varying(0.5, principal, t => 140.0 - 60.0 * t, _ => 1.0)
+  }
+
+  expect is_at(heard(before + noise(0.0005, 0.3) + tone(440.0, principal)), 440.0)
+}
+
+test "the level is the tone's own" {
+  expect heard(tone(440.0, [1.0])).tone()?.level_db.to_fixed(1) == "-23.0"
+}
+
+test "nothing, or next to nothing, is silent" {
+  expect hear(Recording { rate, samples: noise(each(0.0, 0.0001), each(0.0, 0.01, 1.0)) })
+    == :silent
+  expect hear(Recording { rate, samples: tone(440.0, [0.001]) }) == :silent
+}
+
+test "noise gets no pitch" {
+  expect heard(noise(0.1, seed: each(1..20))) == :unsteady(:noise)
+}
+
+test "a rumble gets no pitch" {
+  var samples = noise(0.01, 2.0, each(1..20))
+  for i in 1..samples.size { samples[i] += 0.99 * samples[i - 1] }
+  expect heard(samples) is :unsteady(_)
+}
+
+test "a glide or a wide tremulant gets no pitch" {
+  hz = each(65.4, 440.0, 2093.0)
+  cents = each(30.0, 100.0, 700.0)
+  expect heard(varying(1.5, principal, t => hz * (t * cents / 1200.0).exp2(), _ => 1.0))
+    is :unsteady(_)
+  expect heard(
+    varying(1.5, principal, t => hz * ((tau * 5.0 * t).sin() * cents / 1200.0).exp2(), _ => 1.0)
+  ) is :unsteady(_)
+}
+
+test "the slight wander of a real pipe is steady" {
+  hz = each(65.4, 440.0, 3520.0)
+  expect is_at(
+    heard(varying(2.0, principal, t => hz * (1.0 + 0.002 * (tau * 3.0 * t).sin()), _ => 1.0)),
+    hz,
+  )
+}
+
+test "two pipes in one recording get no pitch" {
+  (first, second) = (tone(440.0, principal), tone(each(415.3, 466.2, 622.3), principal))
+  expect heard(first + second) is :unsteady(_)
+  expect heard(mixed(first, second)) is :unsteady(_)
+  expect heard(first + noise(0.0005, 0.3) + second) == :unsteady(:several_pitches)
+}
+
+test "a pipe that flies to its octave midway gets no pitch" {
+  expect heard(tone(220.0, [1.0]) + tone(440.0, [1.0])) is :unsteady(_)
+}
+
+test "a blip gets no pitch" {
+  expect hear(Recording { rate, samples: tone(440.0, principal, 0.1) }) == :unsteady(:too_short)
+  expect heard(tone(440.0, principal, 0.1)) is :unsteady(_)
+}
+
+test "any samples can be heard without a panic" (pattern: List<i8>, size: u16) {
+  if pattern.is_empty() { return }
+  samples = List.filled_by(Int(size) / 32, i => F64(pattern[i % pattern.size]) / 128.0)
+  if hear(Recording { rate: 1000, samples }) is :steady(tone) { expect 0.0 < tone.hz < 1000.0 }
+}
+
+fn at_level(level_db: F64) -> Hearing {
+  :steady(Tone { hz: 100.0, level_db, may_be_octave_up: false })
+}
+
+test "hum among pipes is silence, but a rank may grow much quieter toward the top" {
+  expect without_background([
+    at_level(-20.0),
+    :silent,
+    at_level(-55.0),
+    at_level(-52.0),
+    at_level(-22.0),
+    at_level(-21.0),
+  ]) == [at_level(-20.0), :silent, :silent, :silent, at_level(-22.0), at_level(-21.0)]
+  fading = List.filled_by(25, i => at_level(-2.0 * F64(i)))
+  expect without_background(fading) == fading
+}
