@@ -1,10 +1,10 @@
 // Lines the takes up with the pipes of the walk, by the cheapest story of what the voicer did.
 // Pitches are in whole cents, and a place is a position in the walk.
 
-pub data Heard { cents: Int }
+pub data Heard { cents: Int, may_be_octave_up: Bool }
 
 // A take is out of turn if the voicer went back for it.
-pub data Name { place: Size, is_out_of_turn: Bool }
+pub data Name { place: Size, slip: Slip, is_out_of_turn: Bool }
 
 // How far a pipe may be out of tune and still be named. Past 50 cents it's nearer to another note,
 // so it gets its own name only if the takes around it leave that place open.
@@ -14,40 +14,105 @@ const reach = 70
 const same_pipe_cents = 30
 
 // A take that's some cents out of tune costs their square, so one unit is what 25 cents cost.
-// Moving on to a new pipe is free however many are skipped, which keeps a gap from shifting names.
+// Skipping pipes is next to free, which keeps a gap from shifting names. A long gap costs just
+// enough to settle which of two takes an octave apart is the one that slipped.
 const unit = 25 * 25
+const long_gap_cost = unit
 const retake_cost = 5 * unit
 const going_back_cost = 13 * unit
 const unnamed_cost = 18 * unit
+
+// How the pitch that was heard may differ from the pipe's own: its fundamental was too weak to
+// hear, or it overblew, or something sounded beneath it. Each costs more than a retake, so that a
+// slip is never supposed just to fill a gap, and less than going back for a pipe.
+pub table Slip     | cents: Int | cost: Int {
+  exact            | 0          | 0
+  octave_high      | 1200       | 7 * unit
+  twelfth_high     | 1902       | 9 * unit
+  two_octaves_high | 2400       | 10 * unit
+  octave_low       | -1200      | 7 * unit
+}
+
+// Takes vouch for each other if no more than two pipes were skipped between them.
+const max_neighbor_distance = 3
 
 // `takes` has none for each recording without a steady pitch, and `pipes` has each place's pitch.
 pub fn align(takes: [Heard?], pipes: [Int]) -> List<Name?> {
   claim result.size == takes.size
   claim every i in 0..takes.size { may_be_named(takes[i], pipes, result[i]) }
 
-  options = takes.map(heard => fits(heard, pipes))
-  moves = cheapest_moves(takes, options, pipes.size)
-  List.filled_by(takes.size, i => {
-    move = try moves[i]
-    Name { place: options[i][move.fit].place, is_out_of_turn: move.is_out_of_turn }
-  })
+  // A slip that no neighbor vouches for is ruled out, and then the story is told again.
+  var may_slip = List.filled(takes.size, true)
+  loop {
+    names = cheapest_names(takes, pipes, may_slip)
+    unvouched = unvouched_slips(names)
+    if unvouched.is_empty() { return names }
+    for i in unvouched { may_slip[i] = false }
+  }
 }
 
 // Only a take with a pitch has a name, and then it's that of a pipe which it sounds like.
 pub spec fn may_be_named(heard: Heard?, pipes: [Int], name: Name?) -> Bool {
   named = name else return true
-  heard is some(tone) and named.place < pipes.size and -70 <= tone.cents - pipes[named.place] <= 70
+  heard is some(tone)
+    and named.place < pipes.size
+    and sounds_like(tone.cents - pipes[named.place], named.slip)
 }
 
-// A pipe that a take could be, going by its pitch alone.
-data Fit { place: Size, cost: Int }
+spec fn sounds_like(cents_above: Int, slip: Slip) -> Bool {
+  match slip {
+    :exact => -70 <= cents_above <= 70
+    :octave_high => 1130 <= cents_above <= 1270
+    :twelfth_high => 1832 <= cents_above <= 1972
+    :two_octaves_high => 2330 <= cents_above <= 2470
+    :octave_low => -1270 <= cents_above <= -1130
+  }
+}
 
-fn fits(heard: Heard?, pipes: [Int]) -> List<Fit> {
+// Returns the takes in each stretch of neighbors that has no take heard at its pipe's own pitch.
+fn unvouched_slips(names: [Name?]) -> List<Int> {
+  var unvouched = List<Int>(), stretch = List<Int>(), is_vouched = false, previous = 0
+  for i, name in names {
+    named = name else continue
+    if named.is_out_of_turn or named.place - previous > max_neighbor_distance {
+      if not is_vouched { unvouched.extend(stretch) }
+      (stretch, is_vouched) = ([], false)
+    }
+
+    if named.is_out_of_turn { continue }
+    stretch.push(i)
+    is_vouched = is_vouched or named.slip is :exact
+    previous = named.place
+  }
+
+  if is_vouched { unvouched } else { unvouched + stretch }
+}
+
+fn cheapest_names(takes: [Heard?], pipes: [Int], may_slip: [Bool]) -> List<Name?> {
+  options = List.filled_by(takes.size, i => fits(takes[i], pipes, may_slip[i]))
+  moves = cheapest_moves(takes, options, pipes.size)
+  List.filled_by(takes.size, i => {
+    move = try moves[i]
+    fit = options[i][move.fit]
+    Name { place: fit.place, slip: fit.slip, is_out_of_turn: move.is_out_of_turn }
+  })
+}
+
+// A pipe that a take could be, going by its sound alone.
+data Fit { place: Size, slip: Slip, cost: Int }
+
+fn fits(heard: Heard?, pipes: [Int], may_slip: Bool) -> List<Fit> {
   tone = heard else return []
   var found = List<Fit>()
-  for place, pipe in pipes {
-    error = tone.cents - pipe
-    if error.abs() <= reach { found.push(Fit { place, cost: error * error }) }
+  for slip in Slip.all {
+    if slip is not :exact and not may_slip { continue }
+    if slip is :octave_low and not tone.may_be_octave_up { continue }
+    for place, pipe in pipes {
+      error = tone.cents - slip.cents - pipe
+      if error.abs() <= reach {
+        found.push(Fit { place, slip, cost: slip.cost + error * error })
+      }
+    }
   }
 
   found
@@ -89,10 +154,8 @@ fn next_steps(costs: [Int], options: [Fit], is_repeat: Bool) -> List<Step> {
   for index, fit in options {
     for from, cost_so_far in costs {
       is_out_of_turn = fit.place + 1 < from
-      is_retake = fit.place + 1 == from or is_repeat
-      cost = cost_so_far
-        + fit.cost
-        + (if is_out_of_turn { going_back_cost } else if is_retake { retake_cost } else { 0 })
+      if is_out_of_turn and fit.slip is not :exact { continue }  // It has no neighbors to go by.
+      cost = cost_so_far + fit.cost + walking_cost(from, fit.place, is_repeat)
       to = max(from, fit.place + 1)
       if cost < steps[to].cost {
         steps[to] = Step { cost, from, move: Move { fit: index, is_out_of_turn } }
@@ -101,4 +164,11 @@ fn next_steps(costs: [Int], options: [Fit], is_repeat: Bool) -> List<Step> {
   }
 
   steps
+}
+
+fn walking_cost(reached: Int, place: Int, is_repeat: Bool) -> Int {
+  distance = place + 1 - reached
+  if distance < 0 { return going_back_cost }
+  if distance == 0 or is_repeat { return retake_cost }
+  if distance > max_neighbor_distance and reached > 0 { long_gap_cost } else { 0 }
 }

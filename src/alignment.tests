@@ -1,12 +1,14 @@
 const rising: List<Int> = List.filled_by(37, place => 100 * place)
 
-fn heard(cents: Int) -> Heard? { Heard { cents } }
+fn heard(cents: Int) -> Heard? { Heard { cents, may_be_octave_up: true } }
 
-// Shows each take's place, with < if it's out of turn, or - if it has no name.
+// Shows each take's place, with * for a slip and < if it's out of turn, or - if it has no name.
 fn shown(names: [Name?]) -> Text {
   names
     .map(name => match name {
-      some(named) => "{named.place}{if named.is_out_of_turn { "<" } else { "" }}"
+      some(named) if named.is_out_of_turn => "{named.place}<"
+      some(named) if named.slip is not :exact => "{named.place}*"
+      some(named) => "{named.place}"
       none => "-"
     })
     .join(" ")
@@ -45,4 +47,43 @@ test "a wrong key further on, or a pitch outside the row, gets no name" {
 
 test "a take without a pitch gets no name, even where a pipe is missing" {
   expect shown(align([heard(0), none, heard(200)], rising)) == "0 - 2"
+}
+
+test "neighbors settle an overtone that was heard for the pipe" {
+  slip = each(1200, 1902, 2400, -1200)
+  expect named([slip, 100, 200]) == "0* 1 2"
+  expect named([1200, 1300 + slip, 1400]) == "12 13* 14"
+  expect named([3400, 3500, 3600 + slip]) == "34 35 36*"
+  expect named([1400, 1300 + slip, 1200], rising.reversed()) == "22 23* 24"
+}
+
+test "a slip beside a gap is settled by the neighbor on its other side" {
+  expect named([0, 1800, 700]) == "0 6* 7"
+  expect named([0, 1300, 700]) == "0 1* 7"
+}
+
+test "a whole bottom octave may be heard too high" {
+  names = align(List.filled_by(24, place => heard(100 * (place % 12) + 1200)), rising)
+  expect names.map(name => name?.place else -1) == List.filled_by(24, place => place)
+}
+
+test "a retake that overblew isn't taken for the pipe an octave up" {
+  expect named([1400, 1300, 2500, 1200], rising.reversed()) == "22 23 23* 24"
+}
+
+test "no slip is supposed without a neighbor, or just to fill a gap" {
+  expect named([3700]) == "-"
+  expect named([1200, 1200, 1300]) == "12 12 13"
+  expect named([0, 1200, 2400]) == "0 12 24"
+  expect named([3600, 3500, 3400, 3300, 3600], rising.reversed()) == "0 1 2 3 0<"
+}
+
+test "a take with a strong fundamental isn't a pipe an octave up" {
+  low = Heard { cents: 100, may_be_octave_up: false }
+  expect shown(align([heard(1100), heard(1200), low, heard(1400)], rising)) == "11 12 1< 14"
+}
+
+test "a row that was walked the other way isn't forced to fit by slips" {
+  names = align(rising.reversed().map(heard), rising)
+  expect names.map(name => name?.place else -1) == List.filled_by(37, i => 36 - i)
 }
