@@ -36,15 +36,38 @@ pub table Slip     | cents: Int | cost: Int {
 // Takes vouch for each other if no more than two pipes were skipped between them.
 const max_neighbor_distance = 3
 
-// `takes` has none for each recording without a steady pitch, and `pipes` has each place's pitch.
-pub fn align(takes: [Heard?], pipes: [Int]) -> List<Name?> {
-  claim result.size == takes.size
-  claim every i in 0..takes.size { may_be_named(takes[i], pipes, result[i]) }
+// `drift` is how far the row as a whole was taken to be from its tuning.
+pub data Alignment { names: List<Name?>, drift: Int }
 
+// `takes` has none for each recording without a steady pitch, and `pipes` has each place's pitch.
+pub fn align(takes: [Heard?], pipes: [Int]) -> Alignment {
+  claim result.names.size == takes.size
+  claim -50 <= result.drift <= 50
+  claim every i in 0..takes.size { may_be_named(takes[i], pipes, result.drift, result.names[i]) }
+
+  drift = likeliest_drift(takes, pipes)
+  Alignment { names: vouched_names(takes, pipes, drift), drift }
+}
+
+// A warm or a cold church moves a whole rank by some 3 cents a degree. Unless that's allowed for,
+// a retake in a sharp rank is taken for a flat neighbor. Drift costs what one such pipe would.
+fn likeliest_drift(takes: [Heard?], pipes: [Int]) -> Int {
+  var best = 0, lowest_cost = Int.max_value()
+  for step in -10..=10 {
+    drift = 5 * step
+    options = takes.map(heard => fits(heard, pipes, drift, may_slip: true))
+    cost = cheapest_story(takes, options, pipes.size).cost + drift * drift
+    if cost < lowest_cost { (best, lowest_cost) = (drift, cost) }
+  }
+
+  best
+}
+
+fn vouched_names(takes: [Heard?], pipes: [Int], drift: Int) -> List<Name?> {
   // A slip that no neighbor vouches for is ruled out, and then the story is told again.
   var may_slip = List.filled(takes.size, true)
   loop {
-    names = cheapest_names(takes, pipes, may_slip)
+    names = cheapest_names(takes, pipes, drift, may_slip)
     unvouched = unvouched_slips(names)
     if unvouched.is_empty() { return names }
     for i in unvouched { may_slip[i] = false }
@@ -52,11 +75,11 @@ pub fn align(takes: [Heard?], pipes: [Int]) -> List<Name?> {
 }
 
 // Only a take with a pitch has a name, and then it's that of a pipe which it sounds like.
-pub spec fn may_be_named(heard: Heard?, pipes: [Int], name: Name?) -> Bool {
+pub spec fn may_be_named(heard: Heard?, pipes: [Int], drift: Int, name: Name?) -> Bool {
   named = name else return true
   heard is some(tone)
     and named.place < pipes.size
-    and sounds_like(tone.cents - pipes[named.place], named.slip)
+    and sounds_like(tone.cents - drift - pipes[named.place], named.slip)
 }
 
 spec fn sounds_like(cents_above: Int, slip: Slip) -> Bool {
@@ -88,9 +111,9 @@ fn unvouched_slips(names: [Name?]) -> List<Int> {
   if is_vouched { unvouched } else { unvouched + stretch }
 }
 
-fn cheapest_names(takes: [Heard?], pipes: [Int], may_slip: [Bool]) -> List<Name?> {
-  options = List.filled_by(takes.size, i => fits(takes[i], pipes, may_slip[i]))
-  moves = cheapest_moves(takes, options, pipes.size)
+fn cheapest_names(takes: [Heard?], pipes: [Int], drift: Int, may_slip: [Bool]) -> List<Name?> {
+  options = List.filled_by(takes.size, i => fits(takes[i], pipes, drift, may_slip[i]))
+  moves = cheapest_story(takes, options, pipes.size).moves
   List.filled_by(takes.size, i => {
     move = try moves[i]
     fit = options[i][move.fit]
@@ -101,14 +124,14 @@ fn cheapest_names(takes: [Heard?], pipes: [Int], may_slip: [Bool]) -> List<Name?
 // A pipe that a take could be, going by its sound alone.
 data Fit { place: Size, slip: Slip, cost: Int }
 
-fn fits(heard: Heard?, pipes: [Int], may_slip: Bool) -> List<Fit> {
+fn fits(heard: Heard?, pipes: [Int], drift: Int, may_slip: Bool) -> List<Fit> {
   tone = heard else return []
   var found = List<Fit>()
   for slip in Slip.all {
     if slip is not :exact and not may_slip { continue }
     if slip is :octave_low and not tone.may_be_octave_up { continue }
     for place, pipe in pipes {
-      error = tone.cents - slip.cents - pipe
+      error = tone.cents - slip.cents - drift - pipe
       if error.abs() <= reach {
         found.push(Fit { place, slip, cost: slip.cost + error * error })
       }
@@ -121,12 +144,15 @@ fn fits(heard: Heard?, pipes: [Int], may_slip: Bool) -> List<Fit> {
 // Names a take by one of its fits.
 data Move { fit: Size, is_out_of_turn: Bool }
 
+// A move for each take, or none to leave it unnamed.
+data Story { moves: List<Move?>, cost: Int }
+
 // The cheapest way to have come some distance along the walk, by its last step.
 data Step { cost: Int, from: Size, move: Move? }
 
 // A story's state is how many places of the walk it has reached. This keeps the cheapest story for
 // each state, a take at a time, and then traces the best one back.
-fn cheapest_moves(takes: [Heard?], options: [List<Fit>], places: Size) -> List<Move?> {
+fn cheapest_story(takes: [Heard?], options: [List<Fit>], places: Size) -> Story {
   var costs = List.filled(places + 1, 0), history = List<List<Step>>(), previous: Heard? = none
   for i, heard in takes {
     is_repeat = heard is some(tone)
@@ -138,14 +164,16 @@ fn cheapest_moves(takes: [Heard?], options: [List<Fit>], places: Size) -> List<M
     history.push(steps)
   }
 
-  var reached = costs.find_min_by(cost => cost) else panic("there's a state before the first place")
+  var reached =
+    costs.find_min_by(total => total) else panic("there's a state before the first place")
+  cost = costs[reached]
   var moves = List<Move?>()
   for steps in reverse history {
     moves.push(steps[reached].move)
     reached = steps[reached].from
   }
 
-  moves.reversed()
+  Story { moves: moves.reversed(), cost }
 }
 
 fn next_steps(costs: [Int], options: [Fit], is_repeat: Bool) -> List<Step> {

@@ -3,8 +3,8 @@ const rising: List<Int> = List.filled_by(37, place => 100 * place)
 fn heard(cents: Int) -> Heard? { Heard { cents, may_be_octave_up: true } }
 
 // Shows each take's place, with * for a slip and < if it's out of turn, or - if it has no name.
-fn shown(names: [Name?]) -> Text {
-  names
+fn shown(alignment: Alignment) -> Text {
+  alignment.names
     .map(name => match name {
       some(named) if named.is_out_of_turn => "{named.place}<"
       some(named) if named.slip is not :exact => "{named.place}*"
@@ -63,7 +63,7 @@ test "a slip beside a gap is settled by the neighbor on its other side" {
 }
 
 test "a whole bottom octave may be heard too high" {
-  names = align(List.filled_by(24, place => heard(100 * (place % 12) + 1200)), rising)
+  names = align(List.filled_by(24, place => heard(100 * (place % 12) + 1200)), rising).names
   expect names.map(name => name?.place else -1) == List.filled_by(24, place => place)
 }
 
@@ -84,6 +84,68 @@ test "a take with a strong fundamental isn't a pipe an octave up" {
 }
 
 test "a row that was walked the other way isn't forced to fit by slips" {
-  names = align(rising.reversed().map(heard), rising)
+  names = align(rising.reversed().map(heard), rising).names
   expect names.map(name => name?.place else -1) == List.filled_by(37, i => 36 - i)
+}
+
+test "a rank that has drifted keeps its names" {
+  drift = each(-45, -30, 30, 45)
+  cents = [0, 100, 85, 115, 300, 390, 510, 700].map(pipe => pipe + drift)
+  expect named(cents) == "0 1 1 1 3 4 5 7"
+}
+
+test "the ends of a whole row show which way it has drifted by more than a quarter tone" {
+  drift = each(-58, 58)
+  expect align(rising.map(pipe => heard(pipe + drift)), rising).names
+      .map(name => name?.place else -1)
+    == List.filled_by(37, place => place)
+}
+
+type Deed = skip | record | record_twice | record_nothing | fail_then_record | overblow
+type Error = Int where -20 <= it <= 20
+type Drift = Int where -25 <= it <= 25
+type Layout = up | down | sides
+
+fn Layout.pipes(self) -> List<Int> {
+  match self {
+    :up => rising
+    :down => rising.reversed()
+    :sides =>
+      rising.filter(pipe => pipe % 200 == 0) + rising.reversed().filter(pipe => pipe % 200 != 0)
+  }
+}
+
+// Acts out a session, and so knows which pipe each take is of.
+test "every take of a generated session is named for its own pipe" (
+  deeds: [(Deed, Error); 37],
+  drift: Drift,
+  layout: Layout,
+) {
+  pipes = layout.pipes()
+  var takes = List<Heard?>(), truth = List<Int?>()
+  for place, (deed, error) in deeds {
+    cents = pipes[place] + drift + error
+
+    // Nothing could tell that a pipe overblew unless there are takes beside it to go by.
+    has_neighbors = 0 < place < 36
+      and deeds[place - 1].0 is :record | :record_twice
+      and deeds[place + 1].0 is :record | :record_twice
+    recorded: List<Int?> = match deed {
+      :skip => []
+      :record => [cents]
+      :record_twice => [cents, cents - error]
+      :record_nothing => [none]
+      :fail_then_record => [none, cents]
+      :overblow => [if has_neighbors { cents + 1200 } else { cents }]
+    }
+
+    for pitch in recorded {
+      takes.push(pitch.map(it => Heard { cents: it, may_be_octave_up: false }))
+      truth.push(pitch.map(_ => place))
+    }
+  }
+
+  names = align(takes, pipes).names
+  expect List.filled_by(names.size, i => names[i]?.place else -1)
+    == truth.map(place => place else -1)
 }
