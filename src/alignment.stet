@@ -25,12 +25,12 @@ const unnamed_cost = 18 * unit
 // How the pitch that was heard may differ from the pipe's own: its fundamental was too weak to
 // hear, or it overblew, or something sounded beneath it. Each costs more than a retake, so that a
 // slip is never supposed just to fill a gap, and less than going back for a pipe.
-pub table Slip     | cents: Int | cost: Int {
-  exact            | 0          | 0
-  octave_high      | 1200       | 7 * unit
-  twelfth_high     | 1902       | 9 * unit
-  two_octaves_high | 2400       | 10 * unit
-  octave_low       | -1200      | 7 * unit
+pub table Slip     | ratio: F64 | cents: Int | cost: Int {
+  exact            | 1.0        | 0          | 0
+  octave_high      | 2.0        | 1200       | 7 * unit
+  twelfth_high     | 3.0        | 1902       | 9 * unit
+  two_octaves_high | 4.0        | 2400       | 10 * unit
+  octave_low       | 0.5        | -1200      | 7 * unit
 }
 
 // Takes vouch for each other if no more than two pipes were skipped between them.

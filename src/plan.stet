@@ -1,0 +1,103 @@
+// Names the takes of one session, and chooses one for each key.
+import ./alignment { Heard, Name, Slip }
+import ./hearing { Hearing }
+import ./keys { Key, Walk }
+import ./tuning { Tuning, cents_above }
+
+pub data Row { walk: Walk, tuning: Tuning }
+
+// A rejected take is one that the voicer doesn't want named, however it sounds.
+pub data Take { file: Text, hearing: Hearing, is_rejected: Bool }
+
+// `hz` is the pipe's own pitch, with any slip taken out.
+pub data Naming { key: Key, hz: F64, cents: F64, level_db: F64, slip: Slip, is_out_of_turn: Bool }
+
+pub data Entry { source: Take, naming: Naming?, is_chosen: Bool }
+
+pub type Plan { pub readonly row: Row, pub readonly entries: List<Entry>, pub readonly drift: Int }
+  // Only a steady take has a name, and only a named take is chosen.
+  claim every entry in @entries {
+    if entry.naming is not none {
+      entry.source.hearing is :steady(_) and not entry.source.is_rejected
+    }
+  }
+  claim every entry in @entries {
+    if entry.is_chosen { entry.naming is not none }
+  }
+  // No key has two chosen takes.
+  claim every i in 0..@entries.size {
+    every j in 0..i {
+      not (@entries[i].is_chosen and @entries[j].is_chosen and same_key(@entries[i], @entries[j]))
+    }
+  }
+  // A key with any named take has a chosen one.
+  claim every entry in @entries {
+    entry.naming is none or any other in @entries { other.is_chosen and same_key(entry, other) }
+  }
+
+spec fn same_key(a: Entry, b: Entry) -> Bool {
+  a.naming is some(first) and b.naming is some(second) and first.key == second.key
+}
+
+// The takes are in the order that they were recorded.
+pub fn Plan.new(takes: [Take], row: Row) -> Plan {
+  // Every take is in the plan, once.
+  claim result.entries.size == takes.size
+  claim every i in 0..takes.size { identical(result.entries[i].source, takes[i]) }
+
+  aligned = alignment.align(takes.map(Take.heard), row.pipe_cents())
+  namings = List.filled_by(takes.size, i => naming_of(takes[i], aligned.names[i], row))
+  entries = List.filled_by(takes.size, i => Entry {
+    source: takes[i],
+    naming: namings[i],
+    is_chosen: namings[i] is some(naming) and choice_for(naming.key, namings) == i,
+  })
+
+  Plan { row, entries, drift: aligned.drift }
+}
+
+fn Take.heard(self) -> Heard? {
+  if @is_rejected { return none }
+  tone = try @hearing.tone()
+  Heard { cents: whole_cents(tone.hz), may_be_octave_up: tone.may_be_octave_up }
+}
+
+fn Row.pipe_cents(self) -> List<Int> { @walk.keys.map(key => whole_cents(@tuning.hz(key))) }
+
+fn whole_cents(hz: F64) -> Int {
+  cents_above(hz, 440.0).round().to_int() else panic("a pitch is finite, and above 0")
+}
+
+fn naming_of(source: Take, name: Name?, row: Row) -> Naming? {
+  Name { place, slip, is_out_of_turn } = try name
+  tone = source.hearing.tone() else panic("only a take with a pitch is named")
+  key = row.walk.keys[place]
+  hz = tone.hz / slip.ratio
+  Naming {
+    key,
+    hz,
+    cents: cents_above(hz, row.tuning.hz(key)),
+    level_db: tone.level_db,
+    slip,
+    is_out_of_turn,
+  }
+}
+
+// The last take that was heard at the key's own pitch, or else the last of all the key's takes.
+fn choice_for(key: Key, namings: [Naming?]) -> Size? {
+  namings.find_last_where(it => it is some(naming) and naming.key == key and naming.slip is :exact)
+    else namings.find_last_where(it => it is some(naming) and naming.key == key)
+}
+
+// The keys of the row that have no take, from the lowest up.
+pub fn Plan.missing(self) -> List<Key> {
+  claim every key: Key {
+    result.has(key)
+      == (@row.walk.keys.has(key)
+        and not @entries.any(entry => entry.naming is some(naming) and naming.key == key))
+  }
+
+  @row.walk.keys.filter(key => not @entries.any(entry => entry.is_of(key))).sorted()
+}
+
+fn Entry.is_of(self, key: Key) -> Bool { @naming is some(naming) and naming.key == key }
