@@ -1,0 +1,40 @@
+// The names that takes come with, and the names that they're filed under.
+import ./keys
+import ./plan { Entry }
+
+// A take is a file with a number in its name. An extension such as .mp3 doesn't count.
+pub fn is_take(file: Str) -> Bool { not is_hidden(file) and not numbers_in(file).is_empty() }
+
+pub fn is_hidden(file: Str) -> Bool { file.starts_with(".") }
+
+// Sorts by the numbers in the names, whatever words are around them, and then by the whole name.
+pub fn in_recorded_order(files: [Text]) -> List<Text> {
+  files.sorted_by(file => (numbers_in(file), copy file))
+}
+
+// Each number is its length and its digits, so that 9 comes before 10 and none is too large.
+fn numbers_in(file: Str) -> List<(Int, Text)> {
+  var numbers = List<(Int, Text)>()
+  stem = file.trim_suffix(extension(file))
+  for run in stem.bytes.split_where(byte => not byte.is_digit()) {
+    if run.is_empty() { continue }
+    digits = run[run.skip(0, "0")..].utf8_lossy()
+    numbers.push((digits.size, digits))
+  }
+
+  numbers
+}
+
+// This has its dot. The end of take.007 is its number, and not an extension.
+fn extension(file: Str) -> Text {
+  (_, some(end)) = file.cut_last('.') else return ""
+  if end.bytes.all(byte => byte.is_digit()) { "" } else { ".{end}" }
+}
+
+// Where a take goes in its session's folder. The MIDI number sorts a listing by key.
+pub fn filed_as(entry: Entry) -> Text {
+  file = entry.source.file
+  naming = entry.naming else return "unnamed/{file}"
+  key = "{naming.key.zero_pad(3)}-{keys.name(naming.key)}"
+  if entry.is_chosen { "{key}{extension(file)}" } else { "retakes/{key}/{file}" }
+}

@@ -1,0 +1,26 @@
+import ./sample_plans { at, plan_of }
+
+test "a take has a number, and isn't hidden" {
+  expect is_take(each("1", "001.raw", "ZOOM0007.WAV", "take.007", "prise n°3.s16"))
+  expect not is_take(each("notes.txt", "talk.mp3", "._001.raw", ""))
+}
+
+test "takes are ordered by their numbers" {
+  ordered: List<Text> = [
+    "0.raw", "2.raw", "2b.raw", "retake-3.raw", "009.raw", "10.raw", "10_2.raw", "10_11.raw",
+    "99999999999999999999999.raw",
+  ]
+  expect in_recorded_order(ordered.reversed()) == ordered
+}
+
+test "chosen takes, retakes and unnamed takes each have their place" {
+  expect plan_of("C4..C#4", [at(0), :silent, at(100), at(100)]).entries.map(filed_as)
+    == ["060-C4.raw", "unnamed/2.raw", "retakes/061-C#4/3.raw", "061-C#4.raw"]
+}
+
+type Semitone = Int where 0 <= it <= 14
+
+test "no two takes are filed under one name" (semitones: List<Semitone?>) {
+  hearings = semitones.map(semitone => if semitone is some(n) { at(100 * n) } else { :silent })
+  expect Set.of(plan_of("C4..E4", hearings).entries.map(filed_as)).size == semitones.size
+}
