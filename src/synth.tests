@@ -41,3 +41,13 @@ pub fn noise(level: F64, seconds: F64 = 1.0, seed: Int = 1) -> List<F64> {
 }
 
 pub fn mixed(a: [F64], b: [F64]) -> List<F64> { List.filled_by(a.size, i => a[i] + b[i]) }
+
+// A file of raw samples in s16le.
+pub fn raw(samples: [F64]) -> List<u8> {
+  var file = List<u8>()
+  for value in samples {
+    file.put_le16(u16.wrap((value * 32767.0).round().to_int_clamped(-32768, 32767)))
+  }
+
+  file
+}
