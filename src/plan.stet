@@ -100,4 +100,4 @@ pub fn Plan.missing(self) -> List<Key> {
   @row.walk.keys.filter(key => not @entries.any(entry => entry.is_of(key))).sorted()
 }
 
-fn Entry.is_of(self, key: Key) -> Bool { @naming is some(naming) and naming.key == key }
+pub fn Entry.is_of(self, key: Key) -> Bool { @naming is some(naming) and naming.key == key }
