@@ -1,15 +1,25 @@
 // Reads the folder of takes that the voicer brought home.
 import cores
 import io
+import xxh
 import ./audio
 import ./file_names
 import ./hearing { Hearing }
 import ./plan { Take }
 
-// `left_out` names what's in the folder but isn't a take.
-pub data Inbox { takes: List<Take>, left_out: List<Text> }
+pub type Inbox {
+  pub readonly takes: List<Take>,
+  pub readonly left_out: List<Text>,  // What's in the folder but isn't a take.
+  pub readonly raw_format: audio.Format?,
+  folder: Path,
+  checksums: Map<Text, u64>,
+}
 
-pub type Problem = no_takes | needs_rate(file: Text) | no_such_take(file: Text)
+pub type Problem =
+  | no_takes
+  | needs_rate(file: Text)
+  | no_such_take(file: Text)
+  | changed(file: Text)
 
 pub fn read(folder: Path, raw: audio.Format?, rejected: [Text]) -> Inbox {
   var found = List<Text>(), left_out = List<Text>()
@@ -28,16 +38,27 @@ pub fn read(folder: Path, raw: audio.Format?, rejected: [Text]) -> Inbox {
   }
 
   files = file_names.in_recorded_order(found)
-  hearings = hearing.without_background(
-    cores.map(files, file => hear(file, io.read("{folder}/{file}"), raw))
-  )
+  measured = cores.map(files, file => {
+    contents = io.read("{folder}/{file}")
+    (hear(file, contents, raw), xxh.xxh64(contents))
+  })
+
+  hearings = hearing.without_background(measured.map(pair => pair.0))
   takes = List.filled_by(files.size, i => Take {
     file: files[i],
     hearing: hearings[i],
     is_rejected: rejected.has(files[i]),
   })
 
-  Inbox { takes, left_out }
+  checksums = Map.of_pairs(List.filled_by(files.size, i => (copy files[i], measured[i].1)))
+  Inbox { takes, left_out, raw_format: raw, folder, checksums }
+}
+
+// Returns the bytes that were measured. They may have changed if they were still being copied here.
+pub fn Inbox.read_again(self, file: Str) -> List<u8> {
+  contents = io.read("{@folder}/{file}")
+  if @checksums.get(file) != xxh.xxh64(contents) { fail Problem.changed(file) }
+  contents
 }
 
 fn is_folder(path: Path) -> Bool { io.stat(path) is some(stat) and stat.kind is :folder }

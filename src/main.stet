@@ -1,9 +1,11 @@
 // The command line. It exits with 1 if the work can't be done, and with 2 for a mistaken command.
 import cli
+import error
 import io
 import system
+import ./archive { Label }
 import ./audio
-import ./inbox
+import ./inbox { Inbox }
 import ./keys { Walk }
 import ./plan { Plan, Row }
 import ./preview
@@ -11,7 +13,8 @@ import ./tuning { ConcertPitch, Feet, Temperament, Tuning }
 
 // Names numbered recordings of organ pipes by their pitch, and files them by rank and key.
 type Command =
-  | preview(takes: cli.File, Recorded)  // show names, tuning errors and missing pipes
+  | preview(takes: cli.File, Recorded)            // show names, tuning errors and missing pipes
+  | file(takes: cli.File, Recorded, Destination)  // show the same, and copy the takes to an archive
 
 // What was recorded, and how.
 data Recorded {
@@ -26,7 +29,19 @@ data Recorded {
   reject: List<Text>,                 // keep this take, but give it no name
 }
 
+data Destination {
+  into: cli.File,  // the archive's folder
+  rank: Label,     // the rank's name, as in "Principal 8"
+  session: Label,  // the session's name, as in before or after
+}
+
 Command is cli.Cli
+
+Destination is cli.Cli {
+  into as "--into ARCHIVE"
+  rank as "--rank NAME"
+  session as "--session NAME"
+}
 
 Recorded is cli.Cli {
   walk as "--walk KEYS"
@@ -44,7 +59,7 @@ fn Recorded.row(self) -> Row {
   Row { walk: @walk, tuning: Tuning { a4_hz: @a4, temperament: @temperament, feet: @feet } }
 }
 
-fn show_plan(takes: Path, recorded: Recorded) -> Plan {
+fn show_plan(takes: Path, recorded: Recorded) -> (Inbox, Plan) {
   found = inbox.read(takes, recorded.raw_format(), recorded.reject)
   for name in found.left_out {
     Log.line("pipes: left out {name}, which isn't a numbered file")
@@ -52,12 +67,17 @@ fn show_plan(takes: Path, recorded: Recorded) -> Plan {
 
   planned = Plan(found.takes, recorded.row())
   io.write_stdout(preview.text(planned))
-  planned
+  (found, planned)
 }
 
 fn run(command: Command) {
   match command {
     :preview(takes, recorded) => _ = show_plan(takes.path(), recorded)
+    :file(takes, recorded, to) => {
+      (found, planned) = show_plan(takes.path(), recorded)
+      archive.file(to.into.path(), to.rank, to.session, found, planned)
+      io.write_stdout("Filed in {to.into}/{to.rank}/{to.session}\n")
+    }
   }
 }
 
@@ -69,6 +89,11 @@ fn main() -> u8 {
       inbox.Problem(:needs_rate(file)) =>
         io.report(2, "pipes: {file} isn't a WAV file, so give its --rate")
       inbox.Problem(:no_such_take(file)) => io.report(2, "pipes: there's no take {file} to reject")
+      inbox.Problem(:changed(file)) =>
+        io.report(1, "pipes: nothing was filed, since {file} has changed")
+      archive.Problem(:already_filed(name)) =>
+        io.report(1, "pipes: this rank already has a session {name}")
+      error.Error(failure) => io.report(1, "pipes: couldn't file the session: {failure.detail()}")
       io.Error(failure) => io.report(1, "pipes: {failure}")
     }
   }

@@ -1,5 +1,7 @@
 // These tests run the real main on a simulated machine.
-import server/scenarios { CommandResult, run_command, write_file }
+import server/scenarios {
+  CommandResult, check_all_or_nothing, check_concurrent, read_file_bytes, run_command, write_file,
+}
 import ./synth
 
 // A pipe this many cents above A3.
@@ -88,4 +90,58 @@ test "a preview that can't be made says why" with scenarios {
       expect run_command("preview in --rate 8000 {mistake}").exit_code == 2
     }
   })
+}
+
+fn filing(session: Str, options: Str = row) -> Text {
+  "file in {options} --into organ --rank Flute --session {session}"
+}
+
+test "every take is filed byte for byte, and the originals stay" with scenarios {
+  with_takes(() => {
+    places = [
+      ("8.raw", "retakes/057-A3/8.raw"),
+      ("9.raw", "057-A3.raw"),
+      ("10.raw", "058-A#3.raw"),
+      ("11.raw", "unnamed/11.raw"),
+      ("12.raw", "060-C4.raw"),
+    ]
+    originals = places.map(place => read_file_bytes("in/{place.0}") else panic("it's there"))
+    expect run_command(filing("before"))
+      == CommandResult { stdout: "{previewed}Filed in organ/Flute/before\n" }
+    for i, (original, filed) in places {
+      expect read_file_bytes("organ/Flute/before/{filed}") == originals[i]
+      expect read_file_bytes("in/{original}") == originals[i]
+    }
+  })
+}
+
+test "a session is never filed over another" with scenarios {
+  with_takes(() => {
+    expect run_command(filing("before")).exit_code == 0
+    write_file("in/13.raw", pipe(300))
+    again = run_command(filing("before"))
+    expect again.exit_code == 1
+      and again.stderr == "pipes: this rank already has a session before\n"
+    expect read_file_bytes("organ/Flute/before/060-C4.raw") == pipe(296)
+  })
+}
+
+test "a session's name can't lead out of its rank" with scenarios {
+  with_takes(() => {
+    expect run_command(filing(each("..", "../x", "a/b", ".hidden"))).exit_code == 2
+  })
+}
+
+// Two small takes, since the tests that use them run the command many times.
+fn with_few_takes(scene: fn()) {
+  scenarios.run(main, autostart: false, files: [("in/1.raw", pipe(0)), ("in/2.raw", "")], scene)
+}
+
+test "whatever fails, a session is filed whole or not at all" with scenarios {
+  with_few_takes(() => check_all_or_nothing(filing("before")))
+}
+
+test "two filings at once act as if one ran after the other" with scenarios {
+  second = filing(each("before", "after"), "{row} --reject 1.raw")
+  with_few_takes(() => check_concurrent(filing("before"), second, busy: ["busy"]))
 }
