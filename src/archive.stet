@@ -2,6 +2,7 @@
 import error
 import file_trees
 import io
+import json
 import system
 import ./file_names
 import ./inbox { Inbox }
@@ -18,7 +19,10 @@ fn is_label(text: Str) -> Bool {
     and text.bytes.all(byte => byte >= ' ' and byte is not '/' | '\\' | 0x7f)
 }
 
-pub type Problem = already_filed(session: Text)
+pub type Problem =
+  | already_filed(session: Text)
+  | not_filed(rank: Text, session: Text)
+  | damaged(session: Text, why: Text)
 
 const record_file = "session.json"
 
@@ -43,4 +47,14 @@ pub fn file(archive: Path, rank: Label, name: Label, found: Inbox, planned: Plan
   }) catch error.Error { code: "exists", .. } {
     fail Problem.already_filed(name)
   }
+}
+
+pub fn load(archive: Path, rank: Label, name: Label) -> Session {
+  record = io.read(
+    "{archive}/{rank}/{name}/{record_file}"
+  ) catch io.Error { reason: :missing, .. } {
+    fail Problem.not_filed(rank, name)
+  }
+
+  json.decode<Session>(record) catch e { fail Problem.damaged(name, "{e}") }
 }

@@ -5,6 +5,7 @@ import io
 import system
 import ./archive { Label }
 import ./audio
+import ./comparison
 import ./inbox { Inbox }
 import ./keys { Walk }
 import ./plan { Plan, Row }
@@ -15,6 +16,8 @@ import ./tuning { ConcertPitch, Feet, Temperament, Tuning }
 type Command =
   | preview(takes: cli.File, Recorded)            // show names, tuning errors and missing pipes
   | file(takes: cli.File, Recorded, Destination)  // show the same, and copy the takes to an archive
+  // show two filed sessions of a rank side by side
+  | compare(archive: cli.File, rank: Label, before: Label, after: Label)
 
 // What was recorded, and how.
 data Recorded {
@@ -78,6 +81,11 @@ fn run(command: Command) {
       archive.file(to.into.path(), to.rank, to.session, found, planned)
       io.write_stdout("Filed in {to.into}/{to.rank}/{to.session}\n")
     }
+    :compare(folder, rank, before, after) => {
+      (was, now) =
+        (archive.load(folder.path(), rank, before), archive.load(folder.path(), rank, after))
+      io.write_stdout(comparison.text(before, was, after, now))
+    }
   }
 }
 
@@ -93,6 +101,12 @@ fn main() -> u8 {
         io.report(1, "pipes: nothing was filed, since {file} has changed")
       archive.Problem(:already_filed(name)) =>
         io.report(1, "pipes: this rank already has a session {name}")
+      archive.Problem(:not_filed(rank, name)) =>
+        io.report(1, "pipes: no session {name} is filed for the rank {rank}")
+      archive.Problem(:damaged(name, why)) => io.report(
+        1,
+        "pipes: the record of the session {name} is damaged: {system.unquoted_line(why)}",
+      )
       error.Error(failure) => io.report(1, "pipes: couldn't file the session: {failure.detail()}")
       io.Error(failure) => io.report(1, "pipes: {failure}")
     }

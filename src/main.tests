@@ -141,7 +141,42 @@ test "whatever fails, a session is filed whole or not at all" with scenarios {
   with_few_takes(() => check_all_or_nothing(filing("before")))
 }
 
-test "two filings at once act as if one ran after the other" with scenarios {
-  second = filing(each("before", "after"), "{row} --reject 1.raw")
+test "two commands at once act as if one ran after the other" with scenarios {
+  second: Text = each(
+    filing("before", "{row} --reject 1.raw"),
+    filing("after"),
+    "compare organ Flute before before",
+  )
   with_few_takes(() => check_concurrent(filing("before"), second, busy: ["busy"]))
+}
+
+test "two filed sessions are compared" with scenarios {
+  with_takes(() => {
+    expect run_command(filing("before", "{row} --reject 9.raw")).exit_code == 0
+    expect run_command(filing("after", "{row} --a4 441")).exit_code == 0
+    expect run_command("compare organ Flute before after") == CommandResult {
+      stdout: """
+        Key   before    after  Change  Level dB
+        A3     -20.0     -1.9   +22.0       0.0
+        A#3     +5.0     +1.1     0.0       0.0
+        B3   missing  missing
+        C4      -4.0     -7.9     0.0       0.0
+
+        Mean error of the 3 pipes in both: 9.7 cents, then 3.6
+        The tunings differ, and each error is from its own: 8' equal at 440 Hz, then 8' equal at 441 Hz.
+
+        """,
+    }
+  })
+}
+
+test "a session that's absent or damaged isn't compared" with scenarios {
+  with_few_takes(() => {
+    expect run_command("compare organ Flute a b")
+      == refused(1, "no session a is filed for the rank Flute")
+    write_file("organ/Flute/a/session.json", "[]")
+    result = run_command("compare organ Flute a a")
+    expect result.exit_code == 1
+      and result.stderr.starts_with("pipes: the record of the session a is damaged: ")
+  })
 }

@@ -55,3 +55,5 @@ fn chosen_reading(entries: [Entry], key: Key) -> Reading? {
 }
 
 pub fn Session.encode(self) -> Text { json.pretty(json.encode(self)) + "\n" }
+
+pub fn Session.pipe(self, key: Key) -> Pipe? { @pipes.first_where(pipe => pipe.key == key) }
