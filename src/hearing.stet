@@ -20,15 +20,18 @@ pub table Flaw    | text: Str {
 // Levels are in decibels from full scale, and are measured in blocks of 50 ms.
 const blocks_per_second = 20
 const min_blocks = 6
+const max_dip_blocks = 3
 const silence_db = -70.0
 
 // A sound lasts while it's within this much of the loudest level that the recording holds.
 const release_db = 9.0
 
 const max_pitch_spread_cents = 15.0
-const max_level_spread_db = 8.0
 const min_harmonic_share = 0.2
 const min_purity = 0.75
+
+// This is generous, since a steady treble swells and sinks as it meets its own echoes.
+const max_level_spread_db = 15.0
 
 // A recording may have several sounds, such as a spoken word and then the pipe. The longest steady
 // one is the take, unless another steady one disagrees with it.
@@ -43,11 +46,10 @@ pub fn hear(recording: Recording) -> Hearing {
 
   var hearings = List<Hearing>()
   for (from, to) in long_runs(levels, held_db - release_db) {
-    // A pipe's speech and its release are out of tune, so they're left out.
-    attack = min((to - from) / 5, blocks_per_second / 2)
-    release = min((to - from).ceil_div(10), blocks_per_second / 2)
+    // A pipe's speech and its echo are out of tune, so they're left out.
+    edge = min((to - from) / 5, blocks_per_second / 2)
     hearings.push(
-      hear_sound(recording.samples[(from + attack) * block..(to - release) * block], recording.rate)
+      hear_sound(recording.samples[(from + edge) * block..(to - edge) * block], recording.rate)
     )
   }
 
@@ -94,16 +96,20 @@ fn loudest_held(levels: [F64]) -> F64 {
   loudest
 }
 
-// The start and end of each run of at least `min_blocks` loud blocks, longest first.
+// The start and end of each run of at least `min_blocks` loud blocks, longest first. A run goes on
+// through a short dip, or else each crest of a throbbing tone would pass for a steady one.
 fn long_runs(levels: [F64], loud_db: F64) -> List<(Int, Int)> {
-  var runs = List<(Int, Int)>(), from = 0
-  for at in 0..=levels.size {
-    if at < levels.size and levels[at] >= loud_db { continue }
-    if at - from >= min_blocks { runs.push((from, at)) }
-    from = at + 1
+  var runs = List<(Int, Int)>()
+  for at, level in levels {
+    if level < loud_db { continue }
+    if runs.last() is some((from, to)) and at - to <= max_dip_blocks {
+      runs[runs.size - 1] = (from, at + 1)
+    } else {
+      runs.push((at, at + 1))
+    }
   }
 
-  runs.sorted_by(run => run.0 - run.1)
+  runs.filter(((from, to)) => to - from >= min_blocks).sorted_by(((from, to)) => from - to)
 }
 
 // When a dead pipe is recorded, the blower's hum is left, and that has a steady pitch. So a tone is

@@ -80,6 +80,13 @@ test "the slight wander of a real pipe is steady" {
   )
 }
 
+test "a level may swing as it does in a church, but not so far that the tone drops out" {
+  swinging = varying(2.0, [1.0], _ => 1046.5, t => 1.0 + 0.6 * (tau * 2.5 * t).sin())
+  expect is_at(heard(swinging), 1046.5)
+  throbbing = varying(2.0, [1.0], _ => 1046.5, t => 1.0 + 0.95 * (tau * 2.5 * t).sin())
+  expect heard(throbbing) == :unsteady(:fades)
+}
+
 test "two pipes in one recording get no pitch" {
   (first, second) = (tone(440.0, principal), tone(each(415.3, 466.2, 622.3), principal))
   expect heard(first + second) is :unsteady(_)
