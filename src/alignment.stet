@@ -9,6 +9,7 @@ pub data Name { place: Size, slip: Slip, is_out_of_turn: Bool }
 // How far a pipe may be out of tune and still be named. Past 50 cents it's nearer to another note,
 // so it gets its own name only if the takes around it leave that place open.
 const reach = 70
+const max_drift = 60
 
 // Takes that are this close, one after the other, are most likely of one pipe.
 const same_pipe_cents = 30
@@ -42,7 +43,7 @@ pub data Alignment { names: List<Name?>, drift: Int }
 // `takes` has none for each recording without a steady pitch, and `pipes` has each place's pitch.
 pub fn align(takes: [Heard?], pipes: [Int]) -> Alignment {
   claim result.names.size == takes.size
-  claim -50 <= result.drift <= 50
+  claim -60 <= result.drift <= 60
   claim every i in 0..takes.size { may_be_named(takes[i], pipes, result.drift, result.names[i]) }
 
   drift = likeliest_drift(takes, pipes)
@@ -52,15 +53,34 @@ pub fn align(takes: [Heard?], pipes: [Int]) -> Alignment {
 // A warm or a cold church moves a whole rank by some 3 cents a degree. Unless that's allowed for,
 // a retake in a sharp rank is taken for a flat neighbor. Drift costs what one such pipe would.
 fn likeliest_drift(takes: [Heard?], pipes: [Int]) -> Int {
-  var best = 0, lowest_cost = Int.max_value()
-  for step in -10..=10 {
-    drift = 5 * step
-    options = takes.map(heard => fits(heard, pipes, drift, may_slip: true))
-    cost = cheapest_story(takes, options, pipes.size).cost + drift * drift
-    if cost < lowest_cost { (best, lowest_cost) = (drift, cost) }
+  // The pitches alone find the center, so that it can't be bent to bring a stray take within reach.
+  centers = List.filled_by(21, step => 5 * step - 50)
+  center =
+    centers.min_by(drift => scatter(takes, pipes, drift) + drift * drift) else panic("it has 21")
+
+  // Near a quarter tone, only the ends of the row can tell sharp from flat.
+  other = center - 100 * center.sign()
+  is_other =
+    other.abs() <= max_drift and cost_at(takes, pipes, other) < cost_at(takes, pipes, center)
+  if is_other { other } else { center }
+}
+
+// How far the takes are from their nearest pipes. One that's near none counts as a quarter tone.
+fn scatter(takes: [Heard?], pipes: [Int], drift: Int) -> Int {
+  var total = 0
+  for heard in takes {
+    tone = heard else continue
+    var nearest = 50
+    for pipe in pipes { nearest = min(nearest, (tone.cents - drift - pipe).abs()) }
+    total += nearest * nearest
   }
 
-  best
+  total
+}
+
+fn cost_at(takes: [Heard?], pipes: [Int], drift: Int) -> Int {
+  options = takes.map(heard => fits(heard, pipes, drift, may_slip: true))
+  cheapest_story(takes, options, pipes.size).cost + drift * drift
 }
 
 fn vouched_names(takes: [Heard?], pipes: [Int], drift: Int) -> List<Name?> {

@@ -101,6 +101,10 @@ test "the ends of a whole row show which way it has drifted by more than a quart
     == List.filled_by(37, place => place)
 }
 
+test "a short row isn't bent to take in a pipe beyond its end" {
+  expect named([81, 103, 206, 397], rising[..4]) == "1 1 2 -"
+}
+
 type Deed = skip | record | record_twice | record_nothing | fail_then_record | overblow
 type Error = Int where -20 <= it <= 20
 type Drift = Int where -25 <= it <= 25
