@@ -37,6 +37,9 @@ pub table Slip     | ratio: F64 | cents: Int | cost: Int {
 // Takes vouch for each other if no more than two pipes were skipped between them.
 const max_neighbor_distance = 3
 
+// A rank of 1 foot that was left at the usual 8 is this many semitones off.
+const max_transposition = 36
+
 // `drift` is how far the row as a whole was taken to be from its tuning.
 pub data Alignment { names: List<Name?>, drift: Int }
 
@@ -139,6 +142,26 @@ fn cheapest_names(takes: [Heard?], pipes: [Int], drift: Int, may_slip: [Bool]) -
     fit = options[i][move.fit]
     Name { place: fit.place, slip: fit.slip, is_out_of_turn: move.is_out_of_turn }
   })
+}
+
+// If the row was described wrongly, as with the wrong concert pitch or length, nearly every take
+// still finds a name, but another pipe's. What shows it is that more pipes would be found if the
+// row were some semitones higher or lower. Returns how many.
+pub fn better_transposition(takes: [Heard?], pipes: [Int], aligned: Alignment) -> Int? {
+  found = Set.of(aligned.names.filter_map(name => name?.place)).size
+  var best: Int? = none, most = found
+  for distance in 1..=max_transposition {
+    for semitones in [distance, -distance] {
+      names = vouched_names(takes, pipes, aligned.drift + 100 * semitones)
+      places = Set.of(names.filter_map(name => name?.place))
+
+      // A stray take or two may fit by chance, so a small gain counts only if it spans the walk.
+      is_clear = places.size >= found + 3 or (places.has(0) and places.has(pipes.size - 1))
+      if is_clear and places.size > most { (best, most) = (semitones, places.size) }
+    }
+  }
+
+  best
 }
 
 // A pipe that a take could be, going by its sound alone.

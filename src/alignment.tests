@@ -105,6 +105,23 @@ test "a short row isn't bent to take in a pipe beyond its end" {
   expect named([81, 103, 206, 397], rising[..4]) == "1 1 2 -"
 }
 
+fn transposition(cents: [Int]) -> Int? {
+  takes = cents.map(heard)
+  better_transposition(takes, rising, align(takes, rising))
+}
+
+test "a row that sounds higher or lower than it was said to is noticed" {
+  semitones = each(-12, -2, -1, 1, 12, 19, 24)
+  expect transposition(rising.map(pipe => pipe + 100 * semitones)) == semitones
+}
+
+test "gaps, slips and a stray take aren't taken for a wrong row" {
+  expect transposition([]) is none
+  expect transposition(rising[1..]) is none
+  expect transposition([1000, 1100, 1200, 3800]) is none
+  expect transposition(rising.map(pipe => if pipe < 1500 { pipe + 1200 } else { pipe })) is none
+}
+
 type Deed = skip | record | record_twice | record_nothing | fail_then_record | overblow
 type Error = Int where -20 <= it <= 20
 type Drift = Int where -25 <= it <= 25
@@ -149,7 +166,9 @@ test "every take of a generated session is named for its own pipe" (
     }
   }
 
-  names = align(takes, pipes).names
+  aligned = align(takes, pipes)
+  expect better_transposition(takes, pipes, aligned) is none
+  names = aligned.names
   expect List.filled_by(names.size, i => names[i]?.place else -1)
     == truth.map(place => place else -1)
 }

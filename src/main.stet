@@ -36,6 +36,7 @@ data Destination {
   into: cli.File,  // the archive's folder
   rank: Label,     // the rank's name, as in "Principal 8"
   session: Label,  // the session's name, as in before or after
+  anyway: Bool,    // file the takes even if their names are in doubt
 }
 
 Command is cli.Cli
@@ -73,11 +74,14 @@ fn show_plan(takes: Path, recorded: Recorded) -> (Inbox, Plan) {
   (found, planned)
 }
 
+data InDoubt {}
+
 fn run(command: Command) {
   match command {
     :preview(takes, recorded) => _ = show_plan(takes.path(), recorded)
     :file(takes, recorded, to) => {
       (found, planned) = show_plan(takes.path(), recorded)
+      if planned.better_transposition is not none and not to.anyway { fail InDoubt {} }
       archive.file(to.into.path(), to.rank, to.session, found, planned)
       io.write_stdout("Filed in {to.into}/{to.rank}/{to.session}\n")
     }
@@ -107,6 +111,7 @@ fn main() -> u8 {
         1,
         "pipes: the record of the session {name} is damaged: {system.unquoted_line(why)}",
       )
+      InDoubt(_) => io.report(1, "pipes: nothing was filed. If the names are right, add --anyway")
       error.Error(failure) => io.report(1, "pipes: couldn't file the session: {failure.detail()}")
       io.Error(failure) => io.report(1, "pipes: {failure}")
     }

@@ -126,6 +126,16 @@ test "a session is never filed over another" with scenarios {
   })
 }
 
+test "names that are in doubt are filed only on request" with scenarios {
+  with_takes(() => {
+    command = filing("before", "{row} --a4 415")
+    result = run_command(command)
+    expect result.exit_code == 1 and result.stdout.contains("a row that's 1 semitone higher")
+    expect read_file_bytes("organ/Flute/before/session.json") is none
+    expect run_command("{command} --anyway").exit_code == 0
+  })
+}
+
 test "a session's name can't lead out of its rank" with scenarios {
   with_takes(() => {
     expect run_command(filing(each("..", "../x", "a/b", ".hidden"))).exit_code == 2

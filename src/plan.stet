@@ -14,7 +14,13 @@ pub data Naming { key: Key, hz: F64, cents: F64, level_db: F64, slip: Slip, is_o
 
 pub data Entry { source: Take, naming: Naming?, is_chosen: Bool }
 
-pub type Plan { pub readonly row: Row, pub readonly entries: List<Entry>, pub readonly drift: Int }
+pub type Plan {
+  pub readonly row: Row,
+  pub readonly entries: List<Entry>,
+  pub readonly drift: Int,
+  // In semitones. If there is one, the names are in doubt.
+  pub readonly better_transposition: Int?,
+}
   // Only a steady take has a name, and only a named take is chosen.
   claim every entry in @entries {
     if entry.naming is not none {
@@ -45,7 +51,8 @@ pub fn Plan.new(takes: [Take], row: Row) -> Plan {
   claim result.entries.size == takes.size
   claim every i in 0..takes.size { identical(result.entries[i].source, takes[i]) }
 
-  aligned = alignment.align(takes.map(Take.heard), row.pipe_cents())
+  (heard, pipes) = (takes.map(Take.heard), row.pipe_cents())
+  aligned = alignment.align(heard, pipes)
   namings = List.filled_by(takes.size, i => naming_of(takes[i], aligned.names[i], row))
   entries = List.filled_by(takes.size, i => Entry {
     source: takes[i],
@@ -53,7 +60,8 @@ pub fn Plan.new(takes: [Take], row: Row) -> Plan {
     is_chosen: namings[i] is some(naming) and choice_for(naming.key, namings) == i,
   })
 
-  Plan { row, entries, drift: aligned.drift }
+  better_transposition = alignment.better_transposition(heard, pipes, aligned)
+  Plan { row, entries, drift: aligned.drift, better_transposition }
 }
 
 fn Take.heard(self) -> Heard? {
