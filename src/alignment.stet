@@ -87,6 +87,9 @@ fn cost_at(takes: [Heard?], pipes: [Int], drift: Int) -> Int {
 }
 
 fn vouched_names(takes: [Heard?], pipes: [Int], drift: Int) -> List<Name?> {
+  claim result.size == takes.size
+  claim every i in 0..takes.size { may_be_named(takes[i], pipes, drift, result[i]) }
+
   // A slip that no neighbor vouches for is ruled out, and then the story is told again.
   var may_slip = List.filled(takes.size, true)
   loop {
@@ -100,9 +103,13 @@ fn vouched_names(takes: [Heard?], pipes: [Int], drift: Int) -> List<Name?> {
 // Only a take with a pitch has a name, and then it's that of a pipe which it sounds like.
 pub spec fn may_be_named(heard: Heard?, pipes: [Int], drift: Int, name: Name?) -> Bool {
   named = name else return true
+  could_be(heard, pipes, drift, named.place, named.slip)
+}
+
+spec fn could_be(heard: Heard?, pipes: [Int], drift: Int, place: Size, slip: Slip) -> Bool {
   heard is some(tone)
-    and named.place < pipes.size
-    and sounds_like(tone.cents - drift - pipes[named.place], named.slip)
+    and place < pipes.size
+    and sounds_like(tone.cents - drift - pipes[place], slip)
 }
 
 spec fn sounds_like(cents_above: Int, slip: Slip) -> Bool {
@@ -135,6 +142,9 @@ fn unvouched_slips(names: [Name?]) -> List<Int> {
 }
 
 fn cheapest_names(takes: [Heard?], pipes: [Int], drift: Int, may_slip: [Bool]) -> List<Name?> {
+  claim result.size == takes.size
+  claim every i in 0..takes.size { may_be_named(takes[i], pipes, drift, result[i]) }
+
   options = List.filled_by(takes.size, i => fits(takes[i], pipes, drift, may_slip[i]))
   moves = cheapest_story(takes, options, pipes.size).moves
   List.filled_by(takes.size, i => {
@@ -168,6 +178,8 @@ pub fn better_transposition(takes: [Heard?], pipes: [Int], aligned: Alignment) -
 data Fit { place: Size, slip: Slip, cost: Int }
 
 fn fits(heard: Heard?, pipes: [Int], drift: Int, may_slip: Bool) -> List<Fit> {
+  claim every fit in result { could_be(heard, pipes, drift, fit.place, fit.slip) }
+
   tone = heard else return []
   var found = List<Fit>()
   for slip in Slip.all {

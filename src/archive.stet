@@ -28,16 +28,25 @@ const record_file = "session.json"
 
 // Copies every take into a new session's folder, which appears whole or not at all.
 pub fn file(archive: Path, rank: Label, name: Label, found: Inbox, planned: Plan) {
+  // It only adds folders, and never replaces one.
+  claim never uses files except [
+    files.read,
+    io.make_folders,
+    file_trees.save_tree_with,
+    file_trees.TreeWriter.add_file,
+  ]
+  claim before file_trees.save_tree_with(_, options, _) { not options.replace_target }
+
   // If an earlier run made these but failed to sync them, each call syncs only its deepest folder.
   io.make_folders(archive)
   io.make_folders("{archive}/{rank}")
-  options = system.TreeOptions {
+  tree_options = system.TreeOptions {
     max_total_bytes: system.no_limit,
     mode: 0o666,
     allow_control_chars: true,
   }
 
-  file_trees.save_tree_with("{archive}/{rank}/{name}", options, (edit tree) => {
+  file_trees.save_tree_with("{archive}/{rank}/{name}", tree_options, (edit tree) => {
     for entry in planned.entries {
       contents = found.read_again(entry.source.file)
       tree.add_file(file_names.filed_as(entry), add => add(contents))

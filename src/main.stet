@@ -77,6 +77,10 @@ fn show_plan(takes: Path, recorded: Recorded) -> (Inbox, Plan) {
 data InDoubt {}
 
 fn run(command: Command) {
+  // Only the file command changes anything on the disk.
+  claim never uses files except [files.read, archive.file]
+  claim if command is not :file(_, _, _) { archive.file never called }
+
   match command {
     :preview(takes, recorded) => _ = show_plan(takes.path(), recorded)
     :file(takes, recorded, to) => {
