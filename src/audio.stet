@@ -52,8 +52,9 @@ fn decode_wav(file: [u8]) -> Recording {
 
   var format: Format? = none, at = 12
   while file.le32(at + 4) is some(size) {
-    // A recorder that was cut off leaves a size that runs past the end of the file.
-    body = file[at + 8..].first_items(size)
+    // A recorder that was cut off leaves the samples' size at 0, or past the end of the file.
+    rest = file[at + 8..]
+    body = if size == 0 { rest } else { rest.first_items(size) }
     if file[at..].starts_with("fmt ") { format = wav_format(body) }
     if file[at..].starts_with("data") {
       return loudest_channel(body, format else fail Unreadable.damaged_wav)

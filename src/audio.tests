@@ -54,6 +54,7 @@ test "an extensible WAV is read" {
 test "a WAV that was cut off is read as far as it goes" {
   file = wav(mono_16_bits, "0040 00c0 0040")
   expect decode(file[..file.size - 1], none).samples == [0.5, -0.5]
+  expect decode(wav(mono_16_bits, "") + hex("0040 00c0"), none).samples == [0.5, -0.5]
 }
 
 test "what can't be read says why" {
