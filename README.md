@@ -13,7 +13,7 @@ of one row in a folder. They may be WAV, or raw samples whose `--rate` you give.
     pipes preview monday --walk C2..F2 --rate 48000
 
     Take   Key     Hz  Cents  Filed as              Remarks
-    1.raw  C2   64.65  -20.0  retakes/036-C2/1.raw
+    1.raw  C2   64.66  -20.0  retakes/036-C2/1.raw
     2.raw  C2   65.48   +2.0  036-C2.raw
     3.raw  C#2  69.50   +5.0  037-C#2.raw           heard an octave high
     4.raw  -        -      -  unnamed/4.raw         silent
