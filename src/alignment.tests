@@ -172,3 +172,56 @@ test "every take of a generated session is named for its own pipe" (
   expect List.filled_by(names.size, i => names[i]?.place else -1)
     == truth.map(place => place else -1)
 }
+
+type Overtone = Slip where it.cents > 0
+type Tries = Int where 1 <= it <= 12
+type Mishap = overblew(Overtone, Tries) | no_pitch
+type Mishaps = List<Mishap> where it.size <= 3
+
+fn Mishap.pitches(self, pipe: Int) -> List<Int?> {
+  match self {
+    :overblew(overtone, tries) => List.filled(tries, some(pipe + overtone.cents))
+    :no_pitch => [none]
+  }
+}
+
+// A few pipes from each octave, so that little lies between a pipe and its overtones.
+const leaping: List<Int> = [3600, 3100, 2400, 2300, 1300, 1200, 1100, 100, 0]
+
+// Every pipe gets one good take, and each in its turn has the mishaps on either side of that.
+test "a pipe that overblows, however often, displaces no other pipe's take" (
+  before: Mishaps,
+  after: Mishaps,
+  error: Error,
+) {
+  for pipes in Layout.all.map(Layout.pipes) + [leaping, leaping.reversed()] {
+    for culprit in 0..pipes.size by pipes.size.ceil_div(9) {
+      (early, late) = (
+        before.flat_map(mishap => mishap.pitches(pipes[culprit] + error)),
+        after.flat_map(mishap => mishap.pitches(pipes[culprit] + error)),
+      )
+      good = pipes.map(pipe => some(pipe))
+      pitches = good[..culprit] + early + [good[culprit]] + late + good[culprit + 1..]
+      takes = pitches.map(pitch => pitch.map(cents => Heard { cents, may_be_octave_up: false }))
+      names = align(takes, pipes).names
+
+      // The take that's chosen for a pipe is the last that was heard at its own pitch.
+      for place in 0..pipes.size {
+        own = place
+          + (if place >= culprit { early.size } else { 0 })
+          + (if place > culprit { late.size } else { 0 })
+        expect names.find_last_where(name => {
+          name is some(named) and named.place == place and named.slip is :exact
+        }) == own
+      }
+
+      // What sounds like an earlier pipe is a retake of the one that overblew.
+      for i in culprit..=culprit + early.size + late.size {
+        cents = pitches[i] else continue
+        if pipes[..culprit].any(pipe => (cents - pipe).abs() <= 50) {
+          expect names[i] is some(named) and named.place == culprit and not named.is_out_of_turn
+        }
+      }
+    }
+  }
+}
