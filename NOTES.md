@@ -1,6 +1,9 @@
 # Notes
 
 ## Open questions
+- **Can a retake that's in turn be the next pipe's overtone?** In A4, A4, D3, the second take may be
+  a retake of A4 or D3 overblowing, and the sound can't tell. It isn't out of turn, so it's taken to
+  be A4's retake, and is chosen. If D3 did overblow, that breaks rule 8 until the take is rejected.
 - **What are "raw samples"?** Taken to be headerless PCM, whose rate the voicer has to give, since a
   guessed rate would shift every name. WAV files are read too.
 - **Does filing move the takes, or copy them?** It copies, so the originals are never at risk.
@@ -17,6 +20,7 @@
 5. A take is never named for a key that it doesn't sound like, overtones aside.
 6. Looking at a preview changes nothing.
 7. A session is filed whole or not at all, and never over one that I filed earlier.
+8. An overblown take, next to a good take of the same pipe, never displaces another key's chosen take.
 
 ## Other rules
 - A take is a file with a number in its name, and takes are ordered by those numbers. Other files
@@ -31,9 +35,13 @@
   15 dB, or it's mostly noise or has two pitches. So turn the tremulant off.
 - An octave or twelfth is corrected only in a run of takes, at most two skipped pipes apart, of which
   one was heard at its own pitch. A take is moved up an octave only if its even harmonics are strong.
-- A take of an earlier pipe in the walk is named "out of turn", and counts as a retake. But one that's
-  exactly an octave from the pipe just recorded, or from one just skipped, may be read as that pipe's
-  slip. A take of a pipe far ahead, after which the walk resumes, gets no name.
+- A take of an earlier pipe in the walk is named "out of turn", and counts as a retake. But if it's
+  within 70 cents of the octave, twelfth or two octaves of the pipe recorded just before or after it,
+  it's that pipe's overtone, and the later one's if both fit. That holds for several in a row. Takes
+  without a pitch in between don't count, and nor do rejected ones.
+- The furthest pipe reached counts as an earlier one too, once I've gone back from it by two or more.
+- A late retake that's an octave below the pipe just recorded, or an overtone of one just skipped, may
+  be read as that pipe's slip. A take of a pipe far ahead, after which the walk resumes, gets no name.
 - Tuning errors are from the given tuning, and include any drift of the whole rank. A pipe that's
   over 35 cents from its rank is marked, since its name is less sure.
 - Mutations are pure to their key's pitch, and a temperament's offsets are counted from A.

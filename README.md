@@ -42,6 +42,14 @@ and compare each pipe's tuning and loudness.
 
 It exits with 1 if it couldn't do the work, and with 2 for a mistake in the command.
 
+## What the sound can't tell
+
+- A take that could be an earlier pipe out of turn, or the octave, twelfth or two octaves of the pipe
+  recorded just before or after it, is read as that pipe's overtone. So **a real late retake at one of
+  those intervals from its neighbor is read as the neighbor's.** Record some other pipe on each side.
+- An overblown take that comes straight after the pipe that it sounds like is read as a retake of that
+  pipe, as when you go from A4 to D3 and D3 gives its twelfth. Use `--reject` on it.
+
 ## What's proved, and what's tested
 
 Proved, for all inputs:

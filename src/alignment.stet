@@ -25,7 +25,8 @@ const unnamed_cost = 18 * unit
 
 // How the pitch that was heard may differ from the pipe's own: its fundamental was too weak to
 // hear, or it overblew, or something sounded beneath it. Each costs more than a retake, so that a
-// slip is never supposed just to fill a gap, and less than going back for a pipe.
+// slip is never supposed just to fill a gap, and less than going back for a pipe. A slip and a
+// retake together may cost more than going back, which `with_overtones` puts right.
 pub table Slip     | ratio: F64 | cents: Int | cost: Int {
   exact            | 1.0        | 0          | 0
   octave_high      | 2.0        | 1200       | 7 * unit
@@ -58,14 +59,25 @@ pub fn align(takes: [Heard?], pipes: [Int]) -> Alignment {
 fn likeliest_drift(takes: [Heard?], pipes: [Int]) -> Int {
   // The pitches alone find the center, so that it can't be bent to bring a stray take within reach.
   centers = List.filled_by(21, step => 5 * step - 50)
+  voters = without_stray_runs(takes, pipes)
   center =
-    centers.min_by(drift => scatter(takes, pipes, drift) + drift * drift) else panic("it has 21")
+    centers.min_by(drift => scatter(voters, pipes, drift) + drift * drift) else panic("it has 21")
 
   // Near a quarter tone, only the ends of the row can tell sharp from flat.
   other = center - 100 * center.sign()
   is_other =
     other.abs() <= max_drift and cost_at(takes, pipes, other) < cost_at(takes, pipes, center)
   if is_other { other } else { center }
+}
+
+// A long run of overblown takes that's near no pipe could outvote the rest, so it counts as one.
+fn without_stray_runs(takes: [Heard?], pipes: [Int]) -> List<Heard?> {
+  overblows_again = repeated_overblows(takes)
+  List.filled_by(takes.size, i => {
+    tone = try takes[i]
+    is_stray = pipes.all(pipe => (tone.cents - pipe).abs() > 50)
+    if overblows_again[i] and is_stray { none } else { tone }
+  })
 }
 
 // How far the takes are from their nearest pipes. One that's near none counts as a quarter tone.
@@ -95,9 +107,80 @@ fn vouched_names(takes: [Heard?], pipes: [Int], drift: Int) -> List<Name?> {
   loop {
     names = cheapest_names(takes, pipes, drift, may_slip)
     unvouched = unvouched_slips(names)
-    if unvouched.is_empty() { return names }
+    if unvouched.is_empty() { return with_overtones(names, takes, pipes, drift) }
     for i in unvouched { may_slip[i] = false }
   }
+}
+
+// The sound can't tell going back for a pipe from an overtone of the pipe that was recorded just
+// before or after. It's taken to be the overtone, since that displaces no other pipe's take.
+fn with_overtones(names: [Name?], takes: [Heard?], pipes: [Int], drift: Int) -> List<Name?> {
+  var settled = copy names
+  for order in both_ways(takes) {
+    is_late = late_takes(settled)
+    var neighbor: Name? = none
+    for i in order {
+      // The pipe after a take has the last word, even if the pipe before it has renamed it.
+      overtone = overtone_name(takes[i], neighbor, pipes, drift)
+      if overtone is not none and (is_late[i] or settled[i] != names[i]) { settled[i] = overtone }
+
+      // A run goes on through an overtone that has no name, or was read as another pipe's slip.
+      is_own_pitch = settled[i] is some(named) and named.slip is :exact
+      if overtone is none or is_own_pitch { neighbor = settled[i] }
+    }
+  }
+
+  settled
+}
+
+fn overtone_name(heard: Heard?, neighbor: Name?, pipes: [Int], drift: Int) -> Name? {
+  (tone, named) = (try heard, try neighbor)
+  Name { ..named, slip: try overtone_at(tone.cents - drift - pipes[named.place]) }
+}
+
+fn overtone_at(cents_above: Int) -> Slip? {
+  Slip.all.first_where(slip => slip.cents > 0 and (cents_above - slip.cents).abs() <= reach)
+}
+
+// Which takes the voicer would have had to go back for. That includes the furthest pipe reached,
+// once it was left for one that doesn't lead straight on to it.
+fn late_takes(names: [Name?]) -> List<Bool> {
+  var is_late = List.filled(names.size, false), furthest = -1, has_left = false
+  for i, name in names {
+    named = name else continue
+    has_left = named.place <= furthest and (has_left or named.place + 1 < furthest)
+    furthest = max(furthest, named.place)
+    is_late[i] = named.slip is :exact and (named.is_out_of_turn or has_left)
+  }
+
+  is_late
+}
+
+// Finds each run of takes that sound like overtones of the take beside it, and marks all but the
+// run's first.
+fn repeated_overblows(takes: [Heard?]) -> List<Bool> {
+  var is_repeated = List.filled(takes.size, false)
+  for order in both_ways(takes) {
+    var neighbor: Heard? = none, last_in_run: Int? = none
+    for i in order {
+      if takes[i] is some(tone)
+          and neighbor is some(below)
+          and overtone_at(tone.cents - below.cents) is not none {
+        if last_in_run is some(other) { is_repeated[max(i, other)] = true }
+        last_in_run = i
+      } else {
+        (neighbor, last_in_run) = (takes[i], none)
+      }
+    }
+  }
+
+  is_repeated
+}
+
+// The positions of the takes that have a pitch, from first to last and from last to first.
+fn both_ways(takes: [Heard?]) -> [List<Int>; 2] {
+  forward = List.filled_by(takes.size, i => i).filter(i => takes[i] is not none)
+  [forward, forward.reversed()]
 }
 
 // Only a take with a pitch has a name, and then it's that of a pipe which it sounds like.
@@ -175,7 +258,7 @@ pub fn better_transposition(takes: [Heard?], pipes: [Int], aligned: Alignment) -
 }
 
 // A pipe that a take could be, going by its sound alone.
-data Fit { place: Size, slip: Slip, cost: Int }
+data Fit { place: Size, slip: Slip, tuning_cost: Int }
 
 fn fits(heard: Heard?, pipes: [Int], drift: Int, may_slip: Bool) -> List<Fit> {
   claim every fit in result { could_be(heard, pipes, drift, fit.place, fit.slip) }
@@ -187,9 +270,7 @@ fn fits(heard: Heard?, pipes: [Int], drift: Int, may_slip: Bool) -> List<Fit> {
     if slip is :octave_low and not tone.may_be_octave_up { continue }
     for place, pipe in pipes {
       error = tone.cents - slip.cents - drift - pipe
-      if error.abs() <= reach {
-        found.push(Fit { place, slip, cost: slip.cost + error * error })
-      }
+      if error.abs() <= reach { found.push(Fit { place, slip, tuning_cost: error * error }) }
     }
   }
 
@@ -209,12 +290,13 @@ data Step { cost: Int, from: Size, move: Move? }
 // each state, a take at a time, and then traces the best one back.
 fn cheapest_story(takes: [Heard?], options: [List<Fit>], places: Size) -> Story {
   var costs = List.filled(places + 1, 0), history = List<List<Step>>(), previous: Heard? = none
+  overblows_again = repeated_overblows(takes)
   for i, heard in takes {
     is_repeat = heard is some(tone)
       and previous is some(before)
       and (tone.cents - before.cents).abs() <= same_pipe_cents
     previous = heard else previous
-    steps = next_steps(costs, options[i], is_repeat)
+    steps = next_steps(costs, options[i], is_repeat, overblows_again[i])
     costs = steps.map(step => step.cost)
     history.push(steps)
   }
@@ -231,14 +313,24 @@ fn cheapest_story(takes: [Heard?], options: [List<Fit>], places: Size) -> Story 
   Story { moves: moves.reversed(), cost }
 }
 
-fn next_steps(costs: [Int], options: [Fit], is_repeat: Bool) -> List<Step> {
+fn next_steps(costs: [Int], options: [Fit], is_repeat: Bool, overblows_again: Bool) -> List<Step> {
   var steps =
     List.filled_by(costs.size, from => Step { cost: costs[from] + unnamed_cost, from, move: none })
   for index, fit in options {
     for from, cost_so_far in costs {
       is_out_of_turn = fit.place + 1 < from
       if is_out_of_turn and fit.slip is not :exact { continue }  // It has no neighbors to go by.
-      cost = cost_so_far + fit.cost + walking_cost(from, fit.place, is_repeat)
+
+      // After its first take, a run of overblown takes costs what plain retakes do. Otherwise a
+      // long run would pay for leaving pipes unnamed, just to stay at the one that it sounds like.
+      is_plain_retake = overblows_again and fit.place < from and fit.slip is not :octave_low
+      story_cost = if is_plain_retake {
+        retake_cost
+      } else {
+        fit.slip.cost + walking_cost(from, fit.place, is_repeat)
+      }
+
+      cost = cost_so_far + fit.tuning_cost + story_cost
       to = max(from, fit.place + 1)
       if cost < steps[to].cost {
         steps[to] = Step { cost, from, move: Move { fit: index, is_out_of_turn } }

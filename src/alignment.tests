@@ -71,6 +71,60 @@ test "a retake that overblew isn't taken for the pipe an octave up" {
   expect named([1400, 1300, 2500, 1200], rising.reversed()) == "22 23 23* 24"
 }
 
+test "what could be an earlier pipe or its neighbor's overtone is the overtone" {
+  falling = rising.reversed()
+  overtone = each(1200, 1902, 2400)
+  expect named([300, 200, 100 + overtone, 100, 0], falling) == "33 34 35* 35 36"
+  expect named([200, 100, 100 + overtone, 0], falling) == "34 35 35* 36"
+  expect named([300, 200, 100 + overtone, 100 + overtone, 0], falling) == "33 34 35* 35* 36"
+  expect named([300, 200, 2500, 1300, 100 + overtone, 100, 2500, 1300, 0], falling)
+    == "33 34 35* 35* 35* 35 35* 35* 36"
+}
+
+test "a run of overtones goes on through one that fits the pipe on its other side" {
+  expect named([3600, 3100, 4302, 3600, 4302, 2400], [3600, 3100, 2400]) == "0 1 1* 2* 1* 2"
+}
+
+test "overtones of two pipes that are side by side keep their own pipes" {
+  expect named([0, 0, 1902, 1400, 200], Layout.sides.pipes()) == "0 0 0* 1* 1"
+}
+
+test "a take that could be an overtone of both its neighbors is that of the later one" {
+  expect named([2500, 2400, 600, 2502, 100], rising.reversed()) == "11 12 30 35* 35"
+}
+
+test "a long run of overblown takes costs no pipe its name" {
+  run = List.filled(12, each(3600, 4800))
+  expect named([3600, 3100, 2400] + run, [3600, 3100, 2400]) == "0 1 2" + " 2*".repeat(12)
+}
+
+test "a long run of overblown takes isn't taken for the rank's drift" {
+  takes = [1100, 1200, 1300] + List.filled(20, 2485) + [2400]
+  expect align(takes.map(heard), [1100, 1200, 1300, 2400]).drift == 0
+}
+
+test "a take of an earlier pipe is out of turn unless it's next to the pipe beneath it" {
+  falling = rising.reversed()
+  expect named([200, 100, 1900, 0, 3000], falling) == "34 35 36* 36 6<"
+  expect named([300, 200, 100, 2100, 0], falling) == "33 34 35 15< 36"
+  expect named([200, 100, -900, 2002, 0], falling) == "34 35 - 16< 36"
+  expect named([200, 100, 1300, 3202, 0], falling) == "34 35 35* 4< 36"
+}
+
+test "a pipe that the voicer went back for may overblow too" {
+  expect named([1900, 2000, 2100, 2002, 100, 2200]) == "19 20 21 1< 1< 22"
+  expect named([1900, 2000, 2100, 2002, 2002, 2002, 100, 2200]) == "19 20 21 1< 1< 1< 1< 22"
+  expect named([1900, 2000, 2100, 100, 2500, 2002, 2200], rising[..23]) == "19 20 21 1< - 1< 22"
+}
+
+test "the furthest pipe's retakes are its own until the voicer has gone back from it" {
+  expect named([1900, 2000, 100, 2002]) == "19 20 1< 1<"
+  expect named([1900, 2000, 2002, 100]) == "19 20 20 1<"
+  expect named([2400, 2400, 1200, 1200, 0], [2400, 1200, 0]) == "0 0 1 1 2"
+  expect named([3600, 2900, 1700, 3602, 1700, 500], [3600, 2900, 1700, 500]) == "0 1 2 2* 2 3"
+  expect named([0, 2400, 2400, 1200, 2400], [0, 1200, 2400]) == "0 2 2 1< 2"
+}
+
 test "no slip is supposed without a neighbor, or just to fill a gap" {
   expect named([3700]) == "-"
   expect named([1200, 1200, 1300]) == "12 12 13"

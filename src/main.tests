@@ -252,7 +252,7 @@ test "so are several that follow the good take, on the second side of a chest" w
 test "so is one that flew up two octaves" with scenarios {
   expect_preview(
     "C5,B4,C#3..B2",
-    [522.949, 494.169, 138.752, 524.765, 130.662, 123.685].map(loud),
+    [522.949, 494.169, 138.752, 524.765, 130.662, 123.68].map(loud),
     """
       Take   Key      Hz  Cents  Filed as              Remarks
       1.raw  C5   522.95   -1.0  072-C5.raw
