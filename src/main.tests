@@ -288,3 +288,92 @@ test "any other take of an earlier pipe is out of turn" with scenarios {
       """,
   )
 }
+
+const hum = (100.0, 1.0)
+
+test "a dead pipe is missing, however often it was tried" with scenarios {
+  expect_preview(
+    "F2..A2",
+    [loud(87.408), loud(92.392), hum, hum, hum, hum, loud(103.886), loud(110.0)],
+    """
+      Take   Key      Hz  Cents  Filed as       Remarks
+      1.raw  F2    87.41   +2.0  041-F2.raw
+      2.raw  F#2   92.39   -2.0  042-F#2.raw
+      3.raw  -         -      -  unnamed/3.raw  silent
+      4.raw  -         -      -  unnamed/4.raw  silent
+      5.raw  -         -      -  unnamed/5.raw  silent
+      6.raw  -         -      -  unnamed/6.raw  silent
+      7.raw  G#2  103.89   +1.1  044-G#2.raw
+      8.raw  A2   110.00    0.0  045-A2.raw
+
+      8 takes: 4 chosen, 0 retakes, 4 unnamed
+      Missing pipes: G2
+
+      """,
+  )
+}
+
+test "a folder may begin with hum" with scenarios {
+  expect_preview("F#2..B2", [hum, hum, hum, hum, hum, loud(116.272), loud(123.68)], """
+    Take   Key      Hz  Cents  Filed as       Remarks
+    1.raw  -         -      -  unnamed/1.raw  silent
+    2.raw  -         -      -  unnamed/2.raw  silent
+    3.raw  -         -      -  unnamed/3.raw  silent
+    4.raw  -         -      -  unnamed/4.raw  silent
+    5.raw  -         -      -  unnamed/5.raw  silent
+    6.raw  A#2  116.27   -4.0  046-A#2.raw
+    7.raw  B2   123.68   +2.9  047-B2.raw
+
+    7 takes: 2 chosen, 0 retakes, 5 unnamed
+    Missing pipes: F#2..A2
+
+    """)
+}
+
+test "hum displaces no pipe, even where it outnumbers them" with scenarios {
+  expect_preview("G2..A#2", [loud(97.942), hum, hum, loud(110.0), hum, hum, hum], """
+    Take   Key      Hz  Cents  Filed as       Remarks
+    1.raw  G2    97.94   -1.0  043-G2.raw
+    2.raw  -         -      -  unnamed/2.raw  silent
+    3.raw  -         -      -  unnamed/3.raw  silent
+    4.raw  A2   110.00    0.0  045-A2.raw
+    5.raw  -         -      -  unnamed/5.raw  silent
+    6.raw  -         -      -  unnamed/6.raw  silent
+    7.raw  -         -      -  unnamed/7.raw  silent
+
+    7 takes: 2 chosen, 0 retakes, 5 unnamed
+    Missing pipes: G#2, A#2
+
+    """)
+}
+
+test "a rank that grows gradually quieter keeps its names" with scenarios {
+  expect_preview(
+    "C4..G4",
+    [
+      (261.626, 44.0),
+      (277.183, 29.0),
+      (293.665, 19.0),
+      (311.127, 12.0),
+      (329.628, 8.0),
+      (349.228, 5.0),
+      (369.994, 4.0),
+      (391.995, 2.0),
+    ],
+    """
+      Take   Key      Hz  Cents  Filed as     Remarks
+      1.raw  C4   261.63    0.0  060-C4.raw
+      2.raw  C#4  277.18    0.0  061-C#4.raw
+      3.raw  D4   293.66    0.0  062-D4.raw
+      4.raw  D#4  311.13    0.0  063-D#4.raw
+      5.raw  E4   329.63    0.0  064-E4.raw
+      6.raw  F4   349.23    0.0  065-F4.raw
+      7.raw  F#4  369.99    0.0  066-F#4.raw
+      8.raw  G4   392.00    0.0  067-G4.raw
+
+      8 takes: 8 chosen, 0 retakes, 0 unnamed
+      Missing pipes: none
+
+      """,
+  )
+}
