@@ -125,3 +125,53 @@ test "hum among pipes is silence, but a rank may grow much quieter toward the to
   fading = List.filled_by(25, i => at_level(-2.0 * F64(i)))
   expect without_background(fading) == fading
 }
+
+fn sounding(hz: F64, level_db: Int) -> Hearing {
+  :steady(Tone { hz, level_db: F64(level_db), may_be_octave_up: false })
+}
+
+// The pipes rise by semitones from G2, which is within a quarter tone of a 100 Hz hum.
+fn pipe_at(place: Int, level_db: Int) -> Hearing {
+  sounding(98.0 * (F64(place) / 12.0).exp2(), level_db)
+}
+
+table Mains | hz: F64 {
+  at_50     | 50.0
+  at_60     | 60.0
+  at_100    | 100.0
+  at_120    | 120.0
+  at_150    | 150.0
+}
+
+type Decibels = Int where 0 <= it <= 8
+type Tries = Int where 1 <= it <= 12
+type Dud = hum(Mains, Decibels, Tries) | noise
+type Duds = List<Dud> where it.size <= 5
+type Rank = List<(Decibels, Duds)> where 1 <= it.size <= 12
+
+// Each pipe is up to 8 dB quieter than the last, and any duds may come before or after any pipe.
+test "hum that's 25 dB below the pipes is silent, however much there is and wherever it comes" (
+  first_duds: Duds,
+  rank: Rank,
+) {
+  quietest = -rank.sum(((drop, _)) => drop)
+  var takes = List<(Hearing, Hearing)>(), level = 0
+  for dud in first_duds { takes += dud.takes(quietest) }
+  for place, (drop, duds) in rank {
+    level -= drop
+    takes.push((pipe_at(place, level), pipe_at(place, level)))
+    for dud in duds { takes += dud.takes(quietest) }
+  }
+
+  if each(true, false) { takes.reverse() }
+  expect without_background(takes.map(pair => pair.0)) == takes.map(pair => pair.1)
+}
+
+// Each take as it's heard alone, and as it should be judged.
+fn Dud.takes(self, pipe_db: Int) -> List<(Hearing, Hearing)> {
+  match self {
+    :hum(mains, below, tries) =>
+      List.filled(tries, (sounding(mains.hz, pipe_db - 25 - below), Hearing.silent))
+    :noise => [(Hearing.unsteady(:noise), Hearing.unsteady(:noise))]
+  }
+}
