@@ -4,6 +4,10 @@
 - **Can a retake that's in turn be the next pipe's overtone?** In A4, A4, D3, the second take may be
   a retake of A4 or D3 overblowing, and the sound can't tell. It isn't out of turn, so it's taken to
   be A4's retake, and is chosen. If D3 did overblow, that breaks rule 8 until the take is rejected.
+- **Is a run of faint takes hum, or a quiet stretch of the rank?** Between pipes that are 25 dB louder
+  it's silent, whatever its pitches. At a folder's start or end it's silent too, unless the faint takes
+  there make a scale, with three steps of a semitone or a whole tone. That's so that one loud take, or
+  a change of gain, doesn't silence the rest of the rank.
 - **What are "raw samples"?** Taken to be headerless PCM, whose rate the voicer has to give, since a
   guessed rate would shift every name. WAV files are read too.
 - **Does filing move the takes, or copy them?** It copies, so the originals are never at risk.
@@ -21,6 +25,7 @@
 6. Looking at a preview changes nothing.
 7. A session is filed whole or not at all, and never over one that I filed earlier.
 8. An overblown take, next to a good take of the same pipe, never displaces another key's chosen take.
+9. Hum that's 25 dB below the pipes around it gets no note, however often I recorded it.
 
 ## Other rules
 - A take is a file with a number in its name, and takes are ordered by those numbers. Other files
@@ -30,7 +35,8 @@
 - Of several channels, the loudest is measured.
 - Pitches from 14 Hz up are measured. The start and the end of a tone are left out.
 - A take is silent if it holds nothing above -70 dB of full scale, or if its tone is 25 dB below
-  those of the takes around it, as a blower's hum is.
+  the pipes around it, as a blower's hum is. That's measured from the median of its own level and
+  those of the three nearest pipes on each side, passing over other hum and its own repeats.
 - A take is unsteady if it lasts under 0.3 s, its pitch moves over 15 cents, its level moves over
   15 dB, or it's mostly noise or has two pitches. So turn the tremulant off.
 - An octave or twelfth is corrected only in a run of takes, at most two skipped pipes apart, of which

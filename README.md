@@ -49,6 +49,10 @@ It exits with 1 if it couldn't do the work, and with 2 for a mistake in the comm
   those intervals from its neighbor is read as the neighbor's.** Record some other pipe on each side.
 - An overblown take that comes straight after the pipe that it sounds like is read as a retake of that
   pipe, as when you go from A4 to D3 and D3 gives its twelfth. Use `--reject` on it.
+- A tone that's 25 dB below the pipes recorded around it is "silent", as a blower's hum is, however
+  many such takes there are. But **a folder with nothing but hum can't be told from a quiet pipe,** so
+  the hum may be given a note. A rank may grow gradually quieter, but keep the gain the same
+  throughout, since pipes after a sudden drop of 25 dB may be taken for hum.
 
 ## What's proved, and what's tested
 
@@ -66,10 +70,11 @@ Checked on every run: it can write only inside the `--into` folder, and a take i
 checksum is still that of the bytes that were measured.
 
 Only tested:
-- Measuring a pitch, and judging a take silent or unsteady. The tests use made-up sounds, and **no
-  recording of a real organ has been tried.**
-- That each take gets its own pipe's name through skips, retakes and overtones, and which retake is
-  chosen. Some sequences have two readings, so look over the takes that have remarks.
+- Measuring a pitch, and judging a take silent or unsteady, including any amount of hum. The tests use
+  made-up sounds, and **no recording of a real organ has been tried.**
+- That each take gets its own pipe's name through skips, retakes and overtones, which retake is
+  chosen, and that an overblown take displaces no other key's. Some sequences have two readings, so
+  look over the takes that have remarks.
 - That every take is filed byte for byte under a name of its own, and that a session appears whole or
   not at all through kills, power cuts, disk errors and a second run at the same time.
 - The temperaments, the preview's text and the comparison.

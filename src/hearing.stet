@@ -113,20 +113,89 @@ fn long_runs(levels: [F64], loud_db: F64) -> List<(Int, Int)> {
 }
 
 // When a dead pipe is recorded, the blower's hum is left, and that has a steady pitch. So a tone is
-// taken for silence if it's this far below the usual level of the tones around it.
+// taken for silence if it's this far below the usual level of the pipes around it.
 const background_db = 25.0
 const neighbors = 3
 
+// A tone is another try of the same sound if it's this near in pitch, and at most this much louder.
+const same_sound_cents = 50.0
+const same_sound_db = 10.0
+
+// Pipes' pitches lie a semitone or a whole tone apart, and a hum's don't.
+const max_step_cents = 250.0
+const min_scale_steps = 3
+
 pub fn without_background(hearings: [Hearing]) -> List<Hearing> {
-  levels = hearings.filter_map(hearing => hearing.tone()?.level_db)
+  tones = hearings.filter_map(hearing => hearing.tone())
+  is_in_dip = dips(tones)
   var judged = copy hearings, at = 0
   for edit hearing in judged {
     if hearing is not :steady(_) { continue }
-    nearby =
-      levels[max(at - neighbors, 0)..min(at + neighbors + 1, levels.size)].sorted_by(level => level)
-    if levels[at] < nearby[nearby.size / 2] - background_db { hearing = :silent }
+    if is_far_below(tones[at].level_db, usual_level(tones, is_in_dip, at)) { hearing = :silent }
     at += 1
   }
 
   judged
+}
+
+fn is_far_below(level: F64, other: F64) -> Bool { level <= other - background_db }
+
+// The median level of a tone and the nearest pipes on each side. What may be more hum is passed
+// over, so that a tone is judged the same however often it was recorded.
+fn usual_level(tones: [Tone], is_in_dip: [Bool], at: Size) -> F64 {
+  var levels: List<F64> = [tones[at].level_db]
+  for step in [-1, 1] {
+    var other = at + step, found = 0
+    while found < neighbors and tones.get(other) is some(tone) {
+      if not is_in_dip[other] and not tone.is_try_of(tones[at]) {
+        levels.push(tone.level_db)
+        found += 1
+      }
+
+      other += step
+    }
+  }
+
+  levels.sorted_by(level => level)[levels.size / 2]
+}
+
+fn Tone.is_try_of(self, other: Tone) -> Bool {
+  @level_db <= other.level_db + same_sound_db
+    and cents_above(@hz, other.hz).abs() <= same_sound_cents
+}
+
+// Which tones are in a stretch that's far below the tone at each of its ends. At the start or the
+// end of a folder there's only one to go by, which may be an odd loud take, so a scale there isn't
+// a dip.
+fn dips(tones: [Tone]) -> List<Bool> {
+  (after_drop, before_rise) = (drops(tones), drops(tones.reversed()).reversed())
+  first = before_rise.find(false) else return []
+  last =
+    after_drop.find_last_where(is_low => not is_low) else panic("the first tone follows no drop")
+  ends_are_pipes = is_scale(tones[..first] + tones[last + 1..])
+  List.filled_by(tones.size, i => {
+    if first <= i <= last { after_drop[i] and before_rise[i] } else { not ends_are_pipes }
+  })
+}
+
+// Which tones are far below the last one before them that wasn't.
+fn drops(tones: [Tone]) -> List<Bool> {
+  var is_low = List<Bool>(), pipe_db = -F64.infinity()
+  for tone in tones {
+    has_dropped = is_far_below(tone.level_db, pipe_db)
+    if not has_dropped { pipe_db = tone.level_db }
+    is_low.push(has_dropped)
+  }
+
+  is_low
+}
+
+fn is_scale(tones: [Tone]) -> Bool {
+  pitches = tones.map(tone => tone.hz).sorted_by(hz => hz)
+  var steps = 0
+  for i in 1..pitches.size {
+    if same_sound_cents < cents_above(pitches[i], pitches[i - 1]) <= max_step_cents { steps += 1 }
+  }
+
+  steps >= min_scale_steps
 }

@@ -175,3 +175,36 @@ fn Dud.takes(self, pipe_db: Int) -> List<(Hearing, Hearing)> {
     :noise => [(Hearing.unsteady(:noise), Hearing.unsteady(:noise))]
   }
 }
+
+fn rank_at(levels: [Int]) -> List<Hearing> {
+  List.filled_by(levels.size, place => pipe_at(place, levels[place]))
+}
+
+test "pipes keep their names beside an odd loud take, a change of gain or the end of a fade" {
+  levels: List<Int> = each(
+    [-40, -40, -10, -40, -40],
+    [-10, -40, -40, -40, -40],
+    [-40, -40, -40, -10, -40, -40, -40, -40, -10, -40, -40, -40],
+    [-10, -10, -10, -10, -40, -40, -40, -40],
+    [-10, -18, -26, -34, -42, -50, -58, -10],
+    [-10, -16, -22, -28, -34, -40, -46, -10, -16, -22],
+  )
+  expect without_background(rank_at(levels)) == rank_at(levels)
+}
+
+test "faint tones between loud pipes are silent, whatever their pitches" {
+  takes = rank_at([-10, -40, -40, -40, -40, -40, -10])
+  expect without_background(takes) == [takes[0]] + List.filled(5, Hearing.silent) + [takes[6]]
+}
+
+test "hum beside one soft pipe is silent after many tries, as it is after one" {
+  tries = each(1, 4, 50)
+  (before, after) = (rank_at([-10, -10, -10]), [pipe_at(4, -22), pipe_at(5, -10), pipe_at(6, -10)])
+  expect without_background(before + List.filled(tries, sounding(120.0, -42)) + after)
+    == before + List.filled(tries, Hearing.silent) + after
+}
+
+test "a folder of nothing but hum can't be told from a quiet pipe" {
+  hum = List.filled(each(0, 1, 5), sounding(100.0, -55))
+  expect without_background(hum) == hum
+}

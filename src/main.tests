@@ -294,7 +294,7 @@ const hum = (100.0, 1.0)
 test "a dead pipe is missing, however often it was tried" with scenarios {
   expect_preview(
     "F2..A2",
-    [loud(87.408), loud(92.392), hum, hum, hum, hum, loud(103.886), loud(110.0)],
+    [loud(87.408), loud(92.392), hum, hum, hum, hum, loud(103.89), loud(110.0)],
     """
       Take   Key      Hz  Cents  Filed as       Remarks
       1.raw  F2    87.41   +2.0  041-F2.raw
