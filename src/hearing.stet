@@ -126,16 +126,33 @@ const max_step_cents = 250.0
 const min_scale_steps = 3
 
 pub fn without_background(hearings: [Hearing]) -> List<Hearing> {
+  claim result.size == hearings.size
+
+  // A take stays as it was heard, unless it's a steady one that another is 25 dB above.
+  claim every i in 0..hearings.size { may_be_judged(hearings[i], result[i], hearings) }
+
   tones = hearings.filter_map(hearing => hearing.tone())
   is_in_dip = dips(tones)
   var judged = copy hearings, at = 0
-  for edit hearing in judged {
-    if hearing is not :steady(_) { continue }
-    if is_far_below(tones[at].level_db, usual_level(tones, is_in_dip, at)) { hearing = :silent }
+  for i, hearing in hearings {
+    invariant judged.size == hearings.size
+    invariant every j in 0..hearings.size { may_be_judged(hearings[j], judged[j], hearings) }
+
+    tone = hearing.tone() else continue
+    if is_far_below(tone.level_db, usual_level(tones, is_in_dip, at)) { judged[i] = :silent }
     at += 1
   }
 
   judged
+}
+
+pub spec fn may_be_judged(heard: Hearing, judged: Hearing, folder: [Hearing]) -> Bool {
+  identical(judged, heard)
+    or (judged is :silent and any other in folder { drowns_out(other, heard) })
+}
+
+spec fn drowns_out(loud: Hearing, faint: Hearing) -> Bool {
+  loud is :steady(pipe) and faint is :steady(hum) and hum.level_db <= pipe.level_db - 25.0
 }
 
 fn is_far_below(level: F64, other: F64) -> Bool { level <= other - background_db }
@@ -143,6 +160,8 @@ fn is_far_below(level: F64, other: F64) -> Bool { level <= other - background_db
 // The median level of a tone and the nearest pipes on each side. What may be more hum is passed
 // over, so that a tone is judged the same however often it was recorded.
 fn usual_level(tones: [Tone], is_in_dip: [Bool], at: Size) -> F64 {
+  claim any tone in tones { identical(result, tone.level_db) }
+
   var levels: List<F64> = [tones[at].level_db]
   for step in [-1, 1] {
     var other = at + step, found = 0
