@@ -40,6 +40,17 @@ pub type Plan {
   claim every entry in @entries {
     entry.naming is none or any other in @entries { other.is_chosen and same_key(entry, other) }
   }
+  // A take that was heard at its key's own pitch is displaced only by a later one that was too.
+  // One that slipped is displaced by any such take, or by a later one.
+  claim every i, chosen in @entries {
+    every j, retake in @entries {
+      if chosen.is_chosen and same_key(chosen, retake) and i != j {
+        if is_exact(retake) { is_exact(chosen) and j < i } else { is_exact(chosen) or j < i }
+      }
+    }
+  }
+
+spec fn is_exact(entry: Entry) -> Bool { entry.naming is some(naming) and naming.slip is :exact }
 
 spec fn same_key(a: Entry, b: Entry) -> Bool {
   a.naming is some(first) and b.naming is some(second) and first.key == second.key
