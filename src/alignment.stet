@@ -195,7 +195,7 @@ spec fn could_be(heard: Heard?, pipes: [Int], drift: Int, place: Size, slip: Sli
     and sounds_like(tone.cents - drift - pipes[place], slip)
 }
 
-spec fn sounds_like(cents_above: Int, slip: Slip) -> Bool {
+pub spec fn sounds_like(cents_above: Int, slip: Slip) -> Bool {
   match slip {
     :exact => -70 <= cents_above <= 70
     :octave_high => 1130 <= cents_above <= 1270

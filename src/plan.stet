@@ -1,6 +1,6 @@
 // Names the takes of one session, and chooses one for each key.
-import ./alignment { Heard, Name, Slip }
-import ./hearing { Hearing }
+import ./alignment { Heard, Name, Slip, sounds_like }
+import ./hearing { Hearing, Tone }
 import ./keys { Key, Walk }
 import ./tuning { Tuning, cents_above }
 
@@ -30,6 +30,13 @@ pub type Plan {
   claim every entry in @entries {
     if entry.is_chosen { entry.naming is not none }
   }
+  // A take is named for a key of the row that it sounds like, and the numbers are its own.
+  claim -60 <= @drift <= 60
+  claim every entry in @entries {
+    if entry.naming is some(naming) and entry.source.hearing is :steady(tone) {
+      sounds_like_key(tone, naming, @row, @drift) and is_measured_from(tone, naming, @row)
+    }
+  }
   // No key has two chosen takes.
   claim every i in 0..@entries.size {
     every j in 0..i {
@@ -50,6 +57,21 @@ pub type Plan {
     }
   }
 
+spec fn sounds_like_key(tone: Tone, naming: Naming, row: Row, drift: Int) -> Bool {
+  row.walk.keys.has(naming.key)
+    and cents_from_a4(tone.hz) is some(heard)
+    and cents_from_a4(row.tuning.hz(naming.key)) is some(pipe)
+    and sounds_like(heard - drift - pipe, naming.slip)
+}
+
+spec fn cents_from_a4(hz: F64) -> Int? { (1200.0 * (hz / 440.0).log2()).round().to_int() }
+
+spec fn is_measured_from(tone: Tone, naming: Naming, row: Row) -> Bool {
+  identical(naming.hz, tone.hz / naming.slip.ratio)
+    and identical(naming.cents, 1200.0 * (naming.hz / row.tuning.hz(naming.key)).log2())
+    and identical(naming.level_db, tone.level_db)
+}
+
 spec fn is_exact(entry: Entry) -> Bool { entry.naming is some(naming) and naming.slip is :exact }
 
 spec fn same_key(a: Entry, b: Entry) -> Bool {
@@ -58,6 +80,8 @@ spec fn same_key(a: Entry, b: Entry) -> Bool {
 
 // The takes are in the order that they were recorded.
 pub fn Plan.new(takes: [Take], row: Row) -> Plan {
+  claim identical(result.row, row)
+
   // Every take is in the plan, once.
   claim result.entries.size == takes.size
   claim every i in 0..takes.size { identical(result.entries[i].source, takes[i]) }

@@ -1,4 +1,4 @@
-import ./sample_plans { at, plan_of }
+import ./sample_plans { at, plan_of, row_of }
 
 // Shows each take's key, in brackets unless it's the chosen one.
 fn shown(made: Plan) -> Text {
@@ -42,4 +42,33 @@ test "skipped and silent pipes are missing" {
 test "a slip's ratio and its cents agree" {
   slip = each(Slip.all)
   expect cents_above(slip.ratio, 1.0).round() == F64(slip.cents)
+}
+
+type Semitones = Int where -30 <= it <= 30
+type Cents = Int where -50 <= it <= 50
+type ConcertHz = Int where 392 <= it <= 466
+
+// The proofs can't follow a logarithm, so this works out each key's pitch without one.
+test "in any tuning, a pipe's error is how far it is from the key that it's named for" (
+  pitches: List<(Semitones, Cents)>,
+  a4: ConcertHz,
+) {
+  (feet, times) = each(("16", 0.5), ("8", 1.0), ("2-2/3", 3.0))
+  (semitone, cent) = (1.0594630943592953, 1.0005777895065548)
+  takes = pitches.map(((semitones, cents)) => {
+    hz = F64(a4) * times * semitone.powi(semitones) * cent.powi(cents)
+    hearing = Hearing.steady(Tone { hz, level_db: -20.0, may_be_octave_up: true })
+    Take { file: "1.raw", hearing, is_rejected: false }
+  })
+
+  var row = row_of("A3..A5")
+  row.tuning.a4_hz = F64(a4)
+  row.tuning.feet = tuning.Feet.read(feet) else panic("it's a length")
+  made = Plan(takes, row)
+  for i, (semitones, cents) in pitches {
+    naming = made.entries[i].naming else continue
+    error = 100 * (69 + semitones - naming.key) + cents - naming.slip.cents
+    expect (naming.cents - F64(error)).abs() < 0.05
+    expect (error - made.drift).abs() <= 70
+  }
 }
