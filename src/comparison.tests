@@ -1,3 +1,5 @@
+import json
+import ./hearing
 import ./sample_plans { at, plan_of }
 
 test "each key has its two errors, and how its pitch and level changed" {
@@ -20,4 +22,35 @@ test "each key has its two errors, and how its pitch and level changed" {
 test "sessions with no pipe in common have no mean" {
   (low, high) = (Session(plan_of("C4", [at(0)]), none), Session(plan_of("D4", [at(200)]), none))
   expect text("a", low, "b", high).ends_with("\nNo pipe is in both sessions.\n")
+}
+
+type Cents = Int where -20 <= it <= 20
+type Tries = List<Cents> where it.size <= 3
+
+// Each key from C4 up has the tries that are given for it, and then one that overblew.
+fn session_of(rank: [Tries]) -> Session {
+  var hearings = List<hearing.Hearing>()
+  for place, tries in rank {
+    hearings += tries.map(cents => at(100 * place + cents))
+    if not tries.is_empty() { hearings.push(at(100 * place + 1200)) }
+  }
+
+  json.decode<Session>(Session(plan_of("C4..F4", hearings), none).encode())
+}
+
+test "a comparison of saved sessions shows each key's last good take" (
+  before: [Tries; 6],
+  after: [Tries; 6],
+) {
+  lines = text("before", session_of(before), "after", session_of(after)).lines()
+  for place in 0..6 {
+    (was, now) = (before[place].last(), after[place].last())
+    var cells: List<Text> = [keys.name(Key(60 + place))]
+    for last in [was, now] {
+      cells.push(last.map(cents => signed(F64(cents))) else "missing")
+    }
+
+    if was is some(from) and now is some(to) { cells += [signed(F64(to - from)), "0.0"] }
+    expect lines[place + 1].words().list().join(" ") == cells.join(" ")
+  }
 }
