@@ -1,6 +1,6 @@
 // The names that takes come with, and the names that they're filed under.
 import ./keys
-import ./plan { Entry }
+import ./plan { Entry, Plan }
 
 // A take is a file with a number in its name. An extension such as .mp3 doesn't count.
 pub fn is_take(file: Str) -> Bool { not is_hidden(file) and not numbers_in(file).is_empty() }
@@ -37,4 +37,12 @@ pub fn filed_as(entry: Entry) -> Text {
   naming = entry.naming else return "unnamed/{file}"
   key = "{naming.key.zero_pad(3)}-{keys.name(naming.key)}"
   if entry.is_chosen { "{key}{extension(file)}" } else { "retakes/{key}/{file}" }
+}
+
+// Takes that came under different names are filed under different ones.
+pub proof fn no_name_is_shared(planned: Plan, i: Size, j: Size) {
+  require i < j < planned.entries.size
+  require planned.entries[i].source.file != planned.entries[j].source.file
+
+  claim filed_as(planned.entries[i]) != filed_as(planned.entries[j])
 }
