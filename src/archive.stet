@@ -6,7 +6,7 @@ import json
 import system
 import ./file_names
 import ./inbox { Inbox }
-import ./plan { Plan }
+import ./plan { Entry, Plan }
 import ./session { Session }
 
 // The name of a rank or a session, which is also its folder's.
@@ -37,6 +37,19 @@ pub fn file(archive: Path, rank: Label, name: Label, found: Inbox, planned: Plan
   ]
   claim before file_trees.save_tree_with(_, options, _) { not options.replace_target }
 
+  // It succeeds only after adding every take under its filed name, and then the record.
+  claim if succeeds { add.calls.size == planned.entries.size + 1 }
+  claim before add(_, place, contents) {
+    if planned.entries.get(add.calls.size) is some(entry) {
+      place == file_names.filed_as(entry)
+        and last Inbox.read_again(_, original) returned bytes
+        and original == entry.source.file
+        and bytes == contents
+    } else {
+      place == record_file and contents == Session(planned, found.raw_format).encode()
+    }
+  }
+
   // If an earlier run made these but failed to sync them, each call syncs only its deepest folder.
   io.make_folders(archive)
   io.make_folders("{archive}/{rank}")
@@ -48,14 +61,18 @@ pub fn file(archive: Path, rank: Label, name: Label, found: Inbox, planned: Plan
 
   file_trees.save_tree_with("{archive}/{rank}/{name}", tree_options, (edit tree) => {
     for entry in planned.entries {
-      contents = found.read_again(entry.source.file)
-      tree.add_file(file_names.filed_as(entry), add => add(contents))
+      add(edit tree, file_names.filed_as(entry), found.read_again(entry.source.file))
     }
 
-    tree.add_file(record_file, add => add(Session(planned, found.raw_format).encode()))
+    add(edit tree, record_file, Session(planned, found.raw_format).encode())
   }) catch error.Error { code: "exists", .. } {
     fail Problem.already_filed(name)
   }
+}
+
+// The claims of `file` count the calls of this, so every file is added through it.
+fn add(edit tree: file_trees.TreeWriter, place: Str, contents: [u8]) {
+  tree.add_file(place, write => write(contents))
 }
 
 pub fn load(archive: Path, rank: Label, name: Label) -> Session {
@@ -66,4 +83,8 @@ pub fn load(archive: Path, rank: Label, name: Label) -> Session {
   }
 
   json.decode<Session>(record) catch e { fail Problem.damaged(name, "{e}") }
+}
+
+pub proof fn no_take_is_filed_as_the_record(entry: Entry) {
+  claim file_names.filed_as(entry) != record_file
 }
