@@ -47,7 +47,10 @@
   without a pitch in between don't count, and nor do rejected ones.
 - The furthest pipe reached counts as an earlier one too, once I've gone back from it by two or more.
 - A late retake that's an octave below the pipe just recorded, or an overtone of one just skipped, may
-  be read as that pipe's slip. A take of a pipe far ahead, after which the walk resumes, gets no name.
+  be read as that pipe's slip. A take of a pipe far ahead, after which the walk resumes, gets no name,
+  or is read as a slip if it's an overtone of a pipe where the walk resumes.
+- A name in turn is preferred to going back, so a late take that's 30 cents or more from its rank may
+  be named for the pipe beside its own.
 - Tuning errors are from the given tuning, and include any drift of the whole rank. A pipe that's
   over 35 cents from its rank is marked, since its name is less sure.
 - Mutations are pure to their key's pitch, and a temperament's offsets are counted from A.

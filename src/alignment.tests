@@ -2,6 +2,9 @@ const rising: List<Int> = List.filled_by(37, place => 100 * place)
 
 fn heard(cents: Int) -> Heard? { Heard { cents, may_be_octave_up: true } }
 
+// A take with a strong fundamental, which can't be a pipe an octave up.
+fn strong(cents: Int) -> Heard? { Heard { cents, may_be_octave_up: false } }
+
 // Shows each take's place, with * for a slip and < if it's out of turn, or - if it has no name.
 fn shown(alignment: Alignment) -> Text {
   alignment.names
@@ -278,4 +281,53 @@ test "a pipe that overblows, however often, displaces no other pipe's take" (
       }
     }
   }
+}
+
+fn is_overtone(cents_above: Int) -> Bool {
+  [1200, 1902, 2400].any(interval => (cents_above - interval).abs() < 100)
+}
+
+type Gap = Int where 0 <= it <= 3
+type SmallError = Int where -12 <= it <= 12
+
+// `back` picks any earlier pipe to go back for afterward, whether it was recorded or skipped.
+data Visit { skipped: Gap, is_retaken: Bool, back: u8? }
+
+test "going back for a pipe names it, and shifts no other name" (
+  visits: [Visit; 37],
+  errors: [SmallError; 37],
+  drift: Drift,
+  layout: Layout,
+) {
+  pipes = layout.pipes()
+  var places = List<Int>(), truth = List<Text>(), place = -1
+  for i, visit in visits {
+    place += 1 + visit.skipped
+    if place >= pipes.size { break }
+    for _ in 0..(if visit.is_retaken { 2 } else { 1 }) {
+      places.push(place)
+      truth.push("{place}")
+    }
+
+    // These have two readings: every other take is out of turn, or a late take is an overtone of a
+    // pipe on either side of it, or of one that's skipped between those.
+    if i == 0 or truth.last_items(3).any(name => name.ends_with("<")) { continue }
+    earlier = Int(visit.back else continue) % place
+    ahead = pipes[place..].first_items(2 + (visits.get(i + 1)?.skipped else 0))
+    if ahead.any(pipe => is_overtone(pipes[earlier] - pipe)) { continue }
+    places.push(earlier)
+    truth.push("{earlier}<")
+  }
+
+  takes = places.map(at => strong(pipes[at] + drift + errors[at]))
+  expect shown(align(takes, pipes)) == truth.join(" ")
+}
+
+test "where going back isn't the likeliest reading, the takes are read in turn" {
+  sides = Layout.sides.pipes()
+  expect named([2200, 1200], sides) == "5* 6"
+  expect shown(align([600, 0, 1400, 400, 1600, 1800].map(strong), sides)) == "- 0 1* 2 8 9"
+
+  // The second take is 35 cents flat of pipe 19, given the rank's drift, and 65 sharp of pipe 17.
+  expect named([3000, 3480, 3617, 1909, 519, 519, 3617], sides) == "15 17 18 27 34 34 18<"
 }
