@@ -331,3 +331,51 @@ test "where going back isn't the likeliest reading, the takes are read in turn" 
   // The second take is 35 cents flat of pipe 19, given the rank's drift, and 65 sharp of pipe 17.
   expect named([3000, 3480, 3617, 1909, 519, 519, 3617], sides) == "15 17 18 27 34 34 18<"
 }
+
+// What's recorded of a pipe that overblows: that alone, or with a good take after or before it.
+type Blow = alone | then_good | after_good
+
+test "among skipped pipes, a take that overblew to any overtone is named for its own pipe" (
+  visits: [(Gap, (Overtone, Blow)?); 37],
+  errors: [SmallError; 37],
+  drift: Drift,
+  layout: Layout,
+) {
+  pipes = layout.pipes()
+  var walked = List<Int>()
+  for (skipped, _) in visits { walked.push((walked.last() else -1) + 1 + skipped) }
+  walked.retain(place => place < pipes.size)
+
+  var takes = List<Heard?>(), truth = List<Text>(), last_blown = -2
+  for i, place in walked {
+    var recorded: List<Int> = [0]
+    if visits[i].1 is some((overtone, blow)) and 0 < i < walked.size - 1 {
+      // A take that could be another pipe between its neighbors has two readings.
+      pitch = pipes[place] + overtone.cents
+      rivals = pipes[walked[i - 1]..walked[i + 1] + 1].count(
+        pipe => pitch == pipe or is_overtone(pitch - pipe)
+      )
+      is_vouched = visits[i].0 < 3 or blow is not :alone
+      if rivals == 1 and is_vouched and last_blown < i - 1 {
+        last_blown = i
+        recorded = match blow {
+          :alone => [overtone.cents]
+          :then_good => [overtone.cents, 0]
+          :after_good => [0, overtone.cents]
+        }
+      }
+    }
+
+    for above in recorded {
+      takes.push(strong(pipes[place] + drift + errors[place] + above))
+      truth.push(if above == 0 { "{place}" } else { "{place}*" })
+    }
+  }
+
+  expect shown(align(takes, pipes)) == truth.join(" ")
+}
+
+test "two pipes in a row that overblow to skipped pipes' pitches may be read as those pipes" {
+  takes = [3400, 3600, 2900, 2300 + 1200, 2100 + 1200, 2100].map(strong)
+  expect shown(align(takes, Layout.sides.pipes())) == "17 18 - 19 20 26"
+}
