@@ -4,10 +4,11 @@
 - **Can a retake that's in turn be the next pipe's overtone?** In A4, A4, D3, the second take may be
   a retake of A4 or D3 overblowing, and the sound can't tell. It isn't out of turn, so it's taken to
   be A4's retake, and is chosen. If D3 did overblow, that breaks rule 8 until the take is rejected.
-- **Did two pipes overblow, or was a wrong key pressed?** If two pipes in a row overblow to the pitches
-  of two that were just skipped, that sounds like those two in turn. They're read so, and a lone good
-  take between the gap and them is then a wrong key, with no name. That breaks rules 4 and 8 until one
-  of the overblown takes is rejected, but the other reading would break rule 4 for a wrong key.
+- **Did a pipe overblow, or was a skipped one recorded after all?** An overblown take may sound like a
+  pipe that was skipped nearby, or like its overtone. If it's read as that pipe, a good take beside the
+  gap may be read as a wrong key or a slip. That breaks rules 4 and 8 until the overblown take is
+  rejected, but the other reading would break rule 4 for a voicer who did record that pipe. The same
+  goes for a pipe that's recorded straight after the one an octave, a twelfth or two octaves below it.
 - **Is a run of faint takes hum, or a quiet stretch of the rank?** Between pipes that are 25 dB louder
   it's silent, whatever its pitches. At a folder's start or end it's silent too, unless the faint takes
   there make a scale, with three steps of a semitone or a whole tone. That's so that one loud take, or

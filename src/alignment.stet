@@ -161,21 +161,25 @@ fn late_takes(names: [Name?]) -> List<Bool> {
 fn repeated_overblows(takes: [Heard?]) -> List<Bool> {
   var is_repeated = List.filled(takes.size, false)
   for order in both_ways(takes) {
-    var neighbor: Heard? = none, last_in_run: Int? = none
+    // After a gap, a take in a run may be another pipe's good one, with a run of its own.
+    var pitches = List<Int>(), previous: (Int, Heard)? = none
     for i in order {
-      if takes[i] is some(tone)
-          and neighbor is some(below)
-          and overtone_at(tone.cents - below.cents) is not none {
-        if last_in_run is some(other) { is_repeated[max(i, other)] = true }
-        last_in_run = i
-      } else {
-        (neighbor, last_in_run) = (takes[i], none)
+      tone = takes[i] else continue
+      if not pitches.any(below => tone.is_overtone_of(below)) { pitches.clear() }
+      if previous is some((other, before))
+          and pitches.any(below => tone.is_overtone_of(below) and before.is_overtone_of(below)) {
+        is_repeated[max(i, other)] = true
       }
+
+      pitches.push_unique(tone.cents)
+      previous = (i, tone)
     }
   }
 
   is_repeated
 }
+
+fn Heard.is_overtone_of(self, cents: Int) -> Bool { overtone_at(@cents - cents) is not none }
 
 // The positions of the takes that have a pitch, from first to last and from last to first.
 fn both_ways(takes: [Heard?]) -> [List<Int>; 2] {
@@ -323,7 +327,12 @@ fn next_steps(costs: [Int], options: [Fit], is_repeat: Bool, overblows_again: Bo
 
       // After its first take, a run of overblown takes costs what plain retakes do. Otherwise a
       // long run would pay for leaving pipes unnamed, just to stay at the one that it sounds like.
-      is_plain_retake = overblows_again and fit.place < from and fit.slip is not :octave_low
+      // It's no cheaper to go back, though, for a take that the pipe just reached can account for.
+      is_plain_retake = overblows_again
+        and fit.place < from
+        and fit.slip is not :octave_low
+        and not (is_out_of_turn
+          and options.any(other => other.place + 1 == from and other.slip.cents > 0))
       story_cost = if is_plain_retake {
         retake_cost
       } else {

@@ -245,38 +245,81 @@ fn Mishap.pitches(self, pipe: Int) -> List<Int?> {
 // A few pipes from each octave, so that little lies between a pipe and its overtones.
 const leaping: List<Int> = [3600, 3100, 2400, 2300, 1300, 1200, 1100, 100, 0]
 
-// Every pipe gets one good take, and each in its turn has the mishaps on either side of that.
+// Skipping brings in the open questions of NOTES.md, where the same sounds tell of two sessions.
+fn has_two_readings(
+  pipes: [Int],
+  walked: [Int],
+  culprit: Size,
+  early: [Int?],
+  late: [Int?],
+) -> Bool {
+  pipe = pipes[walked[culprit]]
+
+  // A good take sounds like the pipe before it overblowing, or an overblown one like its retake.
+  if walked.get(culprit + 1) is some(next) and is_overtone(pipes[next] - pipe) { return true }
+  if walked.get(culprit - 1) is some(previous) {
+    if is_overtone(pipe - pipes[previous]) { return true }
+    if early.any(pitch => pitch is some(cents) and (cents - pipes[previous]).abs() <= 50) {
+      return true
+    }
+  }
+
+  // An overblown take could be a pipe that was skipped nearby.
+  blown = (early + late).filter_map(pitch => pitch)
+  for place in (walked.get(culprit - 2) else -1) + 1..(walked.get(culprit + 1) else pipes.size) {
+    is_like =
+      blown.any(cents => (cents - pipes[place]).abs() <= 50 or is_overtone(cents - pipes[place]))
+    if is_like and not walked.has(place) { return true }
+  }
+
+  false
+}
+
+// Every pipe that isn't skipped gets one good take, and each in its turn has the mishaps on either
+// side of that.
 test "a pipe that overblows, however often, displaces no other pipe's take" (
   before: Mishaps,
   after: Mishaps,
   error: Error,
+  is_skipped: [Bool; 37],
 ) {
   for pipes in Layout.all.map(Layout.pipes) + [leaping, leaping.reversed()] {
-    for culprit in 0..pipes.size by pipes.size.ceil_div(9) {
-      (early, late) = (
-        before.flat_map(mishap => mishap.pitches(pipes[culprit] + error)),
-        after.flat_map(mishap => mishap.pitches(pipes[culprit] + error)),
-      )
-      good = pipes.map(pipe => some(pipe))
-      pitches = good[..culprit] + early + [good[culprit]] + late + good[culprit + 1..]
-      takes = pitches.map(pitch => pitch.map(cents => Heard { cents, may_be_octave_up: false }))
-      names = align(takes, pipes).names
+    places = List.filled_by(pipes.size, place => place)
+    for walked in [places, places.filter(place => not is_skipped[place])] {
+      for culprit in 0..walked.size by max(walked.size.ceil_div(9), 1) {
+        pipe = pipes[walked[culprit]]
+        (early, late) = (
+          before.flat_map(mishap => mishap.pitches(pipe + error)),
+          after.flat_map(mishap => mishap.pitches(pipe + error)),
+        )
+        if walked.size < pipes.size and has_two_readings(pipes, walked, culprit, early, late) {
+          continue
+        }
 
-      // The take that's chosen for a pipe is the last that was heard at its own pitch.
-      for place in 0..pipes.size {
-        own = place
-          + (if place >= culprit { early.size } else { 0 })
-          + (if place > culprit { late.size } else { 0 })
-        expect names.find_last_where(name => {
-          name is some(named) and named.place == place and named.slip is :exact
-        }) == own
-      }
+        good = walked.map(place => some(pipes[place]))
+        pitches = good[..culprit] + early + [good[culprit]] + late + good[culprit + 1..]
+        names = align(pitches.map(pitch => strong(try pitch)), pipes).names
 
-      // What sounds like an earlier pipe is a retake of the one that overblew.
-      for i in culprit..=culprit + early.size + late.size {
-        cents = pitches[i] else continue
-        if pipes[..culprit].any(pipe => (cents - pipe).abs() <= 50) {
-          expect names[i] is some(named) and named.place == culprit and not named.is_out_of_turn
+        // The take that's chosen for a pipe is the last that was heard at its own pitch.
+        for turn, place in walked {
+          own = turn
+            + (if turn >= culprit { early.size } else { 0 })
+            + (if turn > culprit { late.size } else { 0 })
+          expect names.find_last_where(name => {
+            name is some(named) and named.place == place and named.slip is :exact
+          }) == own
+        }
+
+        // What sounds like an earlier pipe is a retake of the one that overblew, unless a gap
+        // beside that one brings in another pipe that has the same overtone.
+        (from, to) = (walked.get(culprit - 1) else -1, walked.get(culprit + 1) else pipes.size)
+        for i in culprit..=culprit + early.size + late.size {
+          cents = pitches[i] else continue
+          if not walked[..culprit].any(place => (cents - pipes[place]).abs() <= 50) { continue }
+          expect names[i] is some(named)
+            and not named.is_out_of_turn
+            and (named.place == walked[culprit]
+              or (to - from > 2 and from <= named.place <= to and named.slip.cents > 0))
         }
       }
     }
@@ -284,7 +327,7 @@ test "a pipe that overblows, however often, displaces no other pipe's take" (
 }
 
 fn is_overtone(cents_above: Int) -> Bool {
-  [1200, 1902, 2400].any(interval => (cents_above - interval).abs() < 100)
+  [1200, 1902, 2400].any(interval => (cents_above - interval).abs() <= 70)
 }
 
 type Gap = Int where 0 <= it <= 3
@@ -326,7 +369,7 @@ test "going back for a pipe names it, and shifts no other name" (
 test "where going back isn't the likeliest reading, the takes are read in turn" {
   sides = Layout.sides.pipes()
   expect named([2200, 1200], sides) == "5* 6"
-  expect shown(align([600, 0, 1400, 400, 1600, 1800].map(strong), sides)) == "- 0 1* 2 8 9"
+  expect strongly_named([600, 0, 1400, 400, 1600, 1800], sides) == "- 0 1* 2 8 9"
 
   // The second take is 35 cents flat of pipe 19, given the rank's drift, and 65 sharp of pipe 17.
   expect named([3000, 3480, 3617, 1909, 519, 519, 3617], sides) == "15 17 18 27 34 34 18<"
@@ -375,7 +418,28 @@ test "among skipped pipes, a take that overblew to any overtone is named for its
   expect shown(align(takes, pipes)) == truth.join(" ")
 }
 
-test "two pipes in a row that overblow to skipped pipes' pitches may be read as those pipes" {
-  takes = [3400, 3600, 2900, 2300 + 1200, 2100 + 1200, 2100].map(strong)
-  expect shown(align(takes, Layout.sides.pipes())) == "17 18 - 19 20 26"
+fn strongly_named(cents: [Int], pipes: [Int]) -> Text { shown(align(cents.map(strong), pipes)) }
+
+test "after a gap, overblown takes that sound like an earlier pipe stay with their own" {
+  expect strongly_named([3100, 2900, 2500, 2900, 2900, 4100, 1700], Layout.sides.pipes())
+    == "21 22 24 28* 28* 28* 28"
+  expect strongly_named([3600, 3100, 4302, 3600, 4800, 2400, 1200], leaping) == "0 1 2* 2* 2* 2 5"
+}
+
+test "a pipe that's an octave above the next one recorded may have a run of overblown takes" {
+  run = List.filled(3, 4800) + List.filled(3, 4302)
+  expect strongly_named([3600, 3100] + run + [2400, 1200], leaping)
+    == "0 1" + " 2*".repeat(6) + " 2 5"
+}
+
+test "overblown takes that could be skipped pipes may be read as those pipes" {
+  sides = Layout.sides.pipes()
+  expect strongly_named([3400, 3600, 2900, 2300 + 1200, 2100 + 1200, 2100], sides)
+    == "17 18 - 19 20 26"
+  expect strongly_named([600, 1000, 3300, 2300 + 1200, 2300], sides) == "3 5 7* 19 25"
+  expect strongly_named([1900, 500 + 1902, 500 + 1200, 500], sides) == "27 12< 28 34"
+}
+
+test "pipes that are recorded an octave apart may be read as overblown takes" {
+  expect strongly_named([0, 1200 + 1200, 1200, 2400, 3100], leaping.reversed()) == "0 6 3< 3< 7"
 }
