@@ -1,5 +1,6 @@
 // Lines the takes up with the pipes of the walk, by the cheapest story of what the voicer did.
 // Pitches are in whole cents, and a place is a position in the walk.
+part proofs/alignment
 
 pub data Heard { cents: Int, may_be_octave_up: Bool }
 
@@ -49,6 +50,11 @@ pub fn align(takes: [Heard?], pipes: [Int]) -> Alignment {
   claim result.names.size == takes.size
   claim -60 <= result.drift <= 60
   claim every i in 0..takes.size { may_be_named(takes[i], pipes, result.drift, result.names[i]) }
+
+  // However many pipes are skipped, the rest keep their own names.
+  claim if is_walked_in_turn(takes, pipes, result.drift) {
+    has_own_names(takes, pipes, result.drift, result.names)
+  }
 
   drift = likeliest_drift(takes, pipes)
   Alignment { names: vouched_names(takes, pipes, drift), drift }
@@ -101,6 +107,7 @@ fn cost_at(takes: [Heard?], pipes: [Int], drift: Int) -> Int {
 fn vouched_names(takes: [Heard?], pipes: [Int], drift: Int) -> List<Name?> {
   claim result.size == takes.size
   claim every i in 0..takes.size { may_be_named(takes[i], pipes, drift, result[i]) }
+  claim if is_walked_in_turn(takes, pipes, drift) { has_own_names(takes, pipes, drift, result) }
 
   // A slip that no neighbor vouches for is ruled out, and then the story is told again.
   var may_slip = List.filled(takes.size, true)
@@ -115,6 +122,8 @@ fn vouched_names(takes: [Heard?], pipes: [Int], drift: Int) -> List<Name?> {
 // The sound can't tell going back for a pipe from an overtone of the pipe that was recorded just
 // before or after. It's taken to be the overtone, since that displaces no other pipe's take.
 fn with_overtones(names: [Name?], takes: [Heard?], pipes: [Int], drift: Int) -> List<Name?> {
+  claim if is_in_turn(names) { result == names }
+
   var settled = copy names
   for order in both_ways(takes) {
     is_late = late_takes(settled)
@@ -145,8 +154,19 @@ fn overtone_at(cents_above: Int) -> Slip? {
 // Which takes the voicer would have had to go back for. That includes the furthest pipe reached,
 // once it was left for one that doesn't lead straight on to it.
 fn late_takes(names: [Name?]) -> List<Bool> {
+  claim result.size == names.size
+  claim if is_in_turn(names) {
+    every is_late in result { not is_late }
+  }
+
   var is_late = List.filled(names.size, false), furthest = -1, has_left = false
   for i, name in names {
+    invariant is_late.size == names.size
+    invariant furthest == -1 or any k in 0..i { names[k]?.place == furthest }
+    invariant if is_in_turn(names) {
+      not has_left and every flag in is_late { not flag }
+    }
+
     named = name else continue
     has_left = named.place <= furthest and (has_left or named.place + 1 < furthest)
     furthest = max(furthest, named.place)
@@ -159,11 +179,36 @@ fn late_takes(names: [Name?]) -> List<Bool> {
 // Finds each run of takes that sound like overtones of the take beside it, and marks all but the
 // run's first.
 fn repeated_overblows(takes: [Heard?]) -> List<Bool> {
+  claim result.size == takes.size
+  claim if has_no_overtones(takes) {
+    every is_repeated in result { not is_repeated }
+  }
+
   var is_repeated = List.filled(takes.size, false)
   for order in both_ways(takes) {
+    invariant is_repeated.size == takes.size
+    invariant if has_no_overtones(takes) {
+      every flag in is_repeated { not flag }
+    }
+
+    prove if has_no_overtones(takes) {
+      every k in 1..order.size { are_unrelated(takes, order[k - 1], order[k]) }
+    }
+
+    prove every i in order { takes.get(i) is some(some(_)) }
+
     // After a gap, a take in a run may be another pipe's good one, with a run of its own.
     var pitches = List<Int>(), previous: (Int, Heard)? = none
-    for i in order {
+    for k, i in order {
+      invariant is_repeated.size == takes.size
+      invariant if has_no_overtones(takes) {
+        every flag in is_repeated { not flag }
+      }
+
+      invariant if has_no_overtones(takes) {
+        every below in pitches { k > 0 and takes[order[k - 1]]?.cents == below }
+      }
+
       tone = takes[i] else continue
       if not pitches.any(below => tone.is_overtone_of(below)) { pitches.clear() }
       if previous is some((other, before))
@@ -183,6 +228,8 @@ fn Heard.is_overtone_of(self, cents: Int) -> Bool { overtone_at(@cents - cents) 
 
 // The positions of the takes that have a pitch, from first to last and from last to first.
 fn both_ways(takes: [Heard?]) -> [List<Int>; 2] {
+  claim result[0] == pitched(takes) and result[1] == pitched(takes).reversed()
+
   forward = List.filled_by(takes.size, i => i).filter(i => takes[i] is not none)
   [forward, forward.reversed()]
 }
@@ -209,6 +256,62 @@ pub spec fn sounds_like(cents_above: Int, slip: Slip) -> Bool {
   }
 }
 
+// Each take with a pitch is under 25 cents from its pipe and over 70 from any other. The voicer may
+// skip pipes and record any again, but never goes back.
+pub spec fn is_walked_in_turn(takes: [Heard?], pipes: [Int], drift: Int) -> Bool {
+  has_no_overtones(takes)
+    and (every heard in takes { heard is none or is_clear(heard, pipes, drift) })
+    and every j in 0..takes.size {
+      every i in 0..j {
+        if own_place(takes[i], pipes, drift) is some(a)
+            and own_place(takes[j], pipes, drift) is some(b) {
+          a <= b
+        }
+      }
+    }
+}
+
+spec fn is_clear(heard: Heard?, pipes: [Int], drift: Int) -> Bool {
+  heard is some(tone)
+    and own_place(heard, pipes, drift) is some(own)
+    and every place, pipe in pipes { place == own or (tone.cents - drift - pipe).abs() > 70 }
+}
+
+pub spec fn own_place(heard: Heard?, pipes: [Int], drift: Int) -> Size? {
+  tone = try heard
+  pipes.find_where(pipe => (tone.cents - drift - pipe).abs() < 25)
+}
+
+pub spec fn has_own_names(takes: [Heard?], pipes: [Int], drift: Int, names: [Name?]) -> Bool {
+  names.size == takes.size and every i, name in names {
+    name == own_place(takes[i], pipes, drift)
+      .map(place => Name { place, slip: :exact, is_out_of_turn: false })
+  }
+}
+
+// The positions of the takes that have a pitch. Two that follow each other here are neighbors.
+pub spec fn pitched(takes: [Heard?]) -> List<Int> {
+  range_list(0, takes.size).filter(i => takes[i] is not none)
+}
+
+spec fn sounds_overblown(cents_above: Int) -> Bool {
+  sounds_like(cents_above, :octave_high)
+    or sounds_like(cents_above, :twelfth_high)
+    or sounds_like(cents_above, :two_octaves_high)
+}
+
+// No take sounds like an overtone of its neighbor.
+pub spec fn has_no_overtones(takes: [Heard?]) -> Bool {
+  order = pitched(takes)
+  every k in 1..order.size { are_unrelated(takes, order[k - 1], order[k]) }
+}
+
+spec fn are_unrelated(takes: [Heard?], i: Int, j: Int) -> Bool {
+  takes.get(i) is some(some(a))
+    and takes.get(j) is some(some(b))
+    and not sounds_overblown((a.cents - b.cents).abs())
+}
+
 // Returns the takes in each stretch of neighbors that has no take heard at its pipe's own pitch.
 fn unvouched_slips(names: [Name?]) -> List<Int> {
   var unvouched = List<Int>(), stretch = List<Int>(), is_vouched = false, previous = 0
@@ -231,8 +334,10 @@ fn unvouched_slips(names: [Name?]) -> List<Int> {
 fn cheapest_names(takes: [Heard?], pipes: [Int], drift: Int, may_slip: [Bool]) -> List<Name?> {
   claim result.size == takes.size
   claim every i in 0..takes.size { may_be_named(takes[i], pipes, drift, result[i]) }
+  claim if is_walked_in_turn(takes, pipes, drift) { has_own_names(takes, pipes, drift, result) }
 
   options = List.filled_by(takes.size, i => fits(takes[i], pipes, drift, may_slip[i]))
+  proof if is_walked_in_turn(takes, pipes, drift) { walk_is_plain(takes, pipes, drift, options) }
   moves = cheapest_story(takes, options, pipes.size).moves
   List.filled_by(takes.size, i => {
     move = try moves[i]
@@ -266,13 +371,31 @@ data Fit { place: Size, slip: Slip, tuning_cost: Int }
 
 fn fits(heard: Heard?, pipes: [Int], drift: Int, may_slip: Bool) -> List<Fit> {
   claim every fit in result { could_be(heard, pipes, drift, fit.place, fit.slip) }
+  claim lists_own_pipe_first(result, heard, pipes, drift)
 
   tone = heard else return []
   var found = List<Fit>()
-  for slip in Slip.all {
+  for tried, slip in Slip.all {
+    invariant if tried == 0 {
+      found.size == 0
+    } else {
+      lists_own_pipe_first(found, heard, pipes, drift)
+    }
+
     if slip is not :exact and not may_slip { continue }
     if slip is :octave_low and not tone.may_be_octave_up { continue }
     for place, pipe in pipes {
+      invariant if tried > 0 { lists_own_pipe_first(found, heard, pipes, drift) }
+      invariant if tried == 0
+          and is_clear(heard, pipes, drift)
+          and own_place(heard, pipes, drift) is some(own) {
+        if place <= own {
+          found.size == 0
+        } else {
+          lists_own_pipe_first(found, heard, pipes, drift)
+        }
+      }
+
       error = tone.cents - slip.cents - drift - pipe
       if error.abs() <= reach { found.push(Fit { place, slip, tuning_cost: error * error }) }
     }
@@ -293,14 +416,32 @@ data Step { cost: Int, from: Size, move: Move? }
 // A story's state is how many places of the walk it has reached. This keeps the cheapest story for
 // each state, a take at a time, and then traces the best one back.
 fn cheapest_story(takes: [Heard?], options: [List<Fit>], places: Size) -> Story {
+  claim result.moves.size == takes.size
+  claim if are_plain(takes, options, places) and has_no_overtones(takes) {
+    every i in 0..takes.size { is_plain_move(result.moves[i], options[i]) }
+  }
+
+  spec is_easy = are_plain(takes, options, places) and has_no_overtones(takes)
   var costs = List.filled(places + 1, 0), history = List<List<Step>>(), previous: Heard? = none
   overblows_again = repeated_overblows(takes)
   for i, heard in takes {
+    invariant costs.size == places + 1 and history.size == i
+    invariant if is_easy { leads(costs, plainly_reached(options, i)) }
+    invariant if is_easy {
+      every k in 0..i {
+        traces_back(history[k], options[k], plainly_reached(options, k))
+      }
+    }
+
     is_repeat = heard is some(tone)
       and previous is some(before)
       and (tone.cents - before.cents).abs() <= same_pipe_cents
     previous = heard else previous
     steps = next_steps(costs, options[i], is_repeat, overblows_again[i])
+    proof if is_easy {
+      lead_is_kept(costs, options[i], is_repeat, steps, Size(plainly_reached(options, i)))
+    }
+
     costs = steps.map(step => step.cost)
     history.push(steps)
   }
@@ -309,7 +450,16 @@ fn cheapest_story(takes: [Heard?], options: [List<Fit>], places: Size) -> Story 
     costs.find_min_by(total => total) else panic("there's a state before the first place")
   cost = costs[reached]
   var moves = List<Move?>()
-  for steps in reverse history {
+  for i, steps in reverse history {
+    invariant moves.size == takes.size - i
+    invariant if is_easy {
+      reached == plainly_reached(options, i) or plainly_reached(options, i) == 0
+    }
+
+    invariant if is_easy {
+      every k in i..takes.size { is_plain_move(moves[takes.size - 1 - k], options[k]) }
+    }
+
     moves.push(steps[reached].move)
     reached = steps[reached].from
   }
@@ -318,6 +468,16 @@ fn cheapest_story(takes: [Heard?], options: [List<Fit>], places: Size) -> Story 
 }
 
 fn next_steps(costs: [Int], options: [Fit], is_repeat: Bool, overblows_again: Bool) -> List<Step> {
+  claim result.size == costs.size
+  claim every to, step in result { leads_to(step, to, options, costs.size) }
+  claim if not overblows_again {
+    every step in result { is_priced(step, costs, options, is_repeat) }
+  }
+
+  claim if not overblows_again {
+    every fit in options { beats(result, fit, costs.size, costs, is_repeat) }
+  }
+
   var steps =
     List.filled_by(costs.size, from => Step { cost: costs[from] + unnamed_cost, from, move: none })
   for index, fit in options {
