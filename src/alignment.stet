@@ -56,18 +56,31 @@ pub fn align(takes: [Heard?], pipes: [Int]) -> Alignment {
     has_own_names(takes, pipes, result.drift, result.names)
   }
 
+  // The drift that it finds can't excuse it from that, if the rank is in tune.
+  claim if is_in_tune(takes, pipes) and is_walked_in_turn(takes, pipes, 0) {
+    has_own_names(takes, pipes, 0, result.names)
+  }
+
   drift = likeliest_drift(takes, pipes)
+  proof if is_in_tune(takes, pipes) { small_drift_moves_no_take(takes, pipes, drift) }
   Alignment { names: vouched_names(takes, pipes, drift), drift }
 }
 
 // A warm or a cold church moves a whole rank by some 3 cents a degree. Unless that's allowed for,
 // a retake in a sharp rank is taken for a flat neighbor. Drift costs what one such pipe would.
 fn likeliest_drift(takes: [Heard?], pipes: [Int]) -> Int {
+  claim -60 <= result <= 60
+  claim if is_in_tune(takes, pipes) { -10 <= result <= 10 }
+
   // The pitches alone find the center, so that it can't be bent to bring a stray take within reach.
   centers = List.filled_by(21, step => 5 * step - 50)
   voters = without_stray_runs(takes, pipes)
   center =
     centers.min_by(drift => scatter(voters, pipes, drift) + drift * drift) else panic("it has 21")
+  prove centers[8] == -10 and centers[12] == 10
+  prove if is_in_tune(takes, pipes) { -10 <= center <= 10 } by {
+    if center.abs() > 10 { scatter_grows(voters, pipes, center, 10 * center.sign()) }
+  }
 
   // Near a quarter tone, only the ends of the row can tell sharp from flat.
   other = center - 100 * center.sign()
@@ -78,6 +91,8 @@ fn likeliest_drift(takes: [Heard?], pipes: [Int]) -> Int {
 
 // A long run of overblown takes that's near no pipe could outvote the rest, so it counts as one.
 fn without_stray_runs(takes: [Heard?], pipes: [Int]) -> List<Heard?> {
+  claim every heard in result { heard is none or takes.has(heard) }
+
   overblows_again = repeated_overblows(takes)
   List.filled_by(takes.size, i => {
     tone = try takes[i]
@@ -88,11 +103,20 @@ fn without_stray_runs(takes: [Heard?], pipes: [Int]) -> List<Heard?> {
 
 // How far the takes are from their nearest pipes. One that's near none counts as a quarter tone.
 fn scatter(takes: [Heard?], pipes: [Int], drift: Int) -> Int {
+  claim result == takes.sum(heard => squared_error(heard, pipes, drift))
+
   var total = 0
-  for heard in takes {
+  for i, heard in takes {
+    invariant total == takes[..i].sum(it => squared_error(it, pipes, drift))
+
     tone = heard else continue
     var nearest = 50
-    for pipe in pipes { nearest = min(nearest, (tone.cents - drift - pipe).abs()) }
+    for place, pipe in pipes {
+      invariant nearest == nearest_error(tone.cents - drift, pipes[..place])
+
+      nearest = min(nearest, (tone.cents - drift - pipe).abs())
+    }
+
     total += nearest * nearest
   }
 
@@ -267,6 +291,18 @@ pub spec fn is_walked_in_turn(takes: [Heard?], pipes: [Int], drift: Int) -> Bool
             and own_place(takes[j], pipes, drift) is some(b) {
           a <= b
         }
+      }
+    }
+}
+
+// Each take with a pitch is within 12 cents of a pipe, and the pipes are nearly a semitone apart.
+pub spec fn is_in_tune(takes: [Heard?], pipes: [Int]) -> Bool {
+  (every j, high in pipes {
+    every i in 0..j { (high - pipes[i]).abs() >= 95 }
+  })
+    and every heard in takes {
+      if heard is some(tone) {
+        any pipe in pipes { (tone.cents - pipe).abs() <= 12 }
       }
     }
 }

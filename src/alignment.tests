@@ -443,3 +443,8 @@ test "overblown takes that could be skipped pipes may be read as those pipes" {
 test "pipes that are recorded an octave apart may be read as overblown takes" {
   expect strongly_named([0, 1200 + 1200, 1200, 2400, 3100], leaping.reversed()) == "0 6 3< 3< 7"
 }
+
+test "an ordinary session, with gaps and retakes, is one that the proof about skips covers" {
+  takes = [strong(105), strong(93), none, strong(412), strong(500), strong(3588)]
+  claim is_in_tune(takes, rising) and is_walked_in_turn(takes, rising, 0)
+}

@@ -66,6 +66,11 @@ spec fn sounds_like_key(tone: Tone, naming: Naming, row: Row, drift: Int) -> Boo
 
 spec fn cents_from_a4(hz: F64) -> Int? { (1200.0 * (hz / 440.0).log2()).round().to_int() }
 
+spec fn sound_of(source: Take) -> Heard? {
+  if source.is_rejected or source.hearing is not :steady(tone) { return none }
+  Heard { cents: try cents_from_a4(tone.hz), may_be_octave_up: tone.may_be_octave_up }
+}
+
 spec fn is_measured_from(tone: Tone, naming: Naming, row: Row) -> Bool {
   identical(naming.hz, tone.hz / naming.slip.ratio)
     and identical(naming.cents, 1200.0 * (naming.hz / row.tuning.hz(naming.key)).log2())
@@ -86,7 +91,19 @@ pub fn Plan.new(takes: [Take], row: Row) -> Plan {
   claim result.entries.size == takes.size
   claim every i in 0..takes.size { identical(result.entries[i].source, takes[i]) }
 
+  // In a rank that's in tune, each take that's in turn gets its own key, whatever is skipped.
+  spec sounds = takes.map(sound_of)
+  spec pitches = row.walk.keys.map(key => cents_from_a4(row.tuning.hz(key)) else 0)
+  claim if alignment.is_in_tune(sounds, pitches)
+      and alignment.is_walked_in_turn(sounds, pitches, 0) {
+    every i, entry in result.entries {
+      entry.naming?.key
+        == alignment.own_place(sounds[i], pitches, 0).map(place => row.walk.keys[place])
+    }
+  }
+
   (heard, pipes) = (takes.map(Take.heard), row.pipe_cents())
+  prove heard == sounds and pipes == pitches
   aligned = alignment.align(heard, pipes)
   namings = List.filled_by(takes.size, i => naming_of(takes[i], aligned.names[i], row))
   entries = List.filled_by(takes.size, i => Entry {

@@ -140,3 +140,42 @@ spec fn is_in_turn(names: [Name?]) -> Bool {
     }
   }
 }
+
+spec fn nearest_error(cents: Int, pipes: [Int]) -> Int {
+  claim 0 <= result <= 50 and every pipe in pipes { result <= (cents - pipe).abs() }
+  claim result == 50 or any pipe in pipes { result == (cents - pipe).abs() }
+
+  last = pipes.last() else return 50
+  min(nearest_error(cents, pipes[..pipes.size - 1]), (cents - last).abs())
+}
+
+spec fn squared_error(heard: Heard?, pipes: [Int], drift: Int) -> Int {
+  tone = heard else return 0
+  nearest_error(tone.cents - drift, pipes) * nearest_error(tone.cents - drift, pipes)
+}
+
+// Past 10 cents, more drift brings no take nearer to a pipe.
+proof fn scatter_grows(takes: [Heard?], pipes: [Int], far: Int, near: Int) {
+  require is_in_tune(takes, pipes)
+  require (near == 10 and 15 <= far <= 50) or (near == -10 and -50 <= far <= -15)
+
+  claim takes.sum(heard => squared_error(heard, pipes, near))
+    <= takes.sum(heard => squared_error(heard, pipes, far))
+
+  prove every heard in takes {
+    squared_error(heard, pipes, near) <= squared_error(heard, pipes, far)
+  } by {
+    if heard is some(tone) {
+      prove nearest_error(tone.cents - near, pipes) <= nearest_error(tone.cents - far, pipes)
+    }
+  }
+}
+
+proof fn small_drift_moves_no_take(takes: [Heard?], pipes: [Int], drift: Int) {
+  require is_in_tune(takes, pipes), -10 <= drift <= 10
+
+  claim every heard in takes {
+    own_place(heard, pipes, drift) == own_place(heard, pipes, 0)
+      and (heard is none or is_clear(heard, pipes, drift))
+  }
+}
