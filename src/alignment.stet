@@ -61,6 +61,8 @@ pub fn align(takes: [Heard?], pipes: [Int]) -> Alignment {
     has_own_names(takes, pipes, 0, result.names)
   }
 
+  claim overblows_spare_earlier_pipes(takes, pipes, result.drift, result.names)
+
   drift = likeliest_drift(takes, pipes)
   proof if is_in_tune(takes, pipes) { small_drift_moves_no_take(takes, pipes, drift) }
   Alignment { names: vouched_names(takes, pipes, drift), drift }
@@ -132,6 +134,7 @@ fn vouched_names(takes: [Heard?], pipes: [Int], drift: Int) -> List<Name?> {
   claim result.size == takes.size
   claim every i in 0..takes.size { may_be_named(takes[i], pipes, drift, result[i]) }
   claim if is_walked_in_turn(takes, pipes, drift) { has_own_names(takes, pipes, drift, result) }
+  claim overblows_spare_earlier_pipes(takes, pipes, drift, result)
 
   // A slip that no neighbor vouches for is ruled out, and then the story is told again.
   var may_slip = List.filled(takes.size, true)
@@ -146,20 +149,38 @@ fn vouched_names(takes: [Heard?], pipes: [Int], drift: Int) -> List<Name?> {
 // The sound can't tell going back for a pipe from an overtone of the pipe that was recorded just
 // before or after. It's taken to be the overtone, since that displaces no other pipe's take.
 fn with_overtones(names: [Name?], takes: [Heard?], pipes: [Int], drift: Int) -> List<Name?> {
+  proved require names.size == takes.size
   claim if is_in_turn(names) { result == names }
+  claim only_adds_slips(names, result)
+  claim every order in [pitched(takes), pitched(takes).reversed()] {
+    is_settled(takes, pipes, drift, result, order)
+  }
 
   var settled = copy names
-  for order in both_ways(takes) {
+  for pass, order in both_ways(takes) {
+    invariant only_adds_slips(names, settled)
+    invariant if pass > 0 { is_settled(takes, pipes, drift, settled, pitched(takes)) }
+    invariant if pass > 1 {
+      is_settled(takes, pipes, drift, settled, pitched(takes).reversed())
+    }
+
     is_late = late_takes(settled)
+    spec before = settled
     var neighbor: Name? = none
-    for i in order {
+    for k, i in order {
+      invariant only_adds_slips(names, settled) and only_adds_slips(before, settled)
+      invariant is_settled(takes, pipes, drift, settled, order[..k])
+      invariant if k > 0 and is_own_pitch(settled[order[k - 1]]) {
+        neighbor == settled[order[k - 1]]
+      }
+
       // The pipe after a take has the last word, even if the pipe before it has renamed it.
       overtone = overtone_name(takes[i], neighbor, pipes, drift)
       if overtone is not none and (is_late[i] or settled[i] != names[i]) { settled[i] = overtone }
 
       // A run goes on through an overtone that has no name, or was read as another pipe's slip.
-      is_own_pitch = settled[i] is some(named) and named.slip is :exact
-      if overtone is none or is_own_pitch { neighbor = settled[i] }
+      is_exact = settled[i] is some(named) and named.slip is :exact
+      if overtone is none or is_exact { neighbor = settled[i] }
     }
   }
 
@@ -183,9 +204,17 @@ fn late_takes(names: [Name?]) -> List<Bool> {
     every is_late in result { not is_late }
   }
 
+  claim every i, name in names {
+    if is_late_retake(name) { result[i] }
+  }
+
   var is_late = List.filled(names.size, false), furthest = -1, has_left = false
   for i, name in names {
     invariant is_late.size == names.size
+    invariant every k in 0..i {
+      if is_late_retake(names[k]) { is_late[k] }
+    }
+
     invariant furthest == -1 or any k in 0..i { names[k]?.place == furthest }
     invariant if is_in_turn(names) {
       not has_left and every flag in is_late { not flag }
@@ -325,6 +354,36 @@ pub spec fn has_own_names(takes: [Heard?], pipes: [Int], drift: Int, names: [Nam
   }
 }
 
+// A take that sounds like an overtone of its neighbor's pipe, where that neighbor is a good take,
+// is never named as a good take of a pipe that the voicer had gone past.
+pub spec fn overblows_spare_earlier_pipes(
+  takes: [Heard?],
+  pipes: [Int],
+  drift: Int,
+  names: [Name?],
+) -> Bool {
+  order = pitched(takes)
+  every k in 1..order.size {
+    (first, second) = (order[k - 1], order[k])
+    not (overblows(takes[first], names[second], pipes, drift) and goes_back(names, first))
+      and not (overblows(takes[second], names[first], pipes, drift) and goes_back(names, second))
+  }
+}
+
+spec fn overblows(heard: Heard?, neighbor: Name?, pipes: [Int], drift: Int) -> Bool {
+  heard is some(tone)
+    and neighbor is some(good)
+    and good.slip is :exact
+    and pipes.get(good.place) is some(pipe)
+    and sounds_overblown(tone.cents - drift - pipe)
+}
+
+spec fn goes_back(names: [Name?], at: Int) -> Bool {
+  names[at] is some(named) and named.slip is :exact and any i in 0..at {
+    names[i] is some(earlier) and earlier.slip is :exact and earlier.place > named.place
+  }
+}
+
 // The positions of the takes that have a pitch. Two that follow each other here are neighbors.
 pub spec fn pitched(takes: [Heard?]) -> List<Int> {
   range_list(0, takes.size).filter(i => takes[i] is not none)
@@ -371,6 +430,7 @@ fn cheapest_names(takes: [Heard?], pipes: [Int], drift: Int, may_slip: [Bool]) -
   claim result.size == takes.size
   claim every i in 0..takes.size { may_be_named(takes[i], pipes, drift, result[i]) }
   claim if is_walked_in_turn(takes, pipes, drift) { has_own_names(takes, pipes, drift, result) }
+  claim marks_going_back(result)
 
   options = List.filled_by(takes.size, i => fits(takes[i], pipes, drift, may_slip[i]))
   proof if is_walked_in_turn(takes, pipes, drift) { walk_is_plain(takes, pipes, drift, options) }
@@ -452,9 +512,14 @@ data Step { cost: Int, from: Size, move: Move? }
 // A story's state is how many places of the walk it has reached. This keeps the cheapest story for
 // each state, a take at a time, and then traces the best one back.
 fn cheapest_story(takes: [Heard?], options: [List<Fit>], places: Size) -> Story {
+  proved require options.size == takes.size
   claim result.moves.size == takes.size
   claim if are_plain(takes, options, places) and has_no_overtones(takes) {
     every i in 0..takes.size { is_plain_move(result.moves[i], options[i]) }
+  }
+
+  claim every j, later in result.moves {
+    every i in 0..j { keeps_turn(result.moves[i], options[i], later, options[j]) }
   }
 
   spec is_easy = are_plain(takes, options, places) and has_no_overtones(takes)
@@ -462,6 +527,10 @@ fn cheapest_story(takes: [Heard?], options: [List<Fit>], places: Size) -> Story 
   overblows_again = repeated_overblows(takes)
   for i, heard in takes {
     invariant costs.size == places + 1 and history.size == i
+    invariant every k, steps in history {
+      every to, step in steps { leads_to(step, to, options[k], places + 1) }
+    }
+
     invariant if is_easy { leads(costs, plainly_reached(options, i)) }
     invariant if is_easy {
       every k in 0..i {
@@ -488,6 +557,16 @@ fn cheapest_story(takes: [Heard?], options: [List<Fit>], places: Size) -> Story 
   var moves = List<Move?>()
   for i, steps in reverse history {
     invariant moves.size == takes.size - i
+    invariant every k in i..takes.size {
+      is_in_turn_from(reached, moves[takes.size - 1 - k], options[k])
+    }
+
+    invariant every k in i..takes.size {
+      every j in i..k {
+        keeps_turn(moves[takes.size - 1 - j], options[j], moves[takes.size - 1 - k], options[k])
+      }
+    }
+
     invariant if is_easy {
       reached == plainly_reached(options, i) or plainly_reached(options, i) == 0
     }

@@ -71,6 +71,15 @@ spec fn sound_of(source: Take) -> Heard? {
   Heard { cents: try cents_from_a4(tone.hz), may_be_octave_up: tone.may_be_octave_up }
 }
 
+spec fn name_of(entry: Entry, row: Row) -> Name? {
+  naming = try entry.naming
+  Name {
+    place: try row.walk.keys.find(naming.key),
+    slip: naming.slip,
+    is_out_of_turn: naming.is_out_of_turn,
+  }
+}
+
 spec fn is_measured_from(tone: Tone, naming: Naming, row: Row) -> Bool {
   identical(naming.hz, tone.hz / naming.slip.ratio)
     and identical(naming.cents, 1200.0 * (naming.hz / row.tuning.hz(naming.key)).log2())
@@ -102,6 +111,15 @@ pub fn Plan.new(takes: [Take], row: Row) -> Plan {
     }
   }
 
+  // An overblown take beside a good one is never a good take of a key that was passed. So by the
+  // rule for choosing, it can't displace one.
+  claim alignment.overblows_spare_earlier_pipes(
+    sounds,
+    pitches,
+    result.drift,
+    result.entries.map(entry => name_of(entry, row)),
+  )
+
   (heard, pipes) = (takes.map(Take.heard), row.pipe_cents())
   prove heard == sounds and pipes == pitches
   aligned = alignment.align(heard, pipes)
@@ -112,6 +130,7 @@ pub fn Plan.new(takes: [Take], row: Row) -> Plan {
     is_chosen: namings[i] is some(naming) and choice_for(naming.key, namings) == i,
   })
 
+  prove entries.map(entry => name_of(entry, row)) == aligned.names
   better_transposition = alignment.better_transposition(heard, pipes, aligned)
   Plan { row, entries, drift: aligned.drift, better_transposition }
 }

@@ -179,3 +179,48 @@ proof fn small_drift_moves_no_take(takes: [Heard?], pipes: [Int], drift: Int) {
       and (heard is none or is_clear(heard, pipes, drift))
   }
 }
+
+spec fn is_in_turn_from(reached: Int, move: Move?, options: [Fit]) -> Bool {
+  made = move else return true
+  options.get(made.fit) is some(fit) and (made.is_out_of_turn or reached <= fit.place + 1)
+}
+
+spec fn keeps_turn(earlier: Move?, its_options: [Fit], later: Move?, options: [Fit]) -> Bool {
+  made = earlier else return true
+  its_options.get(made.fit) is some(fit) and is_in_turn_from(fit.place + 1, later, options)
+}
+
+spec fn marks_going_back(names: [Name?]) -> Bool {
+  every j, name in names {
+    every i in 0..j {
+      if names[i] is some(earlier) and name is some(later) {
+        later.is_out_of_turn or earlier.place <= later.place
+      }
+    }
+  }
+}
+
+spec fn is_own_pitch(name: Name?) -> Bool { name is some(named) and named.slip is :exact }
+
+spec fn is_late_retake(name: Name?) -> Bool {
+  name is some(named) and named.slip is :exact and named.is_out_of_turn
+}
+
+spec fn only_adds_slips(before: [Name?], after: [Name?]) -> Bool {
+  after.size == before.size
+    and every i, name in after { name == before[i] or not is_own_pitch(name) }
+}
+
+// Going through the takes in this order, no late retake overblows the one before it.
+spec fn is_settled(
+  takes: [Heard?],
+  pipes: [Int],
+  drift: Int,
+  names: [Name?],
+  order: [Int],
+) -> Bool {
+  every k in 1..order.size {
+    not (is_late_retake(names[order[k]])
+      and overblows(takes[order[k]], names[order[k - 1]], pipes, drift))
+  }
+}
