@@ -1,4 +1,6 @@
 // Decides what a recording holds. It knows nothing of the row, so it can't hear what it expects.
+part proofs/hearing
+
 import ./audio { Rate, Recording }
 import ./harmonics
 import ./spectrum
@@ -131,6 +133,14 @@ pub fn without_background(hearings: [Hearing]) -> List<Hearing> {
   // A take stays as it was heard, unless it's a steady one that another is 25 dB above.
   claim every i in 0..hearings.size { may_be_judged(hearings[i], result[i], hearings) }
 
+  // Between pipes, any amount of hum is silenced.
+  spec steady = hearings.filter_map(hearing => hearing.tone())
+  claim if is_hum_between_pipes(steady) {
+    every i, hearing in hearings {
+      if is_hum(hearing, steady) { result[i] is :silent }
+    }
+  }
+
   tones = hearings.filter_map(hearing => hearing.tone())
   is_in_dip = dips(tones)
   var judged = copy hearings, at = 0
@@ -138,8 +148,21 @@ pub fn without_background(hearings: [Hearing]) -> List<Hearing> {
     invariant judged.size == hearings.size
     invariant every j in 0..hearings.size { may_be_judged(hearings[j], judged[j], hearings) }
 
+    invariant at == hearings[..i].filter_map(it => it.tone()).size
+    invariant if is_hum_between_pipes(tones) {
+      every j in 0..i {
+        if is_hum(hearings[j], tones) { judged[j] is :silent }
+      }
+    }
+
     tone = hearing.tone() else continue
-    if is_far_below(tone.level_db, usual_level(tones, is_in_dip, at)) { judged[i] = :silent }
+    proof tone_is_next(hearings, i)
+    usual_db = usual_level(tones, is_in_dip, at)
+    if is_far_below(tone.level_db, usual_db) {
+      proof may_be_silenced(hearings, tone, usual_db)
+      judged[i] = :silent
+    }
+
     at += 1
   }
 
@@ -155,17 +178,67 @@ spec fn drowns_out(loud: Hearing, faint: Hearing) -> Bool {
   loud is :steady(pipe) and faint is :steady(hum) and hum.level_db <= pipe.level_db - 25.0
 }
 
+// No tone in the folder is 25 dB above this one.
+spec fn is_pipe(tone: Tone, tones: [Tone]) -> Bool {
+  every other in tones { not (tone.level_db <= other.level_db - 25.0) }
+}
+
+spec fn is_below_pipes(level_db: F64, tones: [Tone]) -> Bool {
+  every other in tones {
+    if is_pipe(other, tones) { level_db <= other.level_db - 25.0 }
+  }
+}
+
+pub spec fn is_hum(hearing: Hearing, tones: [Tone]) -> Bool {
+  hearing is :steady(tone) and is_below_pipes(tone.level_db, tones)
+}
+
+// The first and last tones are pipes, and any that isn't a pipe is 25 dB below them all.
+pub spec fn is_hum_between_pipes(tones: [Tone]) -> Bool {
+  tones.size > 0
+    and is_pipe(tones[0], tones)
+    and is_pipe(tones[tones.size - 1], tones)
+    and every tone in tones {
+      tone.level_db.abs() <= 1000.0
+        and (is_pipe(tone, tones) or is_below_pipes(tone.level_db, tones))
+    }
+}
+
 fn is_far_below(level: F64, other: F64) -> Bool { level <= other - background_db }
 
 // The median level of a tone and the nearest pipes on each side. What may be more hum is passed
 // over, so that a tone is judged the same however often it was recorded.
 fn usual_level(tones: [Tone], is_in_dip: [Bool], at: Size) -> F64 {
   claim any tone in tones { identical(result, tone.level_db) }
+  spec is_clear = at < tones.size
+    and is_hum_between_pipes(tones)
+    and marks_hum(is_in_dip, tones)
+    and not is_pipe(tones[at], tones)
+  claim if is_clear { is_pipe_level(result, tones) }
 
   var levels: List<F64> = [tones[at].level_db]
-  for step in [-1, 1] {
+  for side, step in [-1, 1] {
+    invariant levels.size > 0 and identical(levels[0], tones[at].level_db)
+    invariant if is_clear {
+      (side == 0 or levels.size > 1)
+        and every k in 1..levels.size { is_pipe_level(levels[k], tones) }
+    }
+
     var other = at + step, found = 0
     while found < neighbors and tones.get(other) is some(tone) {
+      invariant levels.size > 0 and identical(levels[0], tones[at].level_db)
+      invariant if is_clear {
+        every k in 1..levels.size { is_pipe_level(levels[k], tones) }
+      }
+
+      invariant if is_clear {
+        levels.size > 1 or (side == 0 and found == 0 and 0 <= other < at)
+      }
+
+      prove if is_clear and not is_in_dip[other] {
+        tones[at].level_db + same_sound_db < tone.level_db
+      }
+
       if not is_in_dip[other] and not tone.is_try_of(tones[at]) {
         levels.push(tone.level_db)
         found += 1
@@ -187,6 +260,10 @@ fn Tone.is_try_of(self, other: Tone) -> Bool {
 // end of a folder there's only one to go by, which may be an odd loud take, so a scale there isn't
 // a dip.
 fn dips(tones: [Tone]) -> List<Bool> {
+  claim if is_hum_between_pipes(tones) { marks_hum(result, tones) }
+
+  prove every tone in tones { is_pipe(tone, tones.reversed()) == is_pipe(tone, tones) }
+  prove if is_hum_between_pipes(tones) { is_hum_between_pipes(tones.reversed()) }
   (after_drop, before_rise) = (drops(tones), drops(tones.reversed()).reversed())
   first = before_rise.find(false) else return []
   last =
@@ -199,8 +276,16 @@ fn dips(tones: [Tone]) -> List<Bool> {
 
 // Which tones are far below the last one before them that wasn't.
 fn drops(tones: [Tone]) -> List<Bool> {
+  claim if is_hum_between_pipes(tones) { marks_hum(result, tones) }
+
   var is_low = List<Bool>(), pipe_db = -F64.infinity()
-  for tone in tones {
+  for i, tone in tones {
+    invariant is_low.size == i
+    invariant if is_hum_between_pipes(tones) {
+      (if i == 0 { identical(pipe_db, -F64.infinity()) } else { is_pipe_level(pipe_db, tones) })
+        and every k in 0..i { is_low[k] != is_pipe(tones[k], tones) }
+    }
+
     has_dropped = is_far_below(tone.level_db, pipe_db)
     if not has_dropped { pipe_db = tone.level_db }
     is_low.push(has_dropped)

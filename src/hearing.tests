@@ -208,3 +208,9 @@ test "a folder of nothing but hum can't be told from a quiet pipe" {
   hum = List.filled(each(0, 1, 5), sounding(100.0, -55))
   expect without_background(hum) == hum
 }
+
+test "a dead pipe's tries are hum that the proof covers" {
+  takes = rank_at([-10, -14, -45, -42, -45, -12])
+  tones = takes.filter_map(hearing => hearing.tone())
+  claim is_hum_between_pipes(tones) and takes.count(hearing => is_hum(hearing, tones)) == 3
+}
