@@ -44,6 +44,22 @@ test "a WAV header overrides the raw format" {
     == Recording { rate: 44100, samples: [0.5, -0.5] }
 }
 
+test "a WAV header names each encoding that it can" {
+  (format, encoding) = each(
+    ("0100 0100 44ac0000 44ac0000 0100 0800", Encoding.u8),
+    ("0100 0100 44ac0000 cc040200 0300 1800", Encoding.s24le),
+    ("0100 0100 44ac0000 10b10200 0400 2000", Encoding.s32le),
+    ("0300 0100 44ac0000 10b10200 0400 2000", Encoding.f32le),
+  )
+  expect decode(wav(format, half_up_and_down(encoding)), none).samples == [0.5, -0.5]
+}
+
+test "a WAV header with no rate, no channels or half an extension is refused" {
+  expect decode(wav("0100 0100 00000000 88580100 0200 1000", ""), none) fails Unreadable.unknown_wav
+  expect decode(wav("0100 0000 44ac0000 88580100 0200 1000", ""), none) fails Unreadable.damaged_wav
+  expect decode(wav("feff 0100 44ac0000 88580100 0200 1000", ""), none) fails Unreadable.damaged_wav
+}
+
 test "an extensible WAV is read" {
   format =
     "feff 0100 80bb0000 80320200 0300 1800 1600 1800 04000000 0100 000000001000800000aa00389b71"

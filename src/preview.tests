@@ -37,6 +37,18 @@ test "a preview has names, tuning errors and missing pipes" {
 test "a rank that has drifted says so" {
   expect text(plan_of("C4..E4", [at(-20), at(80), at(180), at(280), at(380)]))
     .ends_with("Missing pipes: none\nThe row as a whole is about 20 cents flat.\n")
+  expect text(plan_of("C4..D4", [at(20), at(120), at(220)])).ends_with("about 20 cents sharp.\n")
+}
+
+test "a row that sounds lower than it was said to says so" {
+  expect text(plan_of("C4..D4", [at(-100), at(0), at(100)]))
+    .contains("a row that's 1 semitone lower")
+}
+
+test "a take that was heard an octave low says so" {
+  var low = at(100 - 1200)
+  if edit low is :steady(tone) { tone.may_be_octave_up = true }
+  expect remarks(plan_of("C4..D4", [at(0), low, at(200)]).entries[1], 0) == "heard an octave low"
 }
 
 expect signed(-0.04) == "0.0"
