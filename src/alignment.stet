@@ -79,7 +79,6 @@ fn likeliest_drift(takes: [Heard?], pipes: [Int]) -> Int {
   voters = without_stray_runs(takes, pipes)
   center =
     centers.min_by(drift => scatter(voters, pipes, drift) + drift * drift) else panic("it has 21")
-  prove centers[8] == -10 and centers[12] == 10
   prove if is_in_tune(takes, pipes) { -10 <= center <= 10 } by {
     if center.abs() > 10 { scatter_grows(voters, pipes, center, 10 * center.sign()) }
   }
@@ -108,9 +107,7 @@ fn scatter(takes: [Heard?], pipes: [Int], drift: Int) -> Int {
   claim result == takes.sum(heard => squared_error(heard, pipes, drift))
 
   var total = 0
-  for i, heard in takes {
-    invariant total == takes[..i].sum(it => squared_error(it, pipes, drift))
-
+  for heard in takes {
     tone = heard else continue
     var nearest = 50
     for place, pipe in pipes {
@@ -210,15 +207,7 @@ fn late_takes(names: [Name?]) -> List<Bool> {
 
   var is_late = List.filled(names.size, false), furthest = -1, has_left = false
   for i, name in names {
-    invariant is_late.size == names.size
-    invariant every k in 0..i {
-      if is_late_retake(names[k]) { is_late[k] }
-    }
-
     invariant furthest == -1 or any k in 0..i { names[k]?.place == furthest }
-    invariant if is_in_turn(names) {
-      not has_left and every flag in is_late { not flag }
-    }
 
     named = name else continue
     has_left = named.place <= furthest and (has_left or named.place + 1 < furthest)

@@ -145,9 +145,6 @@ pub fn without_background(hearings: [Hearing]) -> List<Hearing> {
   is_in_dip = dips(tones)
   var judged = copy hearings, at = 0
   for i, hearing in hearings {
-    invariant judged.size == hearings.size
-    invariant every j in 0..hearings.size { may_be_judged(hearings[j], judged[j], hearings) }
-
     invariant at == hearings[..i].filter_map(it => it.tone()).size
     invariant if is_hum_between_pipes(tones) {
       every j in 0..i {

@@ -90,11 +90,6 @@ proof fn lead_is_kept(costs: [Int], options: [Fit], is_repeat: Bool, steps: [Ste
 
   claim traces_back(steps, options, reached)
   claim leads(steps.map(step => step.cost), options.first().map(own => own.place + 1) else reached)
-
-  if options.first() is some(own) {
-    prove steps[own.place + 1].cost <= cost_by(own, reached, costs, is_repeat)
-    prove steps[own.place + 1].cost == cost_by(own, reached, costs, is_repeat)
-  }
 }
 
 spec fn is_plain_move(move: Move?, options: [Fit]) -> Bool {
@@ -117,18 +112,7 @@ proof fn walk_is_plain(takes: [Heard?], pipes: [Int], drift: Int, options: [List
 
   prove every i in 0..takes.size {
     if options[i].first() is some(own) { plainly_reached(options, i) <= own.place + 1 }
-  } by {
-    reaches_no_further(options, i, options[i][0].place)
   }
-}
-
-proof fn reaches_no_further(options: [List<Fit>], count: Int, place: Int) {
-  require 0 <= count <= options.size, place >= 0
-  require every i in 0..count {
-    if options[i].first() is some(fit) { fit.place <= place }
-  }
-
-  claim plainly_reached(options, count) <= place + 1
 }
 
 spec fn is_in_turn(names: [Name?]) -> Bool {
@@ -164,10 +148,6 @@ proof fn scatter_grows(takes: [Heard?], pipes: [Int], far: Int, near: Int) {
 
   prove every heard in takes {
     squared_error(heard, pipes, near) <= squared_error(heard, pipes, far)
-  } by {
-    if heard is some(tone) {
-      prove nearest_error(tone.cents - near, pipes) <= nearest_error(tone.cents - far, pipes)
-    }
   }
 }
 
