@@ -49,6 +49,8 @@ It exits with 1 if it couldn't do the work, and with 2 for a mistake in the comm
   those intervals from its neighbor is read as the neighbor's.** Record some other pipe on each side.
 - An overblown take that comes straight after the pipe that it sounds like is read as a retake of that
   pipe, as when you go from A4 to D3 and D3 gives its twelfth. Use `--reject` on it.
+- An overblown take that sounds like a pipe you skipped nearby may be read as that pipe, and a good take
+  beside the gap may then lose its name. Use `--reject` on the overblown one.
 - A tone that's 25 dB below the pipes recorded around it is "silent", as a blower's hum is, however
   many such takes there are. But **a folder with nothing but hum can't be told from a quiet pipe,** so
   the hum may be given a note. A rank may grow gradually quieter, but keep the gain the same
@@ -56,25 +58,52 @@ It exits with 1 if it couldn't do the work, and with 2 for a mistake in the comm
 
 ## What's proved, and what's tested
 
+A good take, below, is one that's named at the pitch that was heard, with no slip of an octave or more.
+Takes are neighbors if no take with a pitch comes between them, other than a rejected one.
+
 Proved, for all inputs:
-- In a session's plan, every take appears once. No key has two chosen takes, a key with a named take
-  has one, and the missing pipes are exactly the row's keys with no named take.
-- A take that was judged silent, unsteady or unreadable, or that you rejected, gets no name.
-- The alignment names a take only for a pipe within 70 cents of it, after allowing up to 60 for the
-  whole rank's drift, and for a slip of an octave, a twelfth or two octaves. Turning hertz and keys
-  into the cents that it compares is only tested.
-- Only `file` changes anything on the disk, and only by making folders and saving a new session's
-  folder. It never asks for one to be replaced.
+- **Choosing.** In a session's plan, every take appears once. No key has two chosen takes, and a key
+  with a named take has one: its last good take, or else its last take. The missing pipes are exactly
+  the row's keys with no named take.
+- **No guesses.** A take that was judged silent, unsteady or unreadable, or that you rejected, gets no
+  name. Any other is named only for a key of the row that's within 70 cents of it, after allowing up to
+  60 for the whole rank's drift, and for a slip of an octave, a twelfth or two octaves. Its pitch, error
+  and level in the plan are worked out from that take and that key.
+- **Skipped pipes.** If you never go back, every take with a pitch that you didn't reject gets its own
+  pipe's name, through any skips and retakes. That's for takes within 12 cents of their pipes, where the
+  pipes are at least 95 cents apart, as in equal temperament. The alignment also does so for takes
+  under 25 cents from their pipes and over 70 from any other, measured from the drift that it found.
+  Both stop short of a session with two neighbors that are an octave, a twelfth or two octaves apart,
+  within 70 cents.
+- **Overblown takes.** Say that a take is within 70 cents of the octave, twelfth or two octaves of a
+  pipe, and its neighbor is a good take of that pipe. Then it isn't named as a good take of any key that
+  an earlier good take had gone past, so it can't displace a good take there. That leaves out the
+  furthest key reached, and the further takes in a run of overblown ones.
+- **Hum.** Judging hum can only turn a steady take silent, and only one that's 25 dB below some other
+  take. It leaves every other take as it was heard. It does silence any amount of hum in a folder whose
+  first and last tones are pipes, if the pipes are less than 25 dB apart and the hum is 25 dB below them
+  all.
+- **Filing.** Takes that came under different names, as a folder's do, get different filed names, and
+  none gets the record's. Filing succeeds only after handing over each take under its filed name, with
+  the bytes just read for it, and then the session's record. Only `file` changes anything on the disk,
+  and only by making folders and saving a new session's folder. It never asks for one to be replaced.
+- **The record.** It has each take's first name and filed name. It has a reading for just the keys that
+  have a named take, and that's the chosen take's, rounded. Its text reads back as the same session, in
+  which looking up a key finds that reading.
 
 Checked on every run: it can write only inside the `--into` folder, and a take is filed only if its
 checksum is still that of the bytes that were measured.
 
 Only tested:
-- Measuring a pitch, and judging a take silent or unsteady, including any amount of hum. The tests use
-  made-up sounds, and **no recording of a real organ has been tried.**
-- That each take gets its own pipe's name through skips, retakes and overtones, which retake is
-  chosen, and that an overblown take displaces no other key's. Some sequences have two readings, so
-  look over the takes that have remarks.
-- That every take is filed byte for byte under a name of its own, and that a session appears whole or
-  not at all through kills, power cuts, disk errors and a second run at the same time.
-- The temperaments, the preview's text and the comparison.
+- Decoding a take, measuring its pitch, judging it silent or unsteady, and passing those results on to
+  the plan. The tests use made-up sounds, and **no recording of a real organ has been tried.**
+- Hum at a folder's start or end, or in a rank that fades by 25 dB or more, and that such a rank's own
+  pipes keep their names.
+- The pitch that a tuning gives each key. The proofs take that as given, along with the logarithm that
+  turns hertz into cents.
+- Finding a rank's drift, and the names in sessions that go back for a pipe, have slips, or are further
+  out of tune. That includes an overblown take getting its own pipe's name, and a run of them displacing
+  no other key's. Some sequences have two readings, so look over the takes that have remarks.
+- That the bytes handed over reach the disk, and that a session appears whole or not at all through
+  kills, power cuts, disk errors and a second run at the same time.
+- The text of the preview and of the comparison, and the changes and means that the comparison works out.
