@@ -579,7 +579,7 @@ fn next_steps(costs: [Int], options: [Fit], is_repeat: Bool, overblows_again: Bo
   }
 
   claim if not overblows_again {
-    every fit in options { beats(result, fit, costs.size, costs, is_repeat) }
+    every fit in options { beats(result, fit, costs, is_repeat) }
   }
 
   var steps =

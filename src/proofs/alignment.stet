@@ -22,12 +22,11 @@ spec fn is_priced(step: Step, costs: [Int], options: [Fit], is_repeat: Bool) -> 
   options.get(move.fit) is some(fit) and step.cost == cost_by(fit, step.from, costs, is_repeat)
 }
 
-// No way to name a take by this fit from one of the first `states` is cheaper than the steps.
-spec fn beats(steps: [Step], fit: Fit, states: Int, costs: [Int], is_repeat: Bool) -> Bool {
-  every from in 0..states {
+// No way to name a take by this fit from any state is cheaper than the steps.
+spec fn beats(steps: [Step], fit: Fit, costs: [Int], is_repeat: Bool) -> Bool {
+  every from, _ in costs {
     if from <= fit.place + 1 {
-      steps.get(fit.place + 1) is some(step)
-        and step.cost <= cost_by(fit, Size(from), costs, is_repeat)
+      steps.get(fit.place + 1) is some(step) and step.cost <= cost_by(fit, from, costs, is_repeat)
     }
   }
 }
@@ -86,7 +85,7 @@ proof fn lead_is_kept(costs: [Int], options: [Fit], is_repeat: Bool, steps: [Ste
   require steps.size == costs.size
   require every to, step in steps { leads_to(step, to, options, costs.size) }
   require every step in steps { is_priced(step, costs, options, is_repeat) }
-  require every fit in options { beats(steps, fit, costs.size, costs, is_repeat) }
+  require every fit in options { beats(steps, fit, costs, is_repeat) }
 
   claim traces_back(steps, options, reached)
   claim leads(steps.map(step => step.cost), options.first().map(own => own.place + 1) else reached)
