@@ -219,3 +219,10 @@ test "a dead pipe's tries are hum that the proof covers" {
   tones = takes.filter_map(hearing => hearing.tone())
   claim is_hum_between_pipes(tones) and is_hum(takes[2], tones)
 }
+
+test "a dead pipe's hum is silent under a hiss of wind, or the thump of its key" {
+  over = each(noise(0.0022, 2.0), noise(0.0, 0.42) + noise(0.08, 0.03) + noise(0.0, 1.55))
+  dead = hear(Recording { rate, samples: mixed(tone(100.0, [0.05], 2.0), over) })
+  (before, after) = (heard(tone(103.83, [1.0])), heard(tone(116.54, [1.0])))
+  expect without_background([before, dead, after]) == [before, :silent, after]
+}
