@@ -46,6 +46,32 @@ test "the level is the tone's own" {
   expect heard(tone(440.0, [1.0])).tone()?.level_db.to_fixed(1) == "-23.0"
 }
 
+type Strength = Int where 0 <= it <= 10
+type Tenths = Int where 0 <= it <= 19
+
+// Something other than the pipe that a take of 2 s may hold.
+type Intruder = hiss(Strength) | thump(Strength, Tenths) | mains(Strength)
+
+fn Intruder.samples(self) -> List<F64> {
+  match self {
+    :hiss(strength) => noise(0.007 * F64(strength), 2.0)
+    :thump(strength, at) =>
+      noise(0.0, 0.1 * F64(at) + 0.02) + noise(0.1 * F64(strength), 0.03) + noise(0.0, 2.0)
+    :mains(strength) => tone(50.0, [0.05 * F64(strength)], 2.0)
+  }
+}
+
+test "whatever else a take holds, a steady tone's level is its own" (
+  intruder: Intruder,
+  overtones: [Strength; 3],
+) {
+  amplitudes: List<F64> = [1.0] + overtones.map(strength => 0.15 * F64(strength))
+  pipe = tone(each(146.8, 659.3), amplitudes, 2.0)
+  measured = hear(Recording { rate, samples: mixed(pipe, intruder.samples()) }).tone() else return
+  own_db = 10.0 * amplitudes.sum(amplitude => (0.1 * amplitude).powi(2) / 2.0).log10()
+  expect (measured.level_db - own_db).abs() < 0.5
+}
+
 test "nothing, or next to nothing, is silent" {
   expect hear(Recording { rate, samples: noise(each(0.0, 0.0001), each(0.0, 0.01, 1.0)) })
     == :silent
