@@ -39,6 +39,7 @@
 - A take that can't be decoded (FLAC, AIFF, a damaged WAV) is kept as unnamed.
 - Of several channels, the loudest is measured.
 - Pitches from 14 Hz up are measured. The start and the end of a tone are left out.
+- A tone's level is that of its own harmonics, without any hiss, thump or hum over it.
 - A take is silent if it holds nothing above -70 dB of full scale, or if its tone is 25 dB below
   the pipes around it, as a blower's hum is. That's measured from the median of its own level and
   those of the three nearest pipes on each side, passing over other hum and its own repeats.

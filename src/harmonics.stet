@@ -3,9 +3,10 @@ import ./spectrum { Partial, Spectrum }
 
 pub data Series {
   hz: F64,
-  strongest: Int,  // The number of the strongest harmonic, where the fundamental is 1.
-  share: F64,      // The harmonics' part of all the sound's power.
-  purity: F64,     // Their part of the partials' power. The rest is hum, or another pipe.
+  numbers: List<Int>,  // The harmonics that were found, where the fundamental is 1.
+  strongest: Int,      // The number of the strongest harmonic.
+  share: F64,          // The harmonics' part of all the sound's power.
+  purity: F64,         // Their part of the partials' power. The rest is hum, or another pipe.
   // The even harmonics are strong enough to be a pipe an octave up, over something fainter.
   may_be_octave_up: Bool,
 }
@@ -34,9 +35,10 @@ pub fn find(sound: Spectrum) -> Series? {
 // as a pipe's and the mains', so the harmonics next to the peak have to bear it out.
 fn series_under(sound: Spectrum, peak: Partial, strongest: Int) -> Series? {
   hz = peak.hz / F64(strongest)
-  var share = 0.0, even_share = 0.0, evidence = 0.0, witnesses = 0
+  var numbers = List<Int>(), share = 0.0, even_share = 0.0, evidence = 0.0, witnesses = 0
   for partial in sound.partials {
     number = harmonic_number(partial.hz, hz, sound.resolution_hz) else continue
+    numbers.push_unique(number)
     share += partial.share
     if number % 2 == 0 { even_share += partial.share }
     if (number - strongest).abs() <= 2 and number.gcd(strongest) == 1 {
@@ -49,6 +51,7 @@ fn series_under(sound: Spectrum, peak: Partial, strongest: Int) -> Series? {
   if evidence < min_evidence * all_partials or (strongest > 3 and witnesses < 2) { return none }
   Series {
     hz,
+    numbers,
     strongest,
     share,
     purity: share / all_partials,

@@ -77,7 +77,7 @@ fn hear_sound(samples: [F64], rate: Rate) -> Hearing {
 
   :steady(Tone {
     hz: course.hz,
-    level_db: level_db(samples),
+    level_db: steadiness.level_db(samples, rate, series),
     may_be_octave_up: series.may_be_octave_up,
   })
 }

@@ -66,10 +66,20 @@ test "whatever else a take holds, a steady tone's level is its own" (
   overtones: [Strength; 3],
 ) {
   amplitudes: List<F64> = [1.0] + overtones.map(strength => 0.15 * F64(strength))
-  pipe = tone(each(146.8, 659.3), amplitudes, 2.0)
+  hz = each(146.8, 659.3)
+  pipe = tone(hz, amplitudes, 2.0)
   measured = hear(Recording { rate, samples: mixed(pipe, intruder.samples()) }).tone() else return
-  own_db = 10.0 * amplitudes.sum(amplitude => (0.1 * amplitude).powi(2) / 2.0).log10()
-  expect (measured.level_db - own_db).abs() < 0.5
+
+  // A pipe that's heard an octave high has just its even harmonics.
+  own: List<F64> = if measured.hz > 1.5 * hz { [amplitudes[1], amplitudes[3]] } else { amplitudes }
+
+  // A thump, which is up to 20 dB above the pipe, may hide its weaker harmonics.
+  audible = if intruder is :thump(_, _) { own.filter(level => level > 0.7) } else { own }
+  expect synth_db(audible) - 0.5 < measured.level_db < synth_db(own) + 0.5
+}
+
+fn synth_db(amplitudes: [F64]) -> F64 {
+  10.0 * amplitudes.sum(amplitude => (0.1 * amplitude).powi(2) / 2.0).log10()
 }
 
 test "nothing, or next to nothing, is silent" {

@@ -16,10 +16,7 @@ const reading_seconds = 0.05
 pub fn follow(samples: [F64], rate: Rate, series: Series) -> Course? {
   harmonic_hz = series.hz * F64(series.strongest)
   cycle = F64(rate) / harmonic_hz
-
-  // Four periods shut out the other harmonics. More shut out noise, but lose a pitch that moves.
-  periods = max(4.0, min(reading_seconds * series.hz, 32.0 / F64(series.strongest)).floor())
-  width = whole_samples(periods * F64(rate) / series.hz)
+  width = probe_width(rate, series.hz, series.strongest)
   hop = width / 4
   hops_per_reading = whole_samples(max(reading_seconds * F64(rate), 4.0 * cycle)).ceil_div(hop)
   probes = probe(samples, cycle, width, hop)
@@ -48,11 +45,30 @@ pub fn follow(samples: [F64], rate: Rate, series: Series) -> Course? {
   }
 }
 
+// The level of the harmonics alone, in decibels from full scale, without any noise over them.
+pub fn level_db(samples: [F64], rate: Rate, series: Series) -> F64 {
+  var power = 0.0
+  for number in series.numbers {
+    width = probe_width(rate, series.hz, number)
+    probes = probe(samples, F64(rate) / (series.hz * F64(number)), width, width / 4)
+    amplitudes = without_extremes(probes.map(point => point.amplitude))
+    power += amplitudes.sum(amplitude => amplitude * amplitude / 2.0) / F64(amplitudes.size)
+  }
+
+  10.0 * power.log10()
+}
+
+// Four periods shut out the other harmonics. More shut out noise, but lose a pitch that moves.
+fn probe_width(rate: Rate, fundamental_hz: F64, harmonic: Int) -> Int {
+  periods = max(4.0, min(reading_seconds * fundamental_hz, 32.0 / F64(harmonic)).floor())
+  whole_samples(periods * F64(rate) / fundamental_hz)
+}
+
 fn whole_samples(count: F64) -> Int {
   count.round().to_int() else panic("a pitch is finite, and above 0")
 }
 
-// The phase is in cycles.
+// The amplitude is a part of full scale, and the phase is in cycles.
 data Probe { amplitude: F64, phase: F64 }
 
 // Measures the wave whose cycle is this many samples, in windows that start `hop` apart.
@@ -65,7 +81,7 @@ fn probe(samples: [F64], cycle: F64, width: Int, hop: Int) -> List<Probe> {
   List.filled_by((samples.size - width) / hop + 1, index => {
     part = samples[index * hop..][..width]
     (re, im) = (math.dot(part, cosine), -math.dot(part, sine))
-    Probe { amplitude: re.hypot(im), phase: im.atan2(re) / tau }
+    Probe { amplitude: 4.0 * re.hypot(im) / F64(width), phase: im.atan2(re) / tau }
   })
 }
 

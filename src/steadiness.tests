@@ -1,7 +1,7 @@
 import ./synth { rate, tone, varying }
 
 fn near(hz: F64, strongest: Int = 1) -> Series {
-  Series { hz, strongest, share: 1.0, purity: 1.0, may_be_octave_up: false }
+  Series { hz, numbers: [strongest], strongest, share: 1.0, purity: 1.0, may_be_octave_up: false }
 }
 
 fn course_of(samples: [F64], series: Series) -> Course {
