@@ -262,3 +262,13 @@ test "a dead pipe's hum is silent under a hiss of wind, or the thump of its key"
   (before, after) = (heard(tone(103.83, [1.0])), heard(tone(116.54, [1.0])))
   expect without_background([before, dead, after]) == [before, :silent, after]
 }
+
+fn with_tremulant(hz: F64, cents: F64 = 25.0) -> List<F64> {
+  varying(1.0, principal, t => hz * ((tau * 5.0 * t).sin() * cents / 1200.0).exp2(), _ => 1.0)
+}
+
+test "hum is silent among pipes that waver" {
+  (before, after) = (heard(with_tremulant(92.5)), heard(with_tremulant(103.83)))
+  expect before is :unsteady(_) and after is :unsteady(_)
+  expect without_background([before, heard(tone(100.0, [0.04])), after]) == [before, :silent, after]
+}
