@@ -272,3 +272,34 @@ test "hum is silent among pipes that waver" {
   expect before is :unsteady(_) and after is :unsteady(_)
   expect without_background([before, heard(tone(100.0, [0.04])), after]) == [before, :silent, after]
 }
+
+// How a pipe that does sound may turn out.
+type Speech = clear | tremulant(Strength) | throb | with_neighbor
+
+fn Speech.samples(self, hz: F64) -> List<F64> {
+  match self {
+    :clear => tone(hz, principal)
+    :tremulant(depth) => with_tremulant(hz, 4.0 * F64(depth))
+    :throb => varying(1.0, principal, _ => hz, t => 1.0 + 0.95 * (tau * 4.0 * t).sin())
+    :with_neighbor => mixed(tone(hz, principal), tone(hz * 1.0595, [0.9, 0.5]))
+  }
+}
+
+type Speeches = List<Speech> where 1 <= it.size <= 3
+
+test "however the pipes around it sound, hum that's 25 dB below them is silent" (
+  speeches: Speeches,
+  hums: [(Mains, Decibels)?; 4],
+) {
+  var takes = List<(Hearing, Hearing)>()
+  for place in 0..=speeches.size {
+    if hums[place] is some((mains, below)) {
+      takes.push((sounding(mains.hz, -48 - below), Hearing.silent))
+    }
+
+    pipe = heard((speeches.get(place) else break).samples(196.0 * (F64(place) / 12.0).exp2()))
+    takes.push((pipe, pipe))
+  }
+
+  expect without_background(takes.map(pair => pair.0)) == takes.map(pair => pair.1)
+}
