@@ -43,6 +43,8 @@
 - A take is silent if it holds nothing above -70 dB of full scale, or if its tone is 25 dB below
   the pipes around it, as a blower's hum is. That's measured from the median of its own level and
   those of the three nearest pipes on each side, passing over other hum and its own repeats.
+- Unsteady pipes count only where no steady one is left to go by: if every steady tone in a folder is
+  25 dB below a pipe that wavers by under a semitone, and they make no scale, they're all silent.
 - A take is unsteady if it lasts under 0.3 s, its pitch moves over 15 cents, its level moves over
   15 dB, or it's mostly noise or has two pitches. So turn the tremulant off.
 - An octave or twelfth is corrected only in a run of takes, at most two skipped pipes apart, of which

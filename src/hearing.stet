@@ -9,7 +9,12 @@ import ./tuning { cents_above }
 
 pub data Tone { hz: F64, level_db: F64, may_be_octave_up: Bool }
 
-pub type Hearing = steady(Tone) | silent | unsteady(Flaw) | unreadable(audio.Unreadable)
+// An unsteady take has a level if it's still plainly a pipe, and not noise or talk.
+pub type Hearing =
+  | steady(Tone)
+  | silent
+  | unsteady(flaw: Flaw, pipe_db: F64?)
+  | unreadable(audio.Unreadable)
 
 pub table Flaw    | text: Str {
   too_short       | "too short"
@@ -32,6 +37,9 @@ const max_pitch_spread_cents = 15.0
 const min_harmonic_share = 0.2
 const min_purity = 0.75
 
+// A tremulant keeps within a semitone, and a voice doesn't.
+const max_waver_cents = 100.0
+
 // This is generous, since a steady treble swells and sinks as it meets its own echoes.
 const max_level_spread_db = 15.0
 
@@ -41,7 +49,7 @@ pub fn hear(recording: Recording) -> Hearing {
   block = recording.rate / blocks_per_second
   levels = recording.samples.chunks(block).map(level_db)
   if levels.all(level => level < silence_db) { return :silent }
-  if levels.size < min_blocks { return :unsteady(:too_short) }
+  if levels.size < min_blocks { return :unsteady(:too_short, none) }
 
   held_db = loudest_held(levels)
   if held_db < silence_db { return :silent }
@@ -58,7 +66,7 @@ pub fn hear(recording: Recording) -> Hearing {
   tones = hearings.filter_map(hearing => hearing.tone())
   longest = tones.first() else return hearings[0]
   agree = tones.all(tone => cents_above(tone.hz, longest.hz).abs() <= max_pitch_spread_cents)
-  if agree { :steady(longest) } else { :unsteady(:several_pitches) }
+  if agree { :steady(longest) } else { :unsteady(:several_pitches, longest.level_db) }
 }
 
 pub fn Hearing.tone(self) -> Tone? {
@@ -66,14 +74,23 @@ pub fn Hearing.tone(self) -> Tone? {
 }
 
 fn hear_sound(samples: [F64], rate: Rate) -> Hearing {
-  series = harmonics.find(spectrum.of(samples, rate)) else return :unsteady(:noise)
-  if series.share < min_harmonic_share { return :unsteady(:noise) }
+  series = harmonics.find(spectrum.of(samples, rate)) else return :unsteady(:noise, none)
+  if series.share < min_harmonic_share { return :unsteady(:noise, none) }
+
+  course = steadiness.follow(samples, rate, series) else return :unsteady(:too_short, none)
+  pipe_db: F64? = if course.pitch_spread_cents <= max_waver_cents {
+    level_db(samples)
+  } else {
+    none
+  }
 
   // These are written so that a spread that isn't a number fails them.
-  course = steadiness.follow(samples, rate, series) else return :unsteady(:too_short)
-  if not (course.pitch_spread_cents <= max_pitch_spread_cents) { return :unsteady(:wavers) }
-  if not (course.level_spread_db <= max_level_spread_db) { return :unsteady(:fades) }
-  if series.purity < min_purity { return :unsteady(:several_pitches) }
+  if not (course.pitch_spread_cents <= max_pitch_spread_cents) {
+    return :unsteady(:wavers, pipe_db)
+  }
+
+  if not (course.level_spread_db <= max_level_spread_db) { return :unsteady(:fades, pipe_db) }
+  if series.purity < min_purity { return :unsteady(:several_pitches, pipe_db) }
 
   :steady(Tone {
     hz: course.hz,
@@ -143,6 +160,7 @@ pub fn without_background(hearings: [Hearing]) -> List<Hearing> {
 
   tones = hearings.filter_map(hearing => hearing.tone())
   is_in_dip = dips(tones)
+  is_all_hum = are_under_unsteady_pipe(tones, hearings)
   var judged = copy hearings, at = 0
   for i, hearing in hearings {
     invariant at == hearings[..i].filter_map(it => it.tone()).size
@@ -155,7 +173,9 @@ pub fn without_background(hearings: [Hearing]) -> List<Hearing> {
     tone = hearing.tone() else continue
     proof tone_is_next(hearings, i)
     usual_db = usual_level(tones, is_in_dip, at)
-    if is_far_below(tone.level_db, usual_db) {
+    if is_all_hum {
+      judged[i] = :silent
+    } else if is_far_below(tone.level_db, usual_db) {
       proof may_be_silenced(hearings, tone, usual_db)
       judged[i] = :silent
     }
@@ -172,7 +192,12 @@ pub spec fn may_be_judged(heard: Hearing, judged: Hearing, folder: [Hearing]) ->
 }
 
 spec fn drowns_out(loud: Hearing, faint: Hearing) -> Bool {
-  loud is :steady(pipe) and faint is :steady(hum) and hum.level_db <= pipe.level_db - 25.0
+  :steady(hum) = faint else return false
+  match loud {
+    :steady(pipe) => hum.level_db <= pipe.level_db - 25.0
+    :unsteady(_, some(pipe_db)) => hum.level_db <= pipe_db - 25.0
+    else => false
+  }
 }
 
 // No tone in the folder is 25 dB above this one.
@@ -202,6 +227,15 @@ pub spec fn is_hum_between_pipes(tones: [Tone]) -> Bool {
 }
 
 fn is_far_below(level: F64, other: F64) -> Bool { level <= other - background_db }
+
+// If no pipe is steady, as when the tremulant was left on, the steady tones are all hum. The pipe
+// may be an odd loud take, though, so a scale isn't hum.
+fn are_under_unsteady_pipe(tones: [Tone], hearings: [Hearing]) -> Bool {
+  not is_scale(tones) and hearings.any(hearing => {
+    hearing is :unsteady(_, some(pipe_db))
+      and tones.all(tone => is_far_below(tone.level_db, pipe_db))
+  })
+}
 
 // The median level of a tone and the nearest pipes on each side. What may be more hum is passed
 // over, so that a tone is judged the same however often it was recorded.

@@ -94,23 +94,23 @@ test "a click in a silent recording is silent" {
 }
 
 test "noise gets no pitch" {
-  expect heard(noise(0.1, seed: each(1..20))) == :unsteady(:noise)
+  expect heard(noise(0.1, seed: each(1..20))) is :unsteady(:noise, _)
 }
 
 test "a rumble gets no pitch" {
   var samples = noise(0.01, 2.0, each(1..20))
   for i in 1..samples.size { samples[i] += 0.99 * samples[i - 1] }
-  expect heard(samples) is :unsteady(_)
+  expect heard(samples) is :unsteady(_, _)
 }
 
 test "a glide or a wide tremulant gets no pitch" {
   hz = each(65.4, 440.0, 2093.0)
   cents = each(30.0, 100.0, 700.0)
   expect heard(varying(1.5, principal, t => hz * (t * cents / 1200.0).exp2(), _ => 1.0))
-    is :unsteady(_)
+    is :unsteady(_, _)
   expect heard(
     varying(1.5, principal, t => hz * ((tau * 5.0 * t).sin() * cents / 1200.0).exp2(), _ => 1.0)
-  ) is :unsteady(_)
+  ) is :unsteady(_, _)
 }
 
 test "the slight wander of a real pipe is steady" {
@@ -125,23 +125,23 @@ test "a level may swing as it does in a church, but not so far that the tone dro
   swinging = varying(2.0, [1.0], _ => 1046.5, t => 1.0 + 0.6 * (tau * 2.5 * t).sin())
   expect is_at(heard(swinging), 1046.5)
   throbbing = varying(2.0, [1.0], _ => 1046.5, t => 1.0 + 0.95 * (tau * 2.5 * t).sin())
-  expect heard(throbbing) == :unsteady(:fades)
+  expect heard(throbbing) is :unsteady(:fades, _)
 }
 
 test "two pipes in one recording get no pitch" {
   (first, second) = (tone(440.0, principal), tone(each(415.3, 466.2, 622.3), principal))
-  expect heard(first + second) is :unsteady(_)
-  expect heard(mixed(first, second)) is :unsteady(_)
-  expect heard(first + noise(0.0005, 0.3) + second) == :unsteady(:several_pitches)
+  expect heard(first + second) is :unsteady(_, _)
+  expect heard(mixed(first, second)) is :unsteady(_, _)
+  expect heard(first + noise(0.0005, 0.3) + second) is :unsteady(:several_pitches, _)
 }
 
 test "a pipe that flies to its octave midway gets no pitch" {
-  expect heard(tone(220.0, [1.0]) + tone(440.0, [1.0])) is :unsteady(_)
+  expect heard(tone(220.0, [1.0]) + tone(440.0, [1.0])) is :unsteady(_, _)
 }
 
 test "a blip gets no pitch" {
-  expect hear(Recording { rate, samples: tone(440.0, principal, 0.1) }) == :unsteady(:too_short)
-  expect heard(tone(440.0, principal, 0.1)) is :unsteady(_)
+  expect hear(Recording { rate, samples: tone(440.0, principal, 0.1) }) is :unsteady(:too_short, _)
+  expect heard(tone(440.0, principal, 0.1)) is :unsteady(_, _)
 }
 
 test "any samples can be heard without a panic" (pattern: List<i8>, size: u16) {
@@ -213,7 +213,7 @@ fn Dud.takes(self, pipe_db: Int) -> List<(Hearing, Hearing)> {
   match self {
     :hum(mains, below, tries) =>
       List.filled(tries, (sounding(mains.hz, pipe_db - 25 - below), Hearing.silent))
-    :noise => [(Hearing.unsteady(:noise), Hearing.unsteady(:noise))]
+    :noise => [(Hearing.unsteady(:noise, none), Hearing.unsteady(:noise, none))]
   }
 }
 
@@ -269,7 +269,7 @@ fn with_tremulant(hz: F64, cents: F64 = 25.0) -> List<F64> {
 
 test "hum is silent among pipes that waver" {
   (before, after) = (heard(with_tremulant(92.5)), heard(with_tremulant(103.83)))
-  expect before is :unsteady(_) and after is :unsteady(_)
+  expect before is :unsteady(_, _) and after is :unsteady(_, _)
   expect without_background([before, heard(tone(100.0, [0.04])), after]) == [before, :silent, after]
 }
 
@@ -302,4 +302,11 @@ test "however the pipes around it sound, hum that's 25 dB below them is silent" 
   }
 
   expect without_background(takes.map(pair => pair.0)) == takes.map(pair => pair.1)
+}
+
+test "soft pipes keep their names beside loud talk, and a scale does beside a loud unsteady pipe" {
+  talk = heard(varying(0.5, principal, t => 140.0 - 60.0 * t, _ => 1.0))
+  takes =
+    each([talk] + rank_at([-50]), [heard(with_tremulant(92.5))] + rank_at([-50, -50, -50, -50]))
+  expect without_background(takes) == takes
 }

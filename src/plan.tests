@@ -12,8 +12,14 @@ fn shown(made: Plan) -> Text {
 }
 
 test "the last steady take of a key is chosen" {
-  expect shown(plan_of("C4..D4", [at(20), at(0), :unsteady(:wavers), at(100), at(200), at(105)]))
-    == "(C4) C4 - (C#4) D4 C#4"
+  expect shown(plan_of("C4..D4", [
+    at(20),
+    at(0),
+    :unsteady(:wavers, none),
+    at(100),
+    at(200),
+    at(105),
+  ])) == "(C4) C4 - (C#4) D4 C#4"
 }
 
 test "a take that slipped is chosen only if the key has no other" {

@@ -58,7 +58,7 @@ fn why_unnamed(source: plan.Take) -> Text {
   match source.hearing {
     :steady(_) => "fits no key here"
     :silent => "silent"
-    :unsteady(flaw) => "unsteady: {flaw.text}"
+    :unsteady(flaw, _) => "unsteady: {flaw.text}"
     :unreadable(reason) => "unreadable: {reason.text}"
   }
 }

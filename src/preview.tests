@@ -9,7 +9,7 @@ test "a preview has names, tuning errors and missing pipes" {
     at(300),
     at(355),
     at(500),
-    :unsteady(:wavers),
+    :unsteady(:wavers, none),
     at(-900),
     at(200),
     at(600),
