@@ -128,6 +128,11 @@ test "a level may swing as it does in a church, but not so far that the tone dro
   expect heard(throbbing) is :unsteady(:fades, _)
 }
 
+test "an echo that only dies away gets no pitch" {
+  echo = varying(3.0, principal, _ => 277.18, t => F64(0.1).pow(t))
+  expect hear(Recording { rate, samples: echo }) is :unsteady(:fades, _)
+}
+
 test "two pipes in one recording get no pitch" {
   (first, second) = (tone(440.0, principal), tone(each(415.3, 466.2, 622.3), principal))
   expect heard(first + second) is :unsteady(_, _)
