@@ -133,6 +133,31 @@ test "an echo that only dies away gets no pitch" {
   expect hear(Recording { rate, samples: echo }) is :unsteady(:fades, _)
 }
 
+// In decibels a second: from a cathedral's echo to a chapel's, and what a held pipe may lose.
+type Decay = Int where 8 <= it <= 60
+type Sag = Int where 0 <= it <= 2
+
+fn released(held_seconds: F64, sag: Sag, decay: Decay) -> List<F64> {
+  varying(
+    held_seconds + 30.0 / F64(decay),
+    principal,
+    _ => 220.0,
+    t => {
+      fall_db = F64(sag) * min(t, held_seconds) + F64(decay) * max(t - held_seconds, 0.0)
+      F64(10.0).pow(-fall_db / 20.0)
+    },
+  )
+}
+
+test "in any echo, a pipe is steady if it's held for a second, and not if it's only tapped" (
+  decay: Decay,
+  longer: Tenths,
+  sag: Sag,
+) {
+  expect is_at(heard(released(1.0 + 0.1 * F64(longer), sag, decay)), 220.0)
+  expect heard(released(each(0.01, 0.1), 0, decay)) is :unsteady(_, _)
+}
+
 test "two pipes in one recording get no pitch" {
   (first, second) = (tone(440.0, principal), tone(each(415.3, 466.2, 622.3), principal))
   expect heard(first + second) is :unsteady(_, _)
