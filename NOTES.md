@@ -46,7 +46,8 @@
 - Unsteady pipes count only where no steady one is left to go by: if every steady tone in a folder is
   25 dB below a pipe that wavers by under a semitone, and they make no scale, they're all silent.
 - A take is unsteady if it lasts under 0.3 s, its pitch moves over 15 cents, its level moves over
-  15 dB, or it's mostly noise or has two pitches. So turn the tremulant off.
+  15 dB, or it's mostly noise or has two pitches. So turn the tremulant off. An echo, which falls by
+  15 dB without ever being held, is unsteady too.
 - An octave or twelfth is corrected only in a run of takes, at most two skipped pipes apart, of which
   one was heard at its own pitch. A take is moved up an octave only if its even harmonics are strong.
 - A take of an earlier pipe in the walk is named "out of turn", and counts as a retake. But if it's

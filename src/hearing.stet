@@ -43,6 +43,9 @@ const max_waver_cents = 100.0
 // This is generous, since a steady treble swells and sinks as it meets its own echoes.
 const max_level_spread_db = 15.0
 
+// An even fade through that range loses 3.75 dB from each quarter of it to the next.
+const min_fall_db = 3.0
+
 // A recording may have several sounds, such as a spoken word and then the pipe. The longest steady
 // one is the take, unless another steady one disagrees with it.
 pub fn hear(recording: Recording) -> Hearing {
@@ -56,6 +59,11 @@ pub fn hear(recording: Recording) -> Hearing {
 
   var hearings = List<Hearing>()
   for (from, to) in long_runs(levels, held_db - release_db) {
+    if only_dies_away(levels[from..], to - from) {
+      hearings.push(:unsteady(:fades, none))
+      continue
+    }
+
     // A pipe's speech and its echo are out of tune, so they're left out.
     edge = min((to - from) / 5, blocks_per_second / 2)
     hearings.push(
@@ -113,6 +121,20 @@ fn loudest_held(levels: [F64]) -> F64 {
   }
 
   loudest
+}
+
+// An echo falls from its start, where a pipe is held first. The run at the start of `levels` is too
+// little of it to tell by, so this follows it down as far as a steady tone's level may move.
+fn only_dies_away(levels: [F64], run_blocks: Int) -> Bool {
+  faded_db = loudest_held(levels[..run_blocks]) - max_level_spread_db
+  end = run_blocks + (levels[run_blocks..].find_where(level => level < faded_db) else return false)
+  fading = levels[1..end]  // The sound fills only a part of its first block.
+  quarters = List.filled_by(4, i => {
+    quarter = fading[i * fading.size / 4..(i + 1) * fading.size / 4]
+    quarter.sum() / F64(quarter.size)
+  })
+
+  [1, 2, 3].all(i => quarters[i] <= quarters[i - 1] - min_fall_db)
 }
 
 // The start and end of each run of at least `min_blocks` loud blocks, longest first. A run goes on
