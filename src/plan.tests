@@ -78,3 +78,20 @@ test "in any tuning, a pipe's error is how far it is from the key that it's name
     expect (error - made.drift).abs() <= 70
   }
 }
+
+// Each take is its key, and how many cents it is from that key's pitch.
+fn played(walk: Str, temperament: Str, notes: [(Key, Int)]) -> Plan {
+  var row = row_of(walk)
+  row.tuning.temperament = tuning.Temperament.read(temperament) else panic("it's a temperament")
+  takes = notes.map(((key, cents)) => {
+    hz = row.tuning.hz(key) * (F64(cents) / 1200.0).exp2()
+    hearing = Hearing.steady(Tone { hz, level_db: -20.0, may_be_octave_up: false })
+    Take { file: "1.raw", hearing, is_rejected: false }
+  })
+
+  Plan(takes, row)
+}
+
+test "in meantone, a late take of C isn't taken for C#, which is only 76 cents above it" {
+  expect shown(played("B3..D4", "meantone", [(59, 0), (61, 0), (60, 8), (62, 0)])) == "B3 C#4 C4 D4"
+}
