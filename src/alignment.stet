@@ -286,6 +286,12 @@ spec fn could_be(heard: Heard?, pipes: [Int], drift: Int, place: Size, slip: Sli
   heard is some(tone)
     and place < pipes.size
     and sounds_like(tone.cents - drift - pipes[place], slip)
+    and (slip is not :exact or robs_no_pipe(tone.cents - drift, pipes, pipes[place]))
+}
+
+// A pitch that's in tune with some pipe goes only to a pipe that it's in tune with.
+pub spec fn robs_no_pipe(cents: Int, pipes: [Int], named: Int) -> Bool {
+  (cents - named).abs() <= 15 or every pipe in pipes { (cents - pipe).abs() > 15 }
 }
 
 pub spec fn sounds_like(cents_above: Int, slip: Slip) -> Bool {

@@ -62,6 +62,11 @@ spec fn sounds_like_key(tone: Tone, naming: Naming, row: Row, drift: Int) -> Boo
     and cents_from_a4(tone.hz) is some(heard)
     and cents_from_a4(row.tuning.hz(naming.key)) is some(pipe)
     and sounds_like(heard - drift - pipe, naming.slip)
+    and (naming.slip is not :exact or alignment.robs_no_pipe(heard - drift, pitches_of(row), pipe))
+}
+
+spec fn pitches_of(row: Row) -> List<Int> {
+  row.walk.keys.map(key => cents_from_a4(row.tuning.hz(key)) else 0)
 }
 
 spec fn cents_from_a4(hz: F64) -> Int? { (1200.0 * (hz / 440.0).log2()).round().to_int() }
@@ -102,7 +107,7 @@ pub fn Plan.new(takes: [Take], row: Row) -> Plan {
 
   // In a rank that's in tune, each take that's in turn gets its own key, whatever is skipped.
   spec sounds = takes.map(sound_of)
-  spec pitches = row.walk.keys.map(key => cents_from_a4(row.tuning.hz(key)) else 0)
+  spec pitches = pitches_of(row)
   claim if alignment.is_in_tune(sounds, pitches)
       and alignment.is_walked_in_turn(sounds, pitches, 0) {
     every i, entry in result.entries {

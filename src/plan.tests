@@ -95,3 +95,16 @@ fn played(walk: Str, temperament: Str, notes: [(Key, Int)]) -> Plan {
 test "in meantone, a late take of C isn't taken for C#, which is only 76 cents above it" {
   expect shown(played("B3..D4", "meantone", [(59, 0), (61, 0), (60, 8), (62, 0)])) == "B3 C#4 C4 D4"
 }
+
+type Nudge = Int where -7 <= it <= 7
+
+test "in any temperament, two pipes that are recorded in the wrong order keep their names" (
+  errors: [Nudge; 14],
+) {
+  temperament = each("equal", "meantone", "werckmeister3", "0,-30,0,30,0,0,-30,0,-30,0,30,0")
+  var notes = List.filled_by(14, i => (Key(59 + i), Int(errors[i])))
+  first = each(0..13)
+  notes.swap(first, first + 1)
+  expect played("B3..C5", temperament, notes).entries.map(entry => entry.naming?.key)
+    == notes.map(((key, _)) => some(key))
+}
