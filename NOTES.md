@@ -59,7 +59,8 @@
   be read as that pipe's slip. A take of a pipe far ahead, after which the walk resumes, gets no name,
   or is read as a slip if it's an overtone of a pipe where the walk resumes.
 - A name in turn is preferred to going back, so a late take that's 30 cents or more from its rank may
-  be named for the pipe beside its own.
+  be named for the pipe beside its own. Where semitones are narrow, as in meantone, that can happen
+  from 16 cents.
 - Tuning errors are from the given tuning, and include any drift of the whole rank. A pipe that's
   over 35 cents from its rank is marked, since its name is less sure.
 - Mutations are pure to their key's pitch, and a temperament's offsets are counted from A.

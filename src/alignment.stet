@@ -12,6 +12,9 @@ pub data Name { place: Size, slip: Slip, is_out_of_turn: Bool }
 const reach = 70
 const max_drift = 60
 
+// A take that's this close to a pipe isn't some other pipe that's out of tune.
+const in_tune_cents = 15
+
 // Takes that are this close, one after the other, are most likely of one pipe.
 const same_pipe_cents = 30
 
@@ -487,12 +490,23 @@ fn fits(heard: Heard?, pipes: [Int], drift: Int, may_slip: Bool) -> List<Fit> {
         }
       }
 
-      error = tone.cents - slip.cents - drift - pipe
-      if error.abs() <= reach { found.push(Fit { place, slip, tuning_cost: error * error }) }
+      cents = tone.cents - slip.cents - drift
+      error = cents - pipe
+      if is_in_reach(cents, pipe, pipes) {
+        found.push(Fit { place, slip, tuning_cost: error * error })
+      }
     }
   }
 
   found
+}
+
+// In meantone, a pipe's neighbor may be only 76 cents away, so a take that's in tune is still
+// within reach of it.
+fn is_in_reach(cents: Int, pipe: Int, pipes: [Int]) -> Bool {
+  error = (cents - pipe).abs()
+  error <= in_tune_cents
+    or (error <= reach and not pipes.any(other => (cents - other).abs() <= in_tune_cents))
 }
 
 // Names a take by one of its fits.
