@@ -13,6 +13,11 @@ test "takes are ordered by their numbers" {
   expect in_recorded_order(ordered.reversed()) == ordered
 }
 
+test "a retake that keeps its take's number comes after it" {
+  retake: Text = each("take3-again.wav", "take3 retake.wav", "retake3.wav")
+  expect in_recorded_order([retake, "take3.wav"]) == ["take3.wav", retake]
+}
+
 test "chosen takes, retakes and unnamed takes each have their place" {
   expect plan_of("C4..C#4", [at(0), :silent, at(100), at(100)]).entries.map(filed_as)
     == ["060-C4.raw", "unnamed/2.raw", "retakes/061-C#4/3.raw", "061-C#4.raw"]
