@@ -18,6 +18,30 @@ test "a retake that keeps its take's number comes after it" {
   expect in_recorded_order([retake, "take3.wav"]) == ["take3.wav", retake]
 }
 
+table Word | text: Str {
+  nothing  | ""
+  letter   | "b"
+  dashed   | "-again"
+  spaced   | " (redo) "
+  prefix   | "re"
+  capital  | "Z_"
+}
+
+test "a name with words added to it comes after that name, and before the next number" (
+  name: (Word, Word),
+  added: (Word, Word),
+  number: u8,
+) {
+  end = each("", ".wav")
+  first = "{name.0.text}{number}{name.1.text}"
+  ordered: List<Text> = [
+    "{first}{end}",
+    "{added.0.text}{first}{added.1.text}{end}",
+    "{Int(number) + 1}{end}",
+  ]
+  expect in_recorded_order(ordered.reversed()) == ordered
+}
+
 test "chosen takes, retakes and unnamed takes each have their place" {
   expect plan_of("C4..C#4", [at(0), :silent, at(100), at(100)]).entries.map(filed_as)
     == ["060-C4.raw", "unnamed/2.raw", "retakes/061-C#4/3.raw", "061-C#4.raw"]
