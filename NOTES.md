@@ -33,9 +33,10 @@
 9. Hum that's 25 dB below the pipes around it gets no note, however often I recorded it.
 
 ## Other rules
-- A take is a file with a number in its name, and takes are ordered by those numbers. Other files
-  and folders are left out with a message, and hidden ones without. A link that leads out of the
-  folder, or a take that can't be opened, stops the run.
+- A take is a file with a number in its name, and takes are ordered by those numbers. Where those
+  are the same, retake3 and take3-again come after take3. Other files and folders are left out with
+  a message, and hidden ones without. A link that leads out of the folder, or a take that can't be
+  opened, stops the run.
 - A take that can't be decoded (FLAC, AIFF, a damaged WAV) is kept as unnamed.
 - Of several channels, the loudest is measured.
 - Pitches from 14 Hz up are measured. The start and the end of a tone are left out.

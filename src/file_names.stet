@@ -7,16 +7,23 @@ pub fn is_take(file: Str) -> Bool { not is_hidden(file) and not numbers_in(file)
 
 pub fn is_hidden(file: Str) -> Bool { file.starts_with(".") }
 
-// Sorts by the numbers in the names, whatever words are around them, and then by the whole name.
+// Sorts by the numbers in the names, whatever words are around them. Among names with the same
+// numbers, one that adds to another comes after it, as retake3 and take3-again do after take3.
 pub fn in_recorded_order(files: [Text]) -> List<Text> {
-  files.sorted_by(file => (numbers_in(file), copy file))
+  files.sorted_by(file => (numbers_in(file), lead_size(file), stem(file), copy file))
+}
+
+// How much there is before the last number, apart from other numbers.
+fn lead_size(file: Str) -> Int {
+  name = stem(file)
+  lead = name.bytes[..name.bytes.find_last_where(byte => byte.is_digit()) else 0]
+  lead.count(byte => not byte.is_digit())
 }
 
 // Each number is its length and its digits, so that 9 comes before 10 and none is too large.
 fn numbers_in(file: Str) -> List<(Int, Text)> {
   var numbers = List<(Int, Text)>()
-  stem = file.trim_suffix(extension(file))
-  for run in stem.bytes.split_where(byte => not byte.is_digit()) {
+  for run in stem(file).bytes.split_where(byte => not byte.is_digit()) {
     if run.is_empty() { continue }
     digits = run[run.skip(0, "0")..].utf8_lossy()
     numbers.push((digits.size, digits))
@@ -24,6 +31,8 @@ fn numbers_in(file: Str) -> List<(Int, Text)> {
 
   numbers
 }
+
+fn stem(file: Str) -> Text { file.trim_suffix(extension(file)) }
 
 // This has its dot. The end of take.007 is its number, and not an extension.
 fn extension(file: Str) -> Text {
