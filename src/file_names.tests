@@ -13,6 +13,12 @@ test "takes are ordered by their numbers" {
   expect in_recorded_order(ordered.reversed()) == ordered
 }
 
+test "a dot in a take's name doesn't hide its number" {
+  expect is_take(each("St. Mary 1", "take.007b"))
+  ordered: List<Text> = ["2027.01.08 take 2", "2027.01.08 take 10"]
+  expect in_recorded_order(ordered.reversed()) == ordered
+}
+
 test "a retake that keeps its take's number comes after it" {
   retake: Text = each("take3-again.wav", "take3 retake.wav", "retake3.wav")
   expect in_recorded_order([retake, "take3.wav"]) == ["take3.wav", retake]
