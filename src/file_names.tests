@@ -48,6 +48,26 @@ test "a name with words added to it comes after that name, and before the next n
   expect in_recorded_order(ordered.reversed()) == ordered
 }
 
+table Title | text: Str {
+  untitled  | ""
+  saint     | "St. Mary "
+  dated     | "2027.01.08_take"
+  version   | "v1.2-"
+  dotted    | "take."
+  long      | "rec.TheGreatPrincipal"
+}
+
+test "whatever its title, a take is ordered by its number, and keeps just its extension" (
+  title: Title,
+  number: u8,
+  step: u8,
+) {
+  end = each("", ".raw", ".WAV", ".s16le", ".float32")
+  ordered = [Int(number), Int(number) + Int(step) + 1].map(n => "{title.text}{n}{end}")
+  expect ordered.all(file => is_take(file) and extension(file) == end)
+  expect in_recorded_order(ordered.reversed()) == ordered
+}
+
 test "chosen takes, retakes and unnamed takes each have their place" {
   expect plan_of("C4..C#4", [at(0), :silent, at(100), at(100)]).entries.map(filed_as)
     == ["060-C4.raw", "unnamed/2.raw", "retakes/061-C#4/3.raw", "061-C#4.raw"]
