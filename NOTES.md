@@ -37,6 +37,8 @@
   are the same, retake3 and take3-again come after take3. Other files and folders are left out with
   a message, and hidden ones without. A link that leads out of the folder, or a take that can't be
   opened, stops the run.
+- An extension is a letter and up to seven more letters or digits, after the last dot. Its digits
+  aren't a take's number, and a chosen take keeps it.
 - A take that can't be decoded (FLAC, AIFF, a damaged WAV) is kept as unnamed.
 - Of several channels, the loudest is measured.
 - Pitches from 14 Hz up are measured. The start and the end of a tone are left out.

@@ -34,10 +34,16 @@ fn numbers_in(file: Str) -> List<(Int, Text)> {
 
 fn stem(file: Str) -> Text { file.trim_suffix(extension(file)) }
 
-// This has its dot. The end of take.007 is its number, and not an extension.
+const max_extension_bytes = 8
+
+// This has its dot. It's one short word, so the ends of take.007 and "St. Mary 1" aren't
+// extensions.
 fn extension(file: Str) -> Text {
   (_, some(end)) = file.cut_last('.') else return ""
-  if end.bytes.all(byte => byte.is_digit()) { "" } else { ".{end}" }
+  is_word = end.get(0) is some(first)
+    and first.is_letter()
+    and end.bytes.all(byte => byte.is_letter() or byte.is_digit())
+  if is_word and end.size <= max_extension_bytes { ".{end}" } else { "" }
 }
 
 // Where a take goes in its session's folder. The MIDI number sorts a listing by key.
