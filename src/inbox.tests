@@ -10,3 +10,9 @@ test "a take that changed after it was measured isn't handed over" {
   io.save("in/1.raw", "abcd")
   expect found.read_again("1.raw") fails Problem.changed("1.raw")
 }
+
+test "an empty WAV is kept as unreadable" {
+  io.make_folders("in")
+  io.save("in/ZOOM0007.WAV", "")
+  expect read("in", none, []).takes.map(it => it.hearing) == [:unreadable(:damaged_wav)]
+}
