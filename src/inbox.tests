@@ -1,3 +1,4 @@
+import codec
 import system { FakeDisk }
 
 with Fs, Disk, FileInfo, FileControl = FakeDisk.new()
@@ -15,4 +16,22 @@ test "an empty WAV is kept as unreadable" {
   io.make_folders("in")
   io.save("in/ZOOM0007.WAV", "")
   expect read("in", none, []).takes.map(it => it.hearing) == [:unreadable(:damaged_wav)]
+}
+
+const small_wav: List<u8> = codec.from_hex(
+  "524946462800000057415645666d74201000000001000100401f0000401f00000100080064617461040000004060c0a0"
+) else panic("it's hex")
+
+test "however a WAV is damaged, it's kept, and the other takes are read" (
+  changes: List<(u8, u8)>,
+  cut: u8,
+) {
+  var damaged = copy small_wav
+  for (at, byte) in changes { damaged[Int(at) % damaged.size] = byte }
+  io.make_folders("in")
+  io.save("in/1.wav", damaged.first_items(cut))
+  io.save("in/2.wav", small_wav)
+  takes = read("in", none, []).takes
+  expect takes.map(it => copy it.file) == ["1.wav", "2.wav"]
+  expect takes[1].hearing is :unsteady(:too_short, _)
 }
