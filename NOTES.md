@@ -39,7 +39,8 @@
   opened, stops the run.
 - An extension is a letter and up to seven more letters or digits, after the last dot. Its digits
   aren't a take's number, and a chosen take keeps it.
-- A take that can't be decoded (FLAC, AIFF, a damaged WAV) is kept as unnamed.
+- A take that can't be decoded (FLAC, AIFF, a damaged WAV) is kept as unnamed. A .wav with no header
+  is a damaged one, unless `--rate` says how to read it.
 - Of several channels, the loudest is measured.
 - Pitches from 14 Hz up are measured. The start and the end of a tone are left out.
 - A tone's level is that of its own harmonics, without any hiss, thump or hum over it.

@@ -7,6 +7,8 @@ pub fn is_take(file: Str) -> Bool { not is_hidden(file) and not numbers_in(file)
 
 pub fn is_hidden(file: Str) -> Bool { file.starts_with(".") }
 
+pub fn is_wav(file: Str) -> Bool { extension(file).equals_no_case_ascii(".wav") }
+
 // Sorts by the numbers in the names, whatever words are around them. Among names with the same
 // numbers, one that adds to another comes after it, as retake3 and take3-again do after take3.
 pub fn in_recorded_order(files: [Text]) -> List<Text> {

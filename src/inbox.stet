@@ -66,6 +66,7 @@ fn is_folder(path: Path) -> Bool { io.stat(path) is some(stat) and stat.kind is 
 fn hear(file: Str, contents: [u8], raw: audio.Format?) -> Hearing {
   recording = audio.decode(contents, raw) catch e {
     match e {
+      audio.NeedsRate(_) if file_names.is_wav(file) => return :unreadable(:damaged_wav)
       audio.NeedsRate(_) => fail Problem.needs_rate(file)
       audio.Unreadable(reason) => return :unreadable(reason)
     }
