@@ -82,6 +82,11 @@ test "what can't be read says why" {
   expect decode(hex("0000c07f"), raw(:f32le)) fails Unreadable.not_numbers
 }
 
+test "a Wave64 file isn't read as raw samples" {
+  header = hex("72696666 2e91cf11 a5d628db 04c10000 6c000000 00000000 77617665")
+  expect decode(header, raw(:s16le)) fails Unreadable.other_format
+}
+
 test "an empty file has no samples" { expect decode([], raw(:s16le)).samples.is_empty() }
 
 test "a damaged WAV is read or refused, without a panic" (changes: List<(u8, u8)>, cut: u8) {
