@@ -87,6 +87,26 @@ test "a Wave64 file isn't read as raw samples" {
   expect decode(header, raw(:s16le)) fails Unreadable.other_format
 }
 
+// How the usual files of uncompressed samples begin. Read at another rate, any would still be a
+// tone.
+table Container | start: Str {
+  aiff          | "464f524d 00001000 41494646"
+  au            | "2e736e64 00000018 00001000 00000003"
+  bw64          | "42573634 ffffffff 57415645"
+  caf           | "63616666 00010000 64657363"
+  rf64          | "52463634 ffffffff 57415645"
+  rifx          | "52494658 00001000 57415645"
+  wave64        | "72696666 2e91cf11 a5d628db 04c10000"
+}
+
+test "samples that have a header are never read by the raw format" (
+  samples: List<u8>,
+  format: Format?,
+) {
+  file = hex(each(Container.all).start) + samples
+  expect decode(file, format) fails Unreadable.other_format
+}
+
 test "an empty file has no samples" { expect decode([], raw(:s16le)).samples.is_empty() }
 
 test "a damaged WAV is read or refused, without a panic" (changes: List<(u8, u8)>, cut: u8) {
