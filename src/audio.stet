@@ -34,7 +34,10 @@ const other_signatures: List<Text> = [
   "OggS",
   "FORM",
   "RF64",
+  "BW64",
   "RIFX",
+  "riff",
+  ".snd",
   "caff",
   "ID3\u{3}",
   "ID3\u{4}",
