@@ -9,6 +9,23 @@
   gap may be read as a wrong key or a slip. That breaks rules 4 and 8 until the overblown take is
   rejected, but the other reading would break rule 4 for a voicer who did record that pipe. The same
   goes for a pipe that's recorded straight after the one an octave, a twelfth or two octaves below it.
+- **Should a round of late retakes be read as overtones?** Two that follow each other about an octave,
+  a twelfth or two octaves apart are read as one pipe, so the higher one isn't chosen for its own key.
+  If the walk was cut short, a late retake may also be read as a slip of a pipe that wasn't reached,
+  which breaks rule 4. Each has a remark. The other reading would break rule 8.
+- **Should one stray take put the whole row in doubt?** With `--a4` a semitone out and the pipe at one
+  end of the walk not recorded, every name shifts, and the only sign is a take that "fits no key
+  here". A rank that's over 50 cents out may shift with no sign but the drift. Both are filed. Asking
+  for `--anyway` would catch them, but would also stop some sessions that are right.
+- **Which sound in a take is the pipe?** Only what's within 9 dB of the loudest sound that lasts 0.3 s
+  is measured, so that hum and echo aren't. So louder talk makes a good take unsteady, and a louder
+  beep is named in the pipe's place. And any steady stretch will do, as when a key is pressed again.
+  So a slow throb, a steady scrap after a long waver, or an echo that swells may be named, against
+  rule 3. Being stricter would refuse some good takes, and needs real recordings to judge by.
+- **Should a rejected take count as a pipe when hum is judged?** It does, since it usually is one. So
+  a loud test tone at each end of a folder silences a soft rank until those files are taken out.
+- **Should a numbered photo or an editor's 1.wav.reapeaks be left out?** Raw samples may have any name,
+  so it's a take. Among WAVs it stops the run until `--rate` is given, and then it's kept as unnamed.
 - **Is a run of faint takes hum, or a quiet stretch of the rank?** Between pipes that are 25 dB louder
   it's silent, whatever its pitches. At a folder's start or end it's silent too, unless the faint takes
   there make a scale, with three steps of a semitone or a whole tone. That's so that one loud take, or

@@ -7,8 +7,9 @@ Build it with `stet release -o out/pipes`, and put `out` on your PATH.
 
 ## Using it
 
-Record one pipe to a file, holding each for a second or two (three in a 32' octave). Put the files
-of one row in a folder. They may be WAV, or raw samples whose `--rate` you give.
+Record one pipe to a file, holding each for a second or two (two in a 16' octave, and three in a 32').
+Keep talk and a recorder's beep out of the take. Put the files of one row in a folder. They may be
+WAV, or raw samples whose `--rate` you give.
 
     pipes preview monday --walk C2..F2 --rate 48000
 
@@ -51,6 +52,10 @@ It exits with 1 if it couldn't do the work, and with 2 for a mistake in the comm
   pipe, as when you go from A4 to D3 and D3 gives its twelfth. Use `--reject` on it.
 - An overblown take that sounds like a pipe you skipped nearby may be read as that pipe, and a good take
   beside the gap may then lose its name. Use `--reject` on the overblown one.
+- If `--a4` is a semitone out, or the rank is over 50 cents from it, **every name may be shifted by one
+  with no warning,** unless the first and the last pipes of the walk were both recorded.
+- Two pipes that sound together a fourth or a fifth apart, or a pipe over loud hum that's exactly an
+  octave or a twelfth below it, may be heard as one lower pipe. Use `--reject` on it.
 - A tone that's 25 dB below the pipes recorded around it is "silent", as a blower's hum is, however
   many such takes there are. But **a folder with nothing but hum can't be told from a quiet pipe,** so
   the hum may be given a note. A rank may grow gradually quieter, but keep the gain the same
@@ -68,7 +73,8 @@ Proved, for all inputs:
 - **No guesses.** A take that was judged silent, unsteady or unreadable, or that you rejected, gets no
   name. Any other is named only for a key of the row that's within 70 cents of it, after allowing up to
   60 for the whole rank's drift, and for a slip of an octave, a twelfth or two octaves. Its pitch, error
-  and level in the plan are worked out from that take and that key.
+  and level in the plan are worked out from that take and that key. Allowing for that drift, a take
+  that's within 15 cents of a key is never a good take of a key that it's more than 15 cents from.
 - **Skipped pipes.** If you never go back, every take with a pitch that you didn't reject gets its own
   pipe's name, through any skips and retakes. That's for takes within 12 cents of their pipes, where the
   pipes are at least 95 cents apart, as in equal temperament. The alignment also does so for takes
@@ -95,10 +101,12 @@ Checked on every run: it can write only inside the `--into` folder, and a take i
 checksum is still that of the bytes that were measured.
 
 Only tested:
-- Decoding a take, measuring its pitch, judging it silent or unsteady, and passing those results on to
-  the plan. The tests use made-up sounds, and **no recording of a real organ has been tried.**
-- Hum at a folder's start or end, or in a rank that fades by 25 dB or more, and that such a rank's own
-  pipes keep their names.
+- Which files are takes, and the order in which they were recorded. That decides which take is "last".
+- Decoding a take, measuring its pitch and level, judging it silent or unsteady, and passing those
+  results on to the plan. The tests use made-up sounds, and **no recording of a real organ has been
+  tried.**
+- Hum at a folder's start or end, among unsteady pipes, or in a rank that fades by 25 dB or more, and
+  that such a rank's own pipes keep their names.
 - The pitch that a tuning gives each key. The proofs take that as given, along with the logarithm that
   turns hertz into cents.
 - Finding a rank's drift, and the names in sessions that go back for a pipe, have slips, or are further
