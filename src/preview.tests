@@ -45,6 +45,32 @@ test "a row that sounds lower than it was said to says so" {
     .contains("a row that's 1 semitone lower")
 }
 
+type Shift = Int where -2 <= it <= 2
+type Drift = Int where -30 <= it <= 30
+type Error = Int where -10 <= it <= 10
+
+// Each pipe is skipped, or has its error. The one at the end that the row has shifted toward is
+// always recorded, since nothing else need show the shift.
+test "whichever pipes were skipped, a row is in doubt just if it has shifted" (
+  errors: [Error?; 9],
+  shift: Shift,
+  drift: Drift,
+) {
+  walk = each("C4..G#4", "G#4..C4", "C4..G#4/2,G4..C#4/2")
+  end = if shift < 0 { 60 } else { 68 }
+  hearings = sample_plans.row_of(walk).walk.keys.filter_map(key => {
+    error = if key == end { 0 } else { try errors[key - 60] }
+    at(100 * (key - 60 + shift) + drift + error)
+  })
+
+  shown = text(plan_of(walk, hearings))
+  expect shown.contains("These names are in doubt") == (shift != 0)
+  if shift != 0 {
+    side = if shift < 0 { "lower" } else { "higher" }
+    expect shown.contains("{shift.abs().with_noun("semitone", "semitones")} {side}")
+  }
+}
+
 test "a take that was heard an octave low says so" {
   var low = at(100 - 1200)
   if edit low is :steady(tone) { tone.may_be_octave_up = true }
