@@ -13,10 +13,6 @@
   a twelfth or two octaves apart are read as one pipe, so the higher one isn't chosen for its own key.
   If the walk was cut short, a late retake may also be read as a slip of a pipe that wasn't reached,
   which breaks rule 4. Each has a remark. The other reading would break rule 8.
-- **Should one stray take put the whole row in doubt?** With `--a4` a semitone out and the pipe at one
-  end of the walk not recorded, every name shifts, and the only sign is a take that "fits no key
-  here". A rank that's over 50 cents out may shift with no sign but the drift. Both are filed. Asking
-  for `--anyway` would catch them, but would also stop some sessions that are right.
 - **Which sound in a take is the pipe?** Only what's within 9 dB of the loudest sound that lasts 0.3 s
   is measured, so that hum and echo aren't. So louder talk makes a good take unsteady, and a louder
   beep is named in the pipe's place. And any steady stretch will do, as when a key is pressed again.
@@ -48,6 +44,7 @@
 7. A session is filed whole or not at all, and never over one that I filed earlier.
 8. An overblown take, next to a good take of the same pipe, never displaces another key's chosen take.
 9. Hum that's 25 dB below the pipes around it gets no note, however often I recorded it.
+10. A row whose names are in doubt is never filed without `--anyway`.
 
 ## Other rules
 - A take is a file with a number in its name, and takes are ordered by those numbers. Where those
@@ -82,6 +79,10 @@
 - A name in turn is preferred to going back, so a late take that's 30 cents or more from its rank may
   be named for the pipe beside its own. Where semitones are narrow, as in meantone, that can happen
   from 16 cents.
+- The names are in doubt if a higher or a lower row would find three more pipes, or more pipes and
+  both ends of the walk. Failing that, they're in doubt if a take that "fits no key here" is one or two
+  semitones beyond the row's lowest or highest key (50 to 249 cents, after drift), and the key at the
+  other extreme is missing. The message then gives the furthest such take, and the lower in a tie.
 - Tuning errors are from the given tuning, and include any drift of the whole rank. A pipe that's
   over 35 cents from its rank is marked, since its name is less sure.
 - Mutations are pure to their key's pitch, and a temperament's offsets are counted from A.

@@ -39,7 +39,7 @@ and compare each pipe's tuning and loudness.
 | `--temperament` | `equal` (the default), `meantone`, `werckmeister3`, `kirnberger3`, `vallotti`, or twelve offsets in cents from C to B, with commas between. |
 | `--rate`, `--encoding`, `--channels` | How to read raw samples. They're mono `s16le` unless you say. |
 | `--reject 2.raw` | Keep this take but give it no name, so that an earlier one is chosen. |
-| `--anyway` | File the takes although they'd better fit a higher or a lower row. |
+| `--anyway` | File the takes although their names are in doubt, since they'd better fit a higher or a lower row. |
 
 It exits with 1 if it couldn't do the work, and with 2 for a mistake in the command.
 
@@ -52,8 +52,9 @@ It exits with 1 if it couldn't do the work, and with 2 for a mistake in the comm
   pipe, as when you go from A4 to D3 and D3 gives its twelfth. Use `--reject` on it.
 - An overblown take that sounds like a pipe you skipped nearby may be read as that pipe, and a good take
   beside the gap may then lose its name. Use `--reject` on the overblown one.
-- If `--a4` is a semitone out, or the rank is over 50 cents from it, **every name may be shifted by one
-  with no warning,** unless the first and the last pipes of the walk were both recorded.
+- If `--a4` is a semitone out, or the rank is over 50 cents from it, every name may be shifted. The
+  names are put in doubt if a stray take lies a semitone or two past one end of the row, and the other
+  end is missing. But **a shifted row with no stray take can't be noticed,** so record both end pipes.
 - Two pipes that sound together a fourth or a fifth apart, or a pipe over loud hum that's exactly an
   octave or a twelfth below it, may be heard as one lower pipe. Use `--reject` on it.
 - A tone that's 25 dB below the pipes recorded around it is "silent", as a blower's hum is, however
@@ -93,6 +94,7 @@ Proved, for all inputs:
   none gets the record's. Filing succeeds only after handing over each take under its filed name, with
   the bytes just read for it, and then the session's record. Only `file` changes anything on the disk,
   and only by making folders and saving a new session's folder. It never asks for one to be replaced.
+- **Doubt.** A row whose names were put in doubt is never filed without `--anyway`.
 - **The record.** It has each take's first name and filed name. It has a reading for just the keys that
   have a named take, and that's the chosen take's, rounded. Its text reads back as the same session, in
   which looking up a key finds that reading.
@@ -112,6 +114,7 @@ Only tested:
 - Finding a rank's drift, and the names in sessions that go back for a pipe, have slips, or are further
   out of tune. That includes an overblown take getting its own pipe's name, and a run of them displacing
   no other key's. Some sequences have two readings, so look over the takes that have remarks.
+- Noticing that a row has shifted, which is what puts its names in doubt.
 - That the bytes handed over reach the disk, and that a session appears whole or not at all through
   kills, power cuts, disk errors and a second run at the same time.
 - The text of the preview and of the comparison, and the changes and means that the comparison works out.

@@ -81,11 +81,16 @@ fn run(command: Command) {
   claim never uses files except [files.read, archive.file]
   claim if command is not :file(_, _, _) { archive.file never called }
 
+  // Names that are in doubt are filed only on request.
+  claim before archive.file(_, _, _, _, filed) {
+    filed.suspected_shift() is none or (command is :file(_, _, asked) and asked.anyway)
+  }
+
   match command {
     :preview(takes, recorded) => _ = show_plan(takes.path(), recorded)
     :file(takes, recorded, to) => {
       (found, planned) = show_plan(takes.path(), recorded)
-      if planned.better_transposition is not none and not to.anyway { fail InDoubt {} }
+      if planned.suspected_shift() is not none and not to.anyway { fail InDoubt {} }
       archive.file(to.into.path(), to.rank, to.session, found, planned)
       io.write_stdout("Filed in {to.into}/{to.rank}/{to.session}\n")
     }

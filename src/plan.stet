@@ -18,7 +18,7 @@ pub type Plan {
   pub readonly row: Row,
   pub readonly entries: List<Entry>,
   pub readonly drift: Int,
-  // In semitones. If there is one, the names are in doubt.
+  // In semitones. It's one of the grounds for `suspected_shift`.
   pub readonly better_transposition: Int?,
 }
   // Only a steady take has a name, and only a named take is chosen.
@@ -183,5 +183,28 @@ pub fn Plan.missing(self) -> List<Key> {
 
   @row.walk.keys.filter(key => not @entries.any(entry => entry.is_of(key))).sorted()
 }
+
+// If the names are in doubt, how many semitones higher the row seems to be than it was said to.
+pub fn Plan.suspected_shift(self) -> Int? {
+  @better_transposition else stray_semitones.first_where(semitones => @has_stray_at(semitones))
+}
+
+// The furthest comes first, and the lower in a tie.
+const stray_semitones = [-2, 2, -1, 1]
+
+// A row that has shifted overruns one of its ends, and falls short of the other. One pipe too many
+// only does the first.
+fn Plan.has_stray_at(self, semitones: Int) -> Bool {
+  (some(lowest), some(highest)) = (@row.walk.keys.min(), @row.walk.keys.max()) else return false
+  (end, other_end) = if semitones < 0 { (lowest, highest) } else { (highest, lowest) }
+  end_cents = whole_cents(@row.tuning.hz(end)) + @drift
+  @missing().has(other_end) and @entries.any(entry => {
+    entry.naming is none
+      and entry.source.heard() is some(stray)
+      and nearest_semitones(stray.cents - end_cents) == semitones
+  })
+}
+
+fn nearest_semitones(cents: Int) -> Int { (cents + 50 * cents.sign()) / 100 }
 
 pub fn Entry.is_of(self, key: Key) -> Bool { @naming is some(naming) and naming.key == key }

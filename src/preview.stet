@@ -79,7 +79,7 @@ fn summary(planned: Plan) -> Text {
     lines.add("The row as a whole is about {median.abs().to_fixed(0)} cents {side}.\n")
   }
 
-  if planned.better_transposition is some(semitones) {
+  if planned.suspected_shift() is some(semitones) {
     distance = semitones.abs().with_noun("semitone", "semitones")
     side = if semitones > 0 { "higher" } else { "lower" }
     lines.add("These names are in doubt: the takes better fit a row that's {distance} {side}.\n")

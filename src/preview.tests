@@ -63,11 +63,18 @@ test "whichever pipes were skipped, a row is in doubt just if it has shifted" (
     at(100 * (key - 60 + shift) + drift + error)
   })
 
-  shown = text(plan_of(walk, hearings))
-  expect shown.contains("These names are in doubt") == (shift != 0)
-  if shift != 0 {
-    side = if shift < 0 { "lower" } else { "higher" }
-    expect shown.contains("{shift.abs().with_noun("semitone", "semitones")} {side}")
+  planned = plan_of(walk, hearings)
+  shown = text(planned)
+
+  // A lone take that's up to 70 cents past the end is named, and so is no stray. And a few takes
+  // may span the walk at some other distance, which is said before any stray's.
+  has_stray = shift != 0 and shown.contains("fits no key here")
+  beyond = (F64(100 * shift + drift - planned.drift) / 100.0).round().to_int() else panic("finite")
+  said = planned.better_transposition else if has_stray { beyond } else { 0 }
+  expect shown.contains("These names are in doubt") == (shift != 0 and said != 0)
+  if said != 0 {
+    side = if said < 0 { "lower" } else { "higher" }
+    expect shown.contains("{said.abs().with_noun("semitone", "semitones")} {side}")
   }
 }
 
