@@ -452,3 +452,38 @@ test "a row with one pipe too many is filed" with scenarios {
     }
   })
 }
+
+const c4 = 261.626
+const c_sharp_4 = 277.183
+
+fn held(hz: F64, seconds: F64) -> List<F64> { synth.tone(hz, [1.0], seconds) }
+
+fn pause() -> List<F64> { synth.noise(0.0, 0.4) }
+
+// The takes are a good C4, the flawed take of it, and a C#4 that must still be named.
+fn expect_unsteady(flawed: [F64], good: [F64], flaw: Str) {
+  scenarios.run(main, autostart: false, () => {
+    write_file("in/1.raw", synth.raw(held(c4, 0.6)))
+    write_file("in/2.raw", synth.raw(flawed))
+    write_file("in/3.raw", synth.raw(good))
+    expect run_command("preview in --walk C4..C#4 --rate 8000") == CommandResult {
+      stdout: """
+        Take   Key      Hz  Cents  Filed as       Remarks
+        1.raw  C4   261.63    0.0  060-C4.raw
+        2.raw  -         -      -  unnamed/2.raw  unsteady: {flaw}
+        3.raw  C#4  277.18    0.0  061-C#4.raw
+
+        3 takes: 2 chosen, 0 retakes, 1 unnamed
+        Missing pipes: none
+
+        """,
+    }
+  })
+}
+
+test "a slow, deep throb displaces no good take, and a key may be pressed twice" with scenarios {
+  throb =
+    synth.varying(4.8, [1.0], _ => c4, t => synth.from_db(-12.5 - 12.5 * (tau * t / 1.2).cos()))
+  twice = held(c_sharp_4, 0.6) + pause() + held(c_sharp_4, 1.0)
+  expect_unsteady(throb, twice, "the tone fades or beats")
+}

@@ -31,6 +31,8 @@ pub fn varying(
   samples
 }
 
+pub fn from_db(decibels: F64) -> F64 { F64(10.0).pow(decibels / 20.0) }
+
 pub fn tone(hz: F64, harmonics: [F64], seconds: F64 = 1.0) -> List<F64> {
   varying(seconds, harmonics, _ => hz, _ => 1.0)
 }
