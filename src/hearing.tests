@@ -1,5 +1,5 @@
 import math { tau }
-import ./synth { mixed, noise, rate, tone, varying }
+import ./synth { from_db, mixed, noise, rate, tone, varying }
 
 const principal: List<F64> = [1.0, 0.6, 0.3, 0.1]
 
@@ -126,6 +126,84 @@ test "a level may swing as it does in a church, but not so far that the tone dro
   expect is_at(heard(swinging), 1046.5)
   throbbing = varying(2.0, [1.0], _ => 1046.5, t => 1.0 + 0.95 * (tau * 2.5 * t).sin())
   expect heard(throbbing) is :unsteady(:fades, _)
+}
+
+type Swell = smooth | beating | struck
+
+// The level in decibels, this far through a swell that starts and ends `depth` below its crest.
+fn Swell.level_db(self, part: F64, depth: F64) -> F64 {
+  match self {
+    :smooth => -depth * (1.0 + (tau * part).cos()) / 2.0
+    :beating => max(-depth, 20.0 * (tau * part / 2.0).sin().log10())
+    :struck => -depth * max(1.0 - 10.0 * part, 2.0 * part - 0.8).clamp(0.0, 1.0)
+  }
+}
+
+type Swells = Int where 3 <= it <= 5
+type Period = Int where 8 <= it <= 25  // In tenths of a second.
+type Semitones = Int where 0 <= it <= 60
+
+// A quicker beat has only brief dips, which are passed over.
+data Throb { swell: Swell, swells: Swells, period: Period, key: Semitones }
+  where swell is not :beating or period >= 12
+
+fn above_c2(key: Semitones) -> F64 { 65.41 * (F64(key) / 12.0).exp2() }
+
+fn Throb.samples(self, depth: Int) -> List<F64> {
+  (seconds, hz) = (0.1 * F64(@period), above_c2(@key))
+  varying(
+    F64(@swells) * seconds,
+    [1.0],
+    _ => hz,
+    t => {
+      from_db(@swell.level_db(t / seconds - (t / seconds).floor(), F64(depth)))
+    },
+  )
+}
+
+type Deep = Int where 18 <= it <= 40
+type Shallow = Int where 0 <= it <= 13
+
+test "a throb of any shape and pace is unsteady if it's deep, and steady if it's shallow" (
+  throb: Throb,
+  deep: Deep,
+  shallow: Shallow,
+) {
+  expect hear(Recording { rate, samples: throb.samples(deep) }) is :unsteady(:fades, _)
+  expect is_at(hear(Recording { rate, samples: throb.samples(shallow) }), above_c2(throb.key))
+}
+
+type Aside = nothing | word | knock | rustle
+type Presses = List<(Tenths, Aside)> where 1 <= it.size <= 4
+
+// The word glides through the pitch of the pipe that it's tried with.
+fn Aside.samples(self) -> List<F64> {
+  match self {
+    :nothing => []
+    :word => varying(0.5, principal, t => 140.0 - 60.0 * t, _ => 1.0)
+    :knock => noise(0.5, 0.1)
+    :rustle => noise(0.08, 0.5)
+  }
+}
+
+test "a key may be pressed twice and no more, whatever else the take holds" (presses: Presses) {
+  gap = noise(0.0005, 0.3)
+  hearing = heard(presses.flat_map(((longer, aside)) => {
+    tone(123.47, principal, 0.6 + 0.05 * F64(longer)) + gap + aside.samples() + gap
+  }))
+
+  expect if presses.size <= 2 {
+    is_at(hearing, 123.47)
+  } else {
+    hearing is :unsteady(:fades, some(_))
+  }
+}
+
+test "brief dips, and another note's waver, aren't swells" {
+  stretch = tone(440.0, principal, 1.5)
+  between =
+    each(noise(0.0005, 0.1), noise(0.0005, 0.3) + with_tremulant(330.0) + noise(0.0005, 0.3))
+  expect is_at(heard(stretch + between + stretch + noise(0.0005, 0.1) + stretch), 440.0)
 }
 
 test "an echo that only dies away gets no pitch" {
