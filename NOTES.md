@@ -66,6 +66,9 @@
 - A take is unsteady if it lasts under 0.3 s, its pitch moves over 15 cents, its level moves over
   15 dB, or it's mostly noise or has two pitches. So turn the tremulant off. An echo, which falls by
   15 dB without ever being held, is unsteady too.
+- A note that swells three or more times, sinking over 15 dB from each crest to the next, "fades or
+  beats". So does a key that's pressed three times. A swell is a measured sound within a semitone of the
+  note, so talk isn't one, and a dip of up to 0.15 s doesn't part two.
 - An octave or twelfth is corrected only in a run of takes, at most two skipped pipes apart, of which
   one was heard at its own pitch. A take is moved up an octave only if its even harmonics are strong.
 - A take of an earlier pipe in the walk is named "out of turn", and counts as a retake. But if it's

@@ -8,8 +8,8 @@ Build it with `stet release -o out/pipes`, and put `out` on your PATH.
 ## Using it
 
 Record one pipe to a file, holding each for a second or two (two in a 16' octave, and three in a 32').
-Keep talk and a recorder's beep out of the take. Put the files of one row in a folder. They may be
-WAV, or raw samples whose `--rate` you give.
+Press the key at most twice in a take, and keep talk and a recorder's beep out of it. Put the files of
+one row in a folder. They may be WAV, or raw samples whose `--rate` you give.
 
     pipes preview monday --walk C2..F2 --rate 48000
 
@@ -55,6 +55,7 @@ It exits with 1 if it couldn't do the work, and with 2 for a mistake in the comm
 - If `--a4` is a semitone out, or the rank is over 50 cents from it, every name may be shifted. The
   names are put in doubt if a stray take lies a semitone or two past one end of the row, and the other
   end is missing. But **a shifted row with no stray take can't be noticed,** so record both end pipes.
+- A throb with only two swells may be named, since it's like a key that was pressed twice.
 - Two pipes that sound together a fourth or a fifth apart, or a pipe over loud hum that's exactly an
   octave or a twelfth below it, may be heard as one lower pipe. Use `--reject` on it.
 - A tone that's 25 dB below the pipes recorded around it is "silent", as a blower's hum is, however

@@ -3,7 +3,7 @@ part proofs/hearing
 
 import ./audio { Rate, Recording }
 import ./harmonics
-import ./spectrum
+import ./spectrum { Spectrum }
 import ./steadiness
 import ./tuning { cents_above }
 
@@ -46,10 +46,18 @@ const max_level_spread_db = 15.0
 // An even fade through that range loses 3.75 dB from each quarter of it to the next.
 const min_fall_db = 3.0
 
+// Two swells may be a key that was pressed again. More are a throb.
+const max_swells = 2
+const same_note_cents = 100.0
+
+// One of a recording's separate sounds, from one block up to another. The samples are its middle.
+data Sound { from: Int, to: Int, samples: [F64], rate: Rate, spectrum: Spectrum, hearing: Hearing }
+
 // A recording may have several sounds, such as a spoken word and then the pipe. The longest steady
-// one is the take, unless another steady one disagrees with it.
+// one is the take, unless another steady one disagrees with it, or it's part of an unsteady note.
 pub fn hear(recording: Recording) -> Hearing {
-  block = recording.rate / blocks_per_second
+  rate = recording.rate
+  block = rate / blocks_per_second
   levels = recording.samples.chunks(block).map(level_db)
   if levels.all(level => level < silence_db) { return :silent }
   if levels.size < min_blocks { return :unsteady(:too_short, none) }
@@ -57,32 +65,67 @@ pub fn hear(recording: Recording) -> Hearing {
   held_db = loudest_held(levels)
   if held_db < silence_db { return :silent }
 
-  var hearings = List<Hearing>()
+  var sounds = List<Sound>()
   for (from, to) in long_runs(levels, held_db - release_db) {
-    if only_dies_away(levels[from..], to - from) {
-      hearings.push(:unsteady(:fades, none))
-      continue
-    }
-
     // A pipe's speech and its echo are out of tune, so they're left out.
     edge = min((to - from) / 5, blocks_per_second / 2)
-    hearings.push(
-      hear_sound(recording.samples[(from + edge) * block..(to - edge) * block], recording.rate)
-    )
+    samples = recording.samples[(from + edge) * block..(to - edge) * block]
+    partials = spectrum.of(samples, rate)
+    hearing: Hearing = if only_dies_away(levels[from..], to - from) {
+      :unsteady(:fades, none)
+    } else {
+      hear_sound(samples, rate, partials)
+    }
+
+    sounds.push(Sound { from, to, samples, rate, spectrum: partials, hearing })
   }
 
-  tones = hearings.filter_map(hearing => hearing.tone())
-  longest = tones.first() else return hearings[0]
-  agree = tones.all(tone => cents_above(tone.hz, longest.hz).abs() <= max_pitch_spread_cents)
-  if agree { :steady(longest) } else { :unsteady(:several_pitches, longest.level_db) }
+  tones = sounds.filter_map(sound => sound.hearing.tone())
+  note = sounds.first_where(sound => sound.hearing is :steady(_)) else sounds[0]
+  pipe_db = note.hearing.pipe_db()
+  agree = tones.all(tone => cents_above(tone.hz, tones[0].hz).abs() <= max_pitch_spread_cents)
+  if not agree { return :unsteady(:several_pitches, pipe_db) }
+  if throbs(note, sounds, levels) { return :unsteady(:fades, pipe_db) }
+  note.hearing
 }
 
 pub fn Hearing.tone(self) -> Tone? {
   if self is :steady(tone) { tone } else { none }
 }
 
-fn hear_sound(samples: [F64], rate: Rate) -> Hearing {
-  series = harmonics.find(spectrum.of(samples, rate)) else return :unsteady(:noise, none)
+fn Hearing.pipe_db(self) -> F64? {
+  if self is :unsteady(_, pipe_db) { pipe_db } else { @tone()?.level_db }
+}
+
+// A swell is separate from the last one if the level sank further between than a steady tone's may.
+fn throbs(note: Sound, sounds: [Sound], levels: [F64]) -> Bool {
+  if sounds.size <= max_swells { return false }
+
+  parts =
+    sounds.filter(sound => sound.waver_around(note) is some(cents) and cents <= max_waver_cents)
+  var swells = 0, crest_db = -F64.infinity(), end = 0
+  for part in parts.sorted_by(sound => sound.from) {
+    has_sunk = levels[end..part.from].any(level => level < crest_db - max_level_spread_db)
+    if swells == 0 or has_sunk { (swells, crest_db) = (swells + 1, -F64.infinity()) }
+    for level in levels[part.from..part.to] { crest_db = max(crest_db, level) }
+    end = part.to
+  }
+
+  swells > max_swells
+}
+
+// How many cents a sound's pitch moves, or none if it isn't that note. It's followed by the note's
+// harmonics, since a waver splits its own partials, which then suggest a false fundamental.
+fn Sound.waver_around(self, note: Sound) -> F64? {
+  if not @spectrum.resembles(note.spectrum, same_note_cents) { return none }
+
+  // With too few cycles to follow, no movement shows.
+  course = steadiness.follow(@samples, @rate, try harmonics.find(note.spectrum)) else return 0.0
+  course.pitch_spread_cents
+}
+
+fn hear_sound(samples: [F64], rate: Rate, partials: Spectrum) -> Hearing {
+  series = harmonics.find(partials) else return :unsteady(:noise, none)
   if series.share < min_harmonic_share { return :unsteady(:noise, none) }
 
   course = steadiness.follow(samples, rate, series) else return :unsteady(:too_short, none)

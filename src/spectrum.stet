@@ -1,5 +1,6 @@
 // Finds the partials of a sound: the narrow peaks that stand above its noise.
 import math { tau }
+import ./tuning { cents_above }
 
 // `share` is the partial's part of all the sound's power, noise included.
 pub data Partial { hz: F64, share: F64 }
@@ -40,6 +41,19 @@ pub fn of(samples: [F64], rate: Int) -> Spectrum {
   partials.sort_by(partial => -partial.share)
   Spectrum { partials, resolution_hz: F64(rate) / F64(frame) }
 }
+
+// Whether most of the power in the model's partials is matched by partials here, within `cents`.
+pub fn Spectrum.resembles(self, model: Spectrum, cents: F64) -> Bool {
+  (own_total, model_total) = (@total_share(), model.total_share())
+  matched = model.partials.sum(wanted => {
+    near = @partials.filter(own => cents_above(own.hz, wanted.hz).abs() <= cents)
+    min(wanted.share / model_total, near.sum(own => own.share / own_total))
+  })
+
+  matched > 0.5
+}
+
+fn Spectrum.total_share(self) -> F64 { @partials.sum(partial => partial.share) }
 
 fn around(power: [F64], bin: Int, reach: Int) -> [F64] {
   power[max(bin - reach, 0)..min(bin + reach + 1, power.size)]

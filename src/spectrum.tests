@@ -35,3 +35,12 @@ test "noise has next to nothing in partials" {
 }
 
 test "silence has no partials" { expect of(noise(0.0), rate).partials.is_empty() }
+
+test "a tone resembles another that's near in pitch, and not its octaves or noise" {
+  harmonics = [1.0, 0.6, 0.3]
+  model = of(tone(220.0, harmonics), rate)
+  cents = each(-1200.0, -110.0, -90.0, 0.0, 90.0, 110.0, 1200.0)
+  other = of(tone(220.0 * (cents / 1200.0).exp2(), harmonics), rate)
+  expect other.resembles(model, 100.0) == (cents.abs() < 100.0)
+  expect not of(noise(0.1), rate).resembles(model, 100.0)
+}
