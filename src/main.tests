@@ -487,3 +487,13 @@ test "a slow, deep throb displaces no good take, and a key may be pressed twice"
   twice = held(c_sharp_4, 0.6) + pause() + held(c_sharp_4, 1.0)
   expect_unsteady(throb, twice, "the tone fades or beats")
 }
+
+fn wavering(hz: F64, seconds: F64) -> List<F64> {
+  synth.varying(seconds, [1.0], t => hz * ((tau * 5.3 * t).sin() / 30.0).exp2(), _ => 1.0)
+}
+
+test "a steady scrap after a long waver displaces no good take" with scenarios {
+  scrap = wavering(c4, 2.0) + pause() + held(260.42, 0.5)
+  settled = wavering(c_sharp_4, 0.5) + pause() + held(c_sharp_4, 1.0)
+  expect_unsteady(scrap, settled, "the pitch wavers")
+}
