@@ -206,6 +206,54 @@ test "brief dips, and another note's waver, aren't swells" {
   expect is_at(heard(stretch + between + stretch + noise(0.0005, 0.1) + stretch), 440.0)
 }
 
+type Depth = Int where 25 <= it <= 60  // In cents, each way.
+type Pace = Int where 20 <= it <= 70   // In wavers to 10 s.
+type Offset = Int where -30 <= it <= 30
+
+// Below the tenor, a quick waver doesn't show even when it's alone.
+data Waver { key: Semitones, depth: Depth, pace: Pace, is_bright: Bool } where 12 <= key <= 48
+
+fn Waver.timbre(self) -> List<F64> {
+  if @is_bright { [0.5, 1.0, 0.7] } else { principal }
+}
+
+// Hears the waver, this many cents from its note, and that note held steady before or after it.
+fn Waver.heard_with_note(self, offset: Int, seconds: F64, steady_seconds: F64) -> Hearing {
+  hz = above_c2(@key)
+  waver = varying(
+    seconds,
+    @timbre(),
+    t => {
+      hz * ((F64(offset) + F64(@depth) * (tau * 0.1 * F64(@pace) * t).sin()) / 1200.0).exp2()
+    },
+    _ => 1.0,
+  )
+  (steady, gap) = (tone(hz, @timbre(), steady_seconds), noise(0.0005, 0.3))
+  heard(if each(true, false) { waver + gap + steady } else { steady + gap + waver })
+}
+
+test "a note is unsteady if it wavers for longer than it's steady, and only then" (
+  waver: Waver,
+  offset: Offset,
+  lengths: (Tenths, Tenths),
+) {
+  short = 0.8 + 0.05 * F64(lengths.0)
+  long = short + 0.15 + 0.1 * F64(lengths.1)
+  expect waver.heard_with_note(offset, long, short) is :unsteady(:wavers, some(_))
+  expect is_at(waver.heard_with_note(offset, short, long), above_c2(waver.key))
+}
+
+test "a long waver of some other note is passed over" (waver: Waver) {
+  offset = each(-200, 200, 700, 1200)
+  expect is_at(waver.heard_with_note(offset, 1.5, 0.6), above_c2(waver.key))
+}
+
+test "long talk or noise is passed over, even if it crosses the pipe's pitch" {
+  talk = varying(2.0, principal, t => 123.47 * ((9.0 * t).sin() / 4.0).exp2(), _ => 1.0)
+  before = each(talk, noise(0.08, 2.0))
+  expect is_at(heard(before + noise(0.0005, 0.3) + tone(123.47, principal)), 123.47)
+}
+
 test "an echo that only dies away gets no pitch" {
   echo = varying(3.0, principal, _ => 277.18, t => F64(0.1).pow(t))
   expect hear(Recording { rate, samples: echo }) is :unsteady(:fades, _)
