@@ -86,6 +86,7 @@ pub fn hear(recording: Recording) -> Hearing {
   agree = tones.all(tone => cents_above(tone.hz, tones[0].hz).abs() <= max_pitch_spread_cents)
   if not agree { return :unsteady(:several_pitches, pipe_db) }
   if throbs(note, sounds, levels) { return :unsteady(:fades, pipe_db) }
+  if is_scrap(note, sounds) { return :unsteady(:wavers, pipe_db) }
   note.hearing
 }
 
@@ -112,6 +113,16 @@ fn throbs(note: Sound, sounds: [Sound], levels: [F64]) -> Bool {
   }
 
   swells > max_swells
+}
+
+// Whether the note wavers for longer than it's steady. Talk ranges over more than a semitone each
+// way.
+fn is_scrap(note: Sound, sounds: [Sound]) -> Bool {
+  note.hearing is :steady(_) and sounds.any(sound => {
+    sound.to - sound.from > note.to - note.from
+      and sound.waver_around(note) is some(cents)
+      and max_pitch_spread_cents < cents <= 2.0 * same_note_cents
+  })
 }
 
 // How many cents a sound's pitch moves, or none if it isn't that note. It's followed by the note's

@@ -248,6 +248,11 @@ test "a long waver of some other note is passed over" (waver: Waver) {
   expect is_at(waver.heard_with_note(offset, 1.5, 0.6), above_c2(waver.key))
 }
 
+test "a waver at the octave isn't the note's, even if that's its strongest harmonic" {
+  waver = Waver { key: 48, depth: 25, pace: 20, is_bright: true }
+  expect is_at(waver.heard_with_note(1200, 1.5, 0.6), above_c2(48))
+}
+
 test "long talk or noise is passed over, even if it crosses the pipe's pitch" {
   talk = varying(2.0, principal, t => 123.47 * ((9.0 * t).sin() / 4.0).exp2(), _ => 1.0)
   before = each(talk, noise(0.08, 2.0))

@@ -15,6 +15,9 @@ const partial_width = 0.005
 const min_prominence = 30.0
 const min_share = 0.0005
 
+// A strong partial has at least this part of the power of the strongest.
+const strong_part = 0.1
+
 pub fn of(samples: [F64], rate: Int) -> Spectrum {
   require samples.size >= 4, rate >= 4
 
@@ -42,18 +45,22 @@ pub fn of(samples: [F64], rate: Int) -> Spectrum {
   Spectrum { partials, resolution_hz: F64(rate) / F64(frame) }
 }
 
-// Whether most of the power in the model's partials is matched by partials here, within `cents`.
+// Whether partials here, within `cents` of the model's, match most of its power. That has to
+// include its lowest strong partial, or else a bright tone's octave would do.
 pub fn Spectrum.resembles(self, model: Spectrum, cents: F64) -> Bool {
-  (own_total, model_total) = (@total_share(), model.total_share())
-  matched = model.partials.sum(wanted => {
-    near = @partials.filter(own => cents_above(own.hz, wanted.hz).abs() <= cents)
-    min(wanted.share / model_total, near.sum(own => own.share / own_total))
-  })
-
-  matched > 0.5
+  total = model.partials.sum(partial => partial.share)
+  matched = model.partials.sum(partial => min(partial.share / total, @part_near(partial.hz, cents)))
+  strong = model.partials.filter(partial => partial.share >= strong_part * model.partials[0].share)
+  lowest = strong.min_by(partial => partial.hz) else return false
+  matched > 0.5 and @part_near(lowest.hz, cents) > 0.0
 }
 
-fn Spectrum.total_share(self) -> F64 { @partials.sum(partial => partial.share) }
+// The part of the partials' power that's within `cents` of a pitch.
+fn Spectrum.part_near(self, hz: F64, cents: F64) -> F64 {
+  total = @partials.sum(partial => partial.share)
+  near = @partials.filter(partial => cents_above(partial.hz, hz).abs() <= cents)
+  near.sum(partial => partial.share / total)
+}
 
 fn around(power: [F64], bin: Int, reach: Int) -> [F64] {
   power[max(bin - reach, 0)..min(bin + reach + 1, power.size)]
