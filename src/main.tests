@@ -276,6 +276,22 @@ test "so is one that flew up two octaves" with scenarios {
   )
 }
 
+test "a take that overblew after a gap leaves the gap open" with scenarios {
+  expect_preview("E2..D#3", [82.41, 87.31, 92.5, 293.66, 146.83, 155.56].map(loud), """
+    Take   Key      Hz  Cents  Filed as              Remarks
+    1.raw  E2    82.41   +0.1  040-E2.raw
+    2.raw  F2    87.31   +0.1  041-F2.raw
+    3.raw  F#2   92.50    0.0  042-F#2.raw
+    4.raw  D3   146.83    0.0  retakes/050-D3/4.raw  heard an octave high
+    5.raw  D3   146.83    0.0  050-D3.raw
+    6.raw  D#3  155.56    0.0  051-D#3.raw
+
+    6 takes: 5 chosen, 1 retake, 0 unnamed
+    Missing pipes: G2..C#3
+
+    """)
+}
+
 test "any other take of an earlier pipe is out of turn" with scenarios {
   expect_preview(
     "A4,F4,D#3..C#3",
