@@ -65,6 +65,7 @@ pub fn align(takes: [Heard?], pipes: [Int]) -> Alignment {
   }
 
   claim overblows_spare_earlier_pipes(takes, pipes, result.drift, result.names)
+  claim overblows_fill_no_gap(takes, pipes, result.drift, result.names)
 
   drift = likeliest_drift(takes, pipes)
   proof if is_in_tune(takes, pipes) { small_drift_moves_no_take(takes, pipes, drift) }
@@ -379,6 +380,37 @@ spec fn overblows(heard: Heard?, neighbor: Name?, pipes: [Int], drift: Int) -> B
 spec fn goes_back(names: [Name?], at: Int) -> Bool {
   names[at] is some(named) and named.slip is :exact and any i in 0..at {
     names[i] is some(earlier) and earlier.slip is :exact and earlier.place > named.place
+  }
+}
+
+// A take that sounds like one overtone of its neighbor's pipe, where that neighbor is a good take
+// in turn, is never named as a different overtone of a pipe that has no good take.
+pub spec fn overblows_fill_no_gap(
+  takes: [Heard?],
+  pipes: [Int],
+  drift: Int,
+  names: [Name?],
+) -> Bool {
+  order = pitched(takes)
+  every k in 1..order.size {
+    (first, second) = (order[k - 1], order[k])
+    not (is_rival(takes[first], names[first], names[second], pipes, drift)
+        and fills_gap(names[first], names))
+      and not (is_rival(takes[second], names[second], names[first], pipes, drift)
+        and fills_gap(names[second], names))
+  }
+}
+
+spec fn is_rival(heard: Heard?, name: Name?, neighbor: Name?, pipes: [Int], drift: Int) -> Bool {
+  (some(tone), some(named), some(good)) = (heard, name, neighbor) else return false
+  overblows(heard, neighbor, pipes, drift)
+    and not good.is_out_of_turn
+    and not sounds_like(tone.cents - drift - pipes[good.place], named.slip)
+}
+
+spec fn fills_gap(name: Name?, names: [Name?]) -> Bool {
+  name is some(named) and named.slip is not :exact | :octave_low and every other in names {
+    not (other is some(good) and good.place == named.place and good.slip is :exact)
   }
 }
 

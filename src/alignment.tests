@@ -432,6 +432,32 @@ test "a pipe that's an octave above the next one recorded may have a run of over
     == "0 1" + " 2*".repeat(6) + " 2 5"
 }
 
+type Place = Int where 0 <= it <= 17
+type FewTries = Int where 0 <= it <= 3
+
+// The row is too short for any pipe from the seventh up to overblow to another's own pitch.
+test "whichever pipes were skipped, one that overblows beside its good take fills no gap" (
+  gap: (Place, Place),
+  overtone: Overtone,
+  tries: (FewTries, FewTries),
+  error: SmallError,
+) {
+  pipes = each(copy rising[..18], rising[..18].reversed())
+  walked = List.filled_by(18, place => place).filter(place => not (gap.0 <= place <= gap.0 + gap.1))
+  for turn, culprit in walked {
+    if pipes[culprit] < 600 { continue }
+    blown = pipes[culprit] + overtone.cents + error
+    good = walked.map(place => pipes[place])
+    pitches = good[..turn]
+      + List.filled(tries.0, blown)
+      + [good[turn]]
+      + List.filled(tries.1, blown)
+      + good[turn + 1..]
+    names = align(pitches.map(strong), pipes).names
+    expect Set.of(names.filter_map(name => Int(try name?.place))) == Set.of(walked)
+  }
+}
+
 test "overblown takes that could be skipped pipes may be read as those pipes" {
   sides = Layout.sides.pipes()
   expect strongly_named([3400, 3600, 2900, 2300 + 1200, 2100 + 1200, 2100], sides)

@@ -125,6 +125,14 @@ pub fn Plan.new(takes: [Take], row: Row) -> Plan {
     result.entries.map(entry => name_of(entry, row)),
   )
 
+  // Nor does it stand for a skipped pipe, as some other overtone of that one.
+  claim alignment.overblows_fill_no_gap(
+    sounds,
+    pitches,
+    result.drift,
+    result.entries.map(entry => name_of(entry, row)),
+  )
+
   (heard, pipes) = (takes.map(Take.heard), row.pipe_cents())
   prove heard == sounds and pipes == pitches
   aligned = alignment.align(heard, pipes)
