@@ -77,6 +77,10 @@
   within 70 cents of the octave, twelfth or two octaves of the pipe recorded just before or after it,
   it's that pipe's overtone, and the later one's if both fit. That holds for several in a row. Takes
   without a pitch in between don't count, and nor do rejected ones.
+- A take that's one overtone of a pipe with no good take, and a different overtone of a neighbor that's
+  a good take in turn, is that neighbor's, and the later one's if both fit. That holds for several in a
+  row, and for a take that would otherwise fit no key. Between the same overtone of two pipes, the
+  tuning decides.
 - The furthest pipe reached counts as an earlier one too, once I've gone back from it by two or more.
 - A late retake that's an octave below the pipe just recorded, or an overtone of one just skipped, may
   be read as that pipe's slip. A take of a pipe far ahead, after which the walk resumes, gets no name,

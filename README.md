@@ -86,7 +86,8 @@ Proved, for all inputs:
 - **Overblown takes.** Say that a take is within 70 cents of the octave, twelfth or two octaves of a
   pipe, and its neighbor is a good take of that pipe. Then it isn't named as a good take of any key that
   an earlier good take had gone past, so it can't displace a good take there. That leaves out the
-  furthest key reached, and the further takes in a run of overblown ones.
+  furthest key reached. If the neighbor is in turn, the take also isn't named as a different overtone
+  of a key that has no good take. Both leave out the further takes in a run of overblown ones.
 - **Hum.** Judging hum can only turn a steady take silent, and only one that's 25 dB below some other
   take. It leaves every other take as it was heard. It does silence any amount of hum in a folder whose
   first and last tones are pipes, if the pipes are less than 25 dB apart and the hum is 25 dB below them
@@ -114,7 +115,8 @@ Only tested:
   turns hertz into cents.
 - Finding a rank's drift, and the names in sessions that go back for a pipe, have slips, or are further
   out of tune. That includes an overblown take getting its own pipe's name, and a run of them displacing
-  no other key's. Some sequences have two readings, so look over the takes that have remarks.
+  no other key's take and filling no gap. Some sequences have two readings, so look over the takes that
+  have remarks.
 - Noticing that a row has shifted, which is what puts its names in doubt.
 - That the bytes handed over reach the disk, and that a session appears whole or not at all through
   kills, power cuts, disk errors and a second run at the same time.

@@ -69,7 +69,8 @@ pub fn align(takes: [Heard?], pipes: [Int]) -> Alignment {
 
   drift = likeliest_drift(takes, pipes)
   proof if is_in_tune(takes, pipes) { small_drift_moves_no_take(takes, pipes, drift) }
-  Alignment { names: vouched_names(takes, pipes, drift), drift }
+  names = with_gaps_open(vouched_names(takes, pipes, drift), takes, pipes, drift)
+  Alignment { names, drift }
 }
 
 // A warm or a cold church moves a whole rank by some 3 cents a degree. Unless that's allowed for,
@@ -186,6 +187,88 @@ fn with_overtones(names: [Name?], takes: [Heard?], pipes: [Int], drift: Int) -> 
   }
 
   settled
+}
+
+// A skipped pipe's overtone is a cheaper story than a neighbor's, since it needs no retake. But
+// it's the neighbor that was heard at its own pitch, so the take goes to that one.
+fn with_gaps_open(names: [Name?], takes: [Heard?], pipes: [Int], drift: Int) -> List<Name?> {
+  proved require names.size == takes.size
+  proved require every i in 0..takes.size { may_be_named(takes[i], pipes, drift, names[i]) }
+  claim only_moves_slips(names, result)
+  claim every i in 0..takes.size { may_be_named(takes[i], pipes, drift, result[i]) }
+  claim every order in [pitched(takes), pitched(takes).reversed()] {
+    leaves_gaps(takes, pipes, drift, names, result, order)
+  }
+
+  var settled = copy names
+
+  // The backward pass is the second, so the later neighbor has the last word.
+  for pass, order in both_ways(takes) {
+    invariant only_moves_slips(names, settled)
+    invariant if pass > 0 {
+      leaves_gaps(takes, pipes, drift, names, settled, pitched(takes))
+    }
+
+    invariant if pass > 1 {
+      leaves_gaps(takes, pipes, drift, names, settled, pitched(takes).reversed())
+    }
+
+    var good: Name? = none
+    for k, i in order {
+      invariant only_moves_slips(names, settled)
+      invariant if pass > 0 {
+        leaves_gaps(takes, pipes, drift, names, settled, pitched(takes))
+      }
+
+      invariant leaves_gaps(takes, pipes, drift, names, settled, order[..k])
+      invariant good is none or (is_own_pitch(good) and names.has(good))
+      invariant if k > 0
+          and is_own_pitch(names[order[k - 1]])
+          and not is_late_retake(names[order[k - 1]]) {
+        good == names[order[k - 1]]
+      }
+
+      if names[i] is some(named) and named.slip is :exact {
+        good = if named.is_out_of_turn { none } else { named }
+      } else if takes[i] is some(tone)
+          and overtone_name(tone, good, pipes, drift) is some(overtone) {
+        if could_fill_gap(tone.cents - drift, names[i], overtone, names, pipes) {
+          settled[i] = overtone
+        }
+      } else {
+        good = none
+      }
+    }
+  }
+
+  settled
+}
+
+// Whether a take that could be this overtone could be a different one of a pipe with no good take.
+fn could_fill_gap(cents: Int, name: Name?, overtone: Name, names: [Name?], pipes: [Int]) -> Bool {
+  claim if fills_gap(name, names)
+      and name is some(named)
+      and named.slip != overtone.slip
+      and pipes.get(named.place) is some(pipe)
+      and sounds_like(cents - pipe, named.slip) {
+    result
+  }
+
+  // Between the same overtone of two pipes, the tuning has already decided.
+  if name is some(named) and named.slip == overtone.slip and named.place != overtone.place {
+    return false
+  }
+
+  for place, pipe in pipes {
+    slip = overtone_at(cents - pipe) else continue
+    if slip != overtone.slip and not has_good_take(names, place) { return true }
+  }
+
+  false
+}
+
+fn has_good_take(names: [Name?], place: Int) -> Bool {
+  names.any(name => name is some(named) and named.place == place and named.slip is :exact)
 }
 
 fn overtone_name(heard: Heard?, neighbor: Name?, pipes: [Int], drift: Int) -> Name? {
@@ -476,12 +559,11 @@ fn cheapest_names(takes: [Heard?], pipes: [Int], drift: Int, may_slip: [Bool]) -
 // still finds a name, but another pipe's. What shows it is that more pipes would be found if the
 // row were some semitones higher or lower. Returns how many.
 pub fn better_transposition(takes: [Heard?], pipes: [Int], aligned: Alignment) -> Int? {
-  found = Set.of(aligned.names.filter_map(name => name?.place)).size
+  found = places_found(takes, pipes, aligned.drift).size
   var best: Int? = none, most = found
   for distance in 1..=max_transposition {
     for semitones in [distance, -distance] {
-      names = vouched_names(takes, pipes, aligned.drift + 100 * semitones)
-      places = Set.of(names.filter_map(name => name?.place))
+      places = places_found(takes, pipes, aligned.drift + 100 * semitones)
 
       // A stray take or two may fit by chance, so a small gain counts only if it spans the walk.
       is_clear = places.size >= found + 3 or (places.has(0) and places.has(pipes.size - 1))
@@ -490,6 +572,11 @@ pub fn better_transposition(takes: [Heard?], pipes: [Int], aligned: Alignment) -
   }
 
   best
+}
+
+// This counts a gap that an overblown take could fill, in the row as given and in every other.
+fn places_found(takes: [Heard?], pipes: [Int], drift: Int) -> Set<Size> {
+  Set.of(vouched_names(takes, pipes, drift).filter_map(name => name?.place))
 }
 
 // A pipe that a take could be, going by its sound alone.

@@ -432,6 +432,22 @@ test "a pipe that's an octave above the next one recorded may have a run of over
     == "0 1" + " 2*".repeat(6) + " 2 5"
 }
 
+test "an overblown take that fits a gap and both its neighbors is the later one's" {
+  expect strongly_named([0, 2400, 1200], [0, 500, 1200]) == "0 2* 2"
+  expect strongly_named([1200, 2400, 0], [1200, 500, 0]) == "0 2* 2"
+}
+
+test "an overblown take is its neighbor's even if the gap that it fits has no take nearby" {
+  expect strongly_named([0, 2400, 1200], rising[..14]) == "0 12* 12"
+}
+
+test "a take keeps its gap unless it's another overtone of a good take in turn" {
+  expect strongly_named([0, 100, 1440, 300, 400], rising[..12]) == "0 1 2* 3 4"
+  expect strongly_named([300, 400, 2400, 3102, 1300], rising[..14]) == "3 4 5* 12* 13"
+  expect strongly_named([1200, 700, 600, 1200, 2400, 400], rising[..13].reversed())
+    == "0 5 6 0< 7* 8"
+}
+
 type Place = Int where 0 <= it <= 17
 type FewTries = Int where 0 <= it <= 3
 

@@ -203,3 +203,27 @@ spec fn is_settled(
       and overblows(takes[order[k]], names[order[k - 1]], pipes, drift))
   }
 }
+
+// The good takes are the same, and no other has been moved into a gap.
+spec fn only_moves_slips(before: [Name?], after: [Name?]) -> Bool {
+  after.size == before.size and every i, name in after {
+    name == before[i]
+      or not (is_own_pitch(before[i]) or is_own_pitch(name) or fills_gap(name, before))
+  }
+}
+
+// Going through the takes in this order, none that overblows the one before it fills a gap.
+spec fn leaves_gaps(
+  takes: [Heard?],
+  pipes: [Int],
+  drift: Int,
+  names: [Name?],
+  settled: [Name?],
+  order: [Int],
+) -> Bool {
+  every k in 1..order.size {
+    i = order[k]
+    not (is_rival(takes[i], settled[i], names[order[k - 1]], pipes, drift)
+      and fills_gap(settled[i], names))
+  }
+}
