@@ -73,6 +73,31 @@ test "what isn't a take is left out, and a take that can't be decoded is listed"
   })
 }
 
+test "a photo and an editor's file among WAVs are left out" with scenarios {
+  scenarios.run(main, autostart: false, () => {
+    write_file("in/1.wav", synth.wav(held(c4, 0.6)))
+    write_file("in/2.wav", synth.wav(held(c_sharp_4, 0.6)))
+    write_file("in/1.wav.reapeaks", "RPKN peaks")
+    write_file("in/IMG_0042.JPG", "a photo")
+    expect run_command("preview in --walk C4..C#4") == CommandResult {
+      stdout: """
+        Take   Key      Hz  Cents  Filed as     Remarks
+        1.wav  C4   261.63    0.0  060-C4.wav
+        2.wav  C#4  277.18    0.0  061-C#4.wav
+
+        2 takes: 2 chosen, 0 retakes, 0 unnamed
+        Missing pipes: none
+
+        """,
+      stderr: """
+        pipes: left out 1.wav.reapeaks, which isn't a recording
+        pipes: left out IMG_0042.JPG, which isn't a recording
+
+        """,
+    }
+  })
+}
+
 test "a preview that can't be made says why" with scenarios {
   with_takes(() => {
     write_file("empty/.hidden", "")

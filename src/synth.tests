@@ -53,3 +53,15 @@ pub fn raw(samples: [F64]) -> List<u8> {
 
   file
 }
+
+// The same, in a WAV file.
+pub fn wav(samples: [F64]) -> List<u8> {
+  var file = copy "RIFF".bytes
+  file.put_le32(u32(36 + 2 * samples.size))
+  file.extend("WAVEfmt ")
+  file.put_le32(16)
+  for field in [1, 1, rate, 0, 2 * rate, 0, 2, 16] { file.put_le16(u16(field)) }
+  file.extend("data")
+  file.put_le32(u32(2 * samples.size))
+  file + raw(samples)
+}
