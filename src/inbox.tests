@@ -35,3 +35,27 @@ test "however a WAV is damaged, it's kept, and the other takes are read" (
   expect takes.map(it => copy it.file) == ["1.wav", "2.wav"]
   expect takes[1].hearing is :unsteady(:too_short, _)
 }
+
+test "in any letter case, the extension alone keeps a photo or an editor's file from being a take" (
+  is_upper: [Bool; 8],
+  number: u8,
+  has_rate: Bool,
+) {
+  kind = each("jpg jpeg png heic pdf txt xml reapeaks pkf pk sfk asd".words().list())
+  end = List
+    .filled_by(kind.size, i => if is_upper[i] { kind[i].upper_ascii() } else { kind[i] })
+    .utf8_lossy()
+  takes: List<Text> = ["1.wav", "2.{end}.wav", "3.{end}x", "4{end}"]
+  io.make_folders("in")
+  for file in takes { io.save("in/{file}", small_wav) }
+  io.save("in/{number}.wav.{end}", "peaks")
+  io.save("in/IMG_{number}.{end}", small_wav)
+  raw: audio.Format? = if has_rate {
+    audio.Format { rate: 8000, encoding: :s16le, channels: 1 }
+  } else {
+    none
+  }
+
+  found = read("in", raw, [])
+  expect found.takes.map(it => copy it.file) == takes and found.left_out.size == 2
+}
