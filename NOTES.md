@@ -20,8 +20,6 @@
   rule 3. Being stricter would refuse some good takes, and needs real recordings to judge by.
 - **Should a rejected take count as a pipe when hum is judged?** It does, since it usually is one. So
   a loud test tone at each end of a folder silences a soft rank until those files are taken out.
-- **Should a numbered photo or an editor's 1.wav.reapeaks be left out?** Raw samples may have any name,
-  so it's a take. Among WAVs it stops the run until `--rate` is given, and then it's kept as unnamed.
 - **Is a run of faint takes hum, or a quiet stretch of the rank?** Between pipes that are 25 dB louder
   it's silent, whatever its pitches. At a folder's start or end it's silent too, unless the faint takes
   there make a scale, with three steps of a semitone or a whole tone. That's so that one loud take, or
@@ -51,6 +49,8 @@
   are the same, retake3 and take3-again come after take3. Other files and folders are left out with
   a message, and hidden ones without. A link that leads out of the folder, or a take that can't be
   opened, stops the run.
+- A file with the extension jpg, jpeg, png, heic, pdf, txt, xml, reapeaks, pkf, pk, sfk or asd, in any
+  letter case, is never a take. A numbered one is left out as one that "isn't a recording".
 - An extension is a letter and up to seven more letters or digits, after the last dot. Its digits
   aren't a take's number, and a chosen take keeps it.
 - A take that can't be decoded (FLAC, AIFF, a damaged WAV) is kept as unnamed. A .wav with no header

@@ -9,7 +9,8 @@ Build it with `stet release -o out/pipes`, and put `out` on your PATH.
 
 Record one pipe to a file, holding each for a second or two (two in a 16' octave, and three in a 32').
 Press the key at most twice in a take, and keep talk and a recorder's beep out of it. Put the files of
-one row in a folder. They may be WAV, or raw samples whose `--rate` you give.
+one row in a folder. They may be WAV, or raw samples whose `--rate` you give. Photos, notes and an
+audio editor's peak files are left out.
 
     pipes preview monday --walk C2..F2 --rate 48000
 

@@ -2,8 +2,18 @@
 import ./keys
 import ./plan { Entry, Plan }
 
-// A take is a file with a number in its name. An extension such as .mp3 doesn't count.
-pub fn is_take(file: Str) -> Bool { not is_hidden(file) and not numbers_in(file).is_empty() }
+// Photos, documents, and what audio editors leave beside a recording.
+const never_takes: List<Text> = [
+  ".jpg", ".jpeg", ".png", ".heic", ".pdf", ".txt", ".xml", ".reapeaks", ".pkf", ".pk", ".sfk",
+  ".asd",
+]
+
+pub fn is_take(file: Str) -> Bool {
+  not is_hidden(file) and is_numbered(file) and not never_takes.has(extension(file).lower_ascii())
+}
+
+// An extension such as .mp3 doesn't count.
+pub fn is_numbered(file: Str) -> Bool { not numbers_in(file).is_empty() }
 
 pub fn is_hidden(file: Str) -> Bool { file.starts_with(".") }
 

@@ -9,30 +9,37 @@ import ./plan { Take }
 
 pub type Inbox {
   pub readonly takes: List<Take>,
-  pub readonly left_out: List<Text>,  // What's in the folder but isn't a take.
+  pub readonly left_out: List<LeftOut>,
   pub readonly raw_format: audio.Format?,
   folder: Path,
   checksums: Map<Text, u64>,
 }
 
+// Something that's in the folder, but isn't a take.
+pub data LeftOut { name: Text, is_numbered_file: Bool }
+
 pub type Problem =
-  | no_takes
+  | no_takes(numbered: List<LeftOut>)
   | needs_rate(file: Text)
   | no_such_take(file: Text)
   | changed(file: Text)
 
 pub fn read(folder: Path, raw: audio.Format?, rejected: [Text]) -> Inbox {
-  var found = List<Text>(), left_out = List<Text>()
+  var found = List<Text>(), left_out = List<LeftOut>()
   for name in io.list_names(folder) {
     if file_names.is_hidden(name) { continue }
-    if file_names.is_take(name) and not is_folder("{folder}/{name}") {
+    is_numbered_file = file_names.is_numbered(name) and not is_folder("{folder}/{name}")
+    if is_numbered_file and file_names.is_take(name) {
       found.push(name)
     } else {
-      left_out.push(name)
+      left_out.push(LeftOut { name, is_numbered_file })
     }
   }
 
-  if found.is_empty() { fail Problem.no_takes }
+  if found.is_empty() {
+    fail Problem.no_takes(left_out.filter(it => it.is_numbered_file))
+  }
+
   if rejected.first_where(name => not found.has(name)) is some(name) {
     fail Problem.no_such_take(name)
   }

@@ -65,13 +65,17 @@ fn Recorded.row(self) -> Row {
 
 fn show_plan(takes: Path, recorded: Recorded) -> (Inbox, Plan) {
   found = inbox.read(takes, recorded.raw_format(), recorded.reject)
-  for name in found.left_out {
-    Log.line("pipes: left out {name}, which isn't a numbered file")
-  }
-
+  log_left_out(found.left_out)
   planned = Plan(found.takes, recorded.row())
   io.write_stdout(preview.text(planned))
   (found, planned)
+}
+
+fn log_left_out(left_out: [inbox.LeftOut]) {
+  for it in left_out {
+    kind: LogLine = if it.is_numbered_file { "a recording" } else { "a numbered file" }
+    Log.line("pipes: left out {it.name}, which isn't {kind}")
+  }
 }
 
 data InDoubt {}
@@ -106,7 +110,10 @@ fn main() -> u8 {
   command = cli.read<Command>("pipes") catch e { return cli.report(e) }
   run(command) catch e {
     return match e {
-      inbox.Problem(:no_takes) => io.report(1, "pipes: that folder has no numbered files")
+      inbox.Problem(:no_takes(numbered)) => {
+        log_left_out(numbered)
+        io.report(1, "pipes: that folder has no numbered files")
+      }
       inbox.Problem(:needs_rate(file)) =>
         io.report(2, "pipes: {file} isn't a WAV file, so give its --rate")
       inbox.Problem(:no_such_take(file)) => io.report(2, "pipes: there's no take {file} to reject")

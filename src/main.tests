@@ -98,6 +98,15 @@ test "a photo and an editor's file among WAVs are left out" with scenarios {
   })
 }
 
+test "a folder with only a numbered photo says what became of it" with scenarios {
+  scenarios.run(main, autostart: false, files: [("in/1.png", ""), ("in/notes.txt", "")], () => {
+    expect run_command("preview in {row}") == refused(
+      1,
+      "left out 1.png, which isn't a recording\npipes: that folder has no numbered files",
+    )
+  })
+}
+
 test "a preview that can't be made says why" with scenarios {
   with_takes(() => {
     write_file("empty/.hidden", "")
