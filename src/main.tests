@@ -547,3 +547,30 @@ test "a steady scrap after a long waver displaces no good take" with scenarios {
   settled = wavering(c_sharp_4, 0.5) + pause() + held(c_sharp_4, 1.0)
   expect_unsteady(scrap, settled, "the pitch wavers")
 }
+
+test "takes go in the order that they were recorded, which decides the last one" with scenarios {
+  scenarios.run(main, autostart: false, () => {
+    for (name, hz) in [
+      ("take1", 260.42),
+      ("take1-again", 261.02),
+      ("take2", c4),
+      ("take3", c_sharp_4),
+    ] {
+      write_file("in/{name}.raw", sine(hz, 44.0))
+    }
+
+    expect run_command("preview in --walk C4..C#4 {sine_format}") == CommandResult {
+      stdout: """
+        Take             Key      Hz  Cents  Filed as                        Remarks
+        take1.raw        C4   260.42   -8.0  retakes/060-C4/take1.raw
+        take1-again.raw  C4   261.02   -4.0  retakes/060-C4/take1-again.raw
+        take2.raw        C4   261.63    0.0  060-C4.raw
+        take3.raw        C#4  277.18    0.0  061-C#4.raw
+
+        4 takes: 2 chosen, 2 retakes, 0 unnamed
+        Missing pipes: none
+
+        """,
+    }
+  })
+}
