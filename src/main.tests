@@ -3,6 +3,7 @@ import math { tau }
 import server/scenarios {
   CommandResult, check_all_or_nothing, check_concurrent, read_file_bytes, run_command, write_file,
 }
+import sim
 import ./synth
 
 // A pipe this many cents above A3.
@@ -184,6 +185,42 @@ fn with_few_takes(scene: fn()) {
 
 test "whatever fails, a session is filed whole or not at all" with scenarios {
   with_few_takes(() => check_all_or_nothing(filing("before")))
+}
+
+test "if a take changes between measuring and filing, nothing is filed" with scenarios {
+  with_few_takes(() => {
+    (original, rewritten) = (pipe(300), pipe(310))
+    var refusals = 0, operation = 0
+
+    // The take is rewritten just before each of the command's file operations in turn.
+    loop {
+      operation += 1
+      write_file("in/2.raw", original)
+      session = "try{operation}"
+      (result, rewrite) = sim.pause_at_file_operation(
+        operation,
+        1m,
+        () => run_command(filing(session)),
+        _ => write_file("in/2.raw", rewritten),
+      )
+
+      if rewrite is none { break }
+      filed = ["057-A3.raw", "060-C4.raw", "session.json"].map(
+        name => read_file_bytes("organ/Flute/{session}/{name}")
+      )
+      if filed.all(contents => contents is none) {
+        expect result.exit_code == 1
+        expect result.stderr == "pipes: nothing was filed, since 2.raw has changed\n"
+        refusals += 1
+      } else {
+        // It changed before it was measured, or after it was copied.
+        expect result.exit_code == 0
+        expect filed[1] == if result.stdout.contains("+10.0") { rewritten } else { original }
+      }
+    }
+
+    expect refusals > 0
+  })
 }
 
 test "two commands at once act as if one ran after the other" with scenarios {
