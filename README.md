@@ -51,18 +51,22 @@ It exits with 1 if it couldn't do the work, and with 2 for a mistake in the comm
   those intervals from its neighbor is read as the neighbor's.** Record some other pipe on each side.
 - An overblown take that comes straight after the pipe that it sounds like is read as a retake of that
   pipe, as when you go from A4 to D3 and D3 gives its twelfth. Use `--reject` on it.
-- An overblown take that sounds like a pipe you skipped nearby may be read as that pipe, and a good take
+- An overblown take at the very pitch of a pipe you skipped may be read as that pipe, and a good take
   beside the gap may then lose its name. Use `--reject` on the overblown one.
 - If `--a4` is a semitone out, or the rank is over 50 cents from it, every name may be shifted. The
   names are put in doubt if a stray take lies a semitone or two past one end of the row, and the other
   end is missing. But **a shifted row with no stray take can't be noticed,** so record both end pipes.
-- A throb with only two swells may be named, since it's like a key that was pressed twice.
+- A throb with only two swells may be named, since it's like a key that was pressed twice. Swells that
+  are over 9 dB below the loudest aren't counted.
+- A quick waver may not show in the bass, from about C2 down, so turn the tremulant off.
 - Two pipes that sound together a fourth or a fifth apart, or a pipe over loud hum that's exactly an
   octave or a twelfth below it, may be heard as one lower pipe. Use `--reject` on it.
 - A tone that's 25 dB below the pipes recorded around it is "silent", as a blower's hum is, however
   many such takes there are. But **a folder with nothing but hum can't be told from a quiet pipe,** so
   the hum may be given a note. A rank may grow gradually quieter, but keep the gain the same
   throughout, since pipes after a sudden drop of 25 dB may be taken for hum.
+- **Keep test tones out of the folder.** Loud ones can make a soft rank pass for hum, even if you reject
+  them.
 
 ## What's proved, and what's tested
 
@@ -74,7 +78,8 @@ Proved, for all inputs:
   with a named take has one: its last good take, or else its last take. The missing pipes are exactly
   the row's keys with no named take.
 - **No guesses.** A take that was judged silent, unsteady or unreadable, or that you rejected, gets no
-  name. Any other is named only for a key of the row that's within 70 cents of it, after allowing up to
+  name, and so is never chosen over a good one.
+  Any other is named only for a key of the row that's within 70 cents of it, after allowing up to
   60 for the whole rank's drift, and for a slip of an octave, a twelfth or two octaves. Its pitch, error
   and level in the plan are worked out from that take and that key. Allowing for that drift, a take
   that's within 15 cents of a key is never a good take of a key that it's more than 15 cents from.
