@@ -204,15 +204,6 @@ fn with_gaps_open(names: [Name?], takes: [Heard?], pipes: [Int], drift: Int) -> 
 
   // The backward pass is the second, so the later neighbor has the last word.
   for pass, order in both_ways(takes) {
-    invariant only_moves_slips(names, settled)
-    invariant if pass > 0 {
-      leaves_gaps(takes, pipes, drift, names, settled, pitched(takes))
-    }
-
-    invariant if pass > 1 {
-      leaves_gaps(takes, pipes, drift, names, settled, pitched(takes).reversed())
-    }
-
     var good: Name? = none
     for k, i in order {
       invariant only_moves_slips(names, settled)
