@@ -51,8 +51,9 @@ It exits with 1 if it couldn't do the work, and with 2 for a mistake in the comm
   those intervals from its neighbor is read as the neighbor's.** Record some other pipe on each side.
 - An overblown take that comes straight after the pipe that it sounds like is read as a retake of that
   pipe, as when you go from A4 to D3 and D3 gives its twelfth. Use `--reject` on it.
-- An overblown take at the very pitch of a pipe you skipped may be read as that pipe, and a good take
-  beside the gap may then lose its name. Use `--reject` on the overblown one.
+- An overblown take at the pitch of a pipe you skipped may be read as that pipe. So may one at that
+  pipe's overtone, unless it's beside a good take of its own pipe. A good take beside the gap may then
+  lose its name. Use `--reject` on the overblown one.
 - If `--a4` is a semitone out, or the rank is over 50 cents from it, every name may be shifted. The
   names are put in doubt if a stray take lies a semitone or two past one end of the row, and the other
   end is missing. But **a shifted row with no stray take can't be noticed,** so record both end pipes.
@@ -78,11 +79,11 @@ Proved, for all inputs:
   with a named take has one: its last good take, or else its last take. The missing pipes are exactly
   the row's keys with no named take.
 - **No guesses.** A take that was judged silent, unsteady or unreadable, or that you rejected, gets no
-  name, and so is never chosen over a good one.
-  Any other is named only for a key of the row that's within 70 cents of it, after allowing up to
-  60 for the whole rank's drift, and for a slip of an octave, a twelfth or two octaves. Its pitch, error
-  and level in the plan are worked out from that take and that key. Allowing for that drift, a take
-  that's within 15 cents of a key is never a good take of a key that it's more than 15 cents from.
+  name, and so is never chosen over a good one. Any other is named only for a key of the row that's
+  within 70 cents of it, after allowing up to 60 for the whole rank's drift, and for a slip of an
+  octave, a twelfth or two octaves. Its pitch, error and level in the plan are worked out from that take
+  and that key. Allowing for that drift, a take that's within 15 cents of a key is never a good take of
+  a key that it's more than 15 cents from.
 - **Skipped pipes.** If you never go back, every take with a pitch that you didn't reject gets its own
   pipe's name, through any skips and retakes. That's for takes within 12 cents of their pipes, where the
   pipes are at least 95 cents apart, as in equal temperament. The alignment also does so for takes
