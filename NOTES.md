@@ -1,7 +1,8 @@
 # Notes
 
 ## Open questions
-None.
+- Should a survey say "take lost or changed" of a pipe that was heard off its pitch? For now it doesn't:
+  such a pipe has no brightness to lose, so its take isn't read.
 
 ## Rules that must always hold
 1. No key has two chosen takes in one session, and a key with any named take has one.
@@ -30,6 +31,10 @@ None.
    - In a folder with nothing but hum, it may be named.
 10. A row whose names are in doubt is never filed without `--anyway`.
 11. An unsteady take never displaces a good one. What passes for steady is under rule 3.
+12. A survey changes nothing on the disk.
+13. Moving every filed error or every filed level in a session by the same amount, as warmth or gain
+    does, changes no pipe's figures or remarks in a survey.
+14. A pipe is never called mended unless what was wrong was measured again.
 
 ## Other rules
 - A take is a file with a number in its name, and takes are ordered by those numbers. Where those
@@ -96,3 +101,11 @@ None.
 - A session holds one folder of takes. To add takes or file it again, remove its folder by hand.
 - session.json, in a session's folder, has its readings, its raw format and each take's first name.
   `compare` reads only that.
+- A survey reads session.json and the chosen takes of the pipes that count, so it works on any session
+  that's already filed. A take that can't be opened, or that the record doesn't list, is "lost or changed".
+- Of a take's filed remarks, a survey repeats only how it was heard off its pitch. Such a pipe is mended
+  once it counts and doesn't stand out.
+- A survey reads filed errors and levels to six decimals, and works exactly from there. One that's beyond
+  a billion, which no filing writes, makes the record damaged.
+- Brightness leaves out a harmonic that's lost in the hiss, or is above half the sample rate. A tone with
+  no fundamental to be found has +30.
