@@ -53,17 +53,20 @@ const same_note_cents = 100.0
 // One of a recording's separate sounds, from one block up to another. The samples are its middle.
 data Sound { from: Int, to: Int, samples: [F64], rate: Rate, spectrum: Spectrum, hearing: Hearing }
 
+pub fn hear(recording: Recording) -> Hearing { hear_with_stretch(recording).0 }
+
 // A recording may have several sounds, such as a spoken word and then the pipe. The longest steady
 // one is the take, unless another steady one disagrees with it, or it's part of an unsteady note.
-pub fn hear(recording: Recording) -> Hearing {
+// This also returns the stretch of it that was measured.
+fn hear_with_stretch(recording: Recording) -> (Hearing, [F64]) {
   rate = recording.rate
   block = rate / blocks_per_second
   levels = recording.samples.chunks(block).map(level_db)
-  if levels.all(level => level < silence_db) { return :silent }
-  if levels.size < min_blocks { return :unsteady(:too_short, none) }
+  if levels.all(level => level < silence_db) { return (:silent, []) }
+  if levels.size < min_blocks { return (:unsteady(:too_short, none), []) }
 
   held_db = loudest_held(levels)
-  if held_db < silence_db { return :silent }
+  if held_db < silence_db { return (:silent, []) }
 
   var sounds = List<Sound>()
   for (from, to) in long_runs(levels, held_db - release_db) {
@@ -84,10 +87,25 @@ pub fn hear(recording: Recording) -> Hearing {
   note = sounds.first_where(sound => sound.hearing is :steady(_)) else sounds[0]
   pipe_db = note.hearing.pipe_db()
   agree = tones.all(tone => cents_above(tone.hz, tones[0].hz).abs() <= max_pitch_spread_cents)
-  if not agree { return :unsteady(:several_pitches, pipe_db) }
-  if throbs(note, sounds, levels) { return :unsteady(:fades, pipe_db) }
-  if is_scrap(note, sounds) { return :unsteady(:wavers, pipe_db) }
-  note.hearing
+  if not agree { return (:unsteady(:several_pitches, pipe_db), note.samples) }
+  if throbs(note, sounds, levels) { return (:unsteady(:fades, pipe_db), note.samples) }
+  if is_scrap(note, sounds) { return (:unsteady(:wavers, pipe_db), note.samples) }
+  (note.hearing, note.samples)
+}
+
+const brightness_harmonics = 16
+const max_brightness_db = 30.0
+const same_take_cents = 1.0
+
+// The power of a tone's overtones against its fundamental's. It's none unless the recording is
+// steady at the pitch that it was filed with.
+pub fn brightness_db(recording: Recording, filed_hz: F64) -> F64? {
+  (:steady(tone), stretch) = hear_with_stretch(recording) else return none
+  if cents_above(tone.hz, filed_hz).abs() > same_take_cents { return none }
+
+  powers = spectrum.harmonic_powers(stretch, recording.rate, tone.hz, brightness_harmonics)
+  if powers[0] == 0.0 { return max_brightness_db }
+  (10.0 * (powers[1..].sum() / powers[0]).log10()).clamp(-max_brightness_db, max_brightness_db)
 }
 
 pub fn Hearing.tone(self) -> Tone? {

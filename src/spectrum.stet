@@ -1,5 +1,5 @@
 // Finds the partials of a sound: the narrow peaks that stand above its noise.
-import math { tau }
+import math { pi, tau }
 import ./tuning { cents_above }
 
 // `share` is the partial's part of all the sound's power, noise included.
@@ -60,6 +60,50 @@ fn Spectrum.part_near(self, hz: F64, cents: F64) -> F64 {
   total = @partials.sum(partial => partial.share)
   near = @partials.filter(partial => cents_above(partial.hz, hz).abs() <= cents)
   near.sum(partial => partial.share / total)
+}
+
+// The relative powers of a steady tone's first harmonics, from the fundamental up. Unlike `of`,
+// this knows where to look, so it finds faint ones too, and tells them from hum that's close by.
+pub fn harmonic_powers(samples: [F64], rate: Int, fundamental_hz: F64, count: Size) -> List<F64> {
+  require samples.size >= 4, rate >= 4
+
+  // The frames last a second or a little more, so that they reach the end of the samples.
+  frame = 2 * (samples.size / max(2, 2 * samples.size / rate))
+  power = average_power(samples, frame)
+  spacing = fundamental_hz * F64(2 * power.size) / F64(rate)
+  List.filled_by(count, i => harmonic_power(power, frame, F64(i + 1) * spacing, spacing))
+}
+
+// The harmonic's `center`, and the `spacing` between harmonics, are in bins.
+fn harmonic_power(power: [F64], frame: Int, center: F64, spacing: F64) -> F64 {
+  bin = whole_bins(center)
+  if bin >= power.size { return 0.0 }
+
+  (reach, halfway) = (whole_bins(center * partial_width), whole_bins(spacing / 2.0))
+  (first, band) = (bin - reach, around(power, bin, reach))
+  peak = band.find_max_by(value => value) else panic("a band has its own bin")
+  if not stands_out(power, first + peak, halfway) { return 0.0 }
+
+  nearby = around(power, bin, halfway).sorted_by(value => value)
+  hiss = nearby[nearby.size / 2]
+
+  // In the bass, where hum is, the band is narrower than the peak, and catches only a part of it.
+  cycles_per_bin = F64(frame) / F64(2 * power.size)
+  caught = List.filled_by(band.size, i => hann_gain((F64(first + i) - center) * cycles_per_bin))
+  max(band.sum(value => value - hiss), 0.0) / caught.sum()
+}
+
+fn whole_bins(count: F64) -> Int {
+  count.round().to_int() else panic("a pitch is finite, and above 0")
+}
+
+// The part of a tone's power that shows in a bin that's this many cycles a frame away from it.
+fn hann_gain(cycles: F64) -> F64 {
+  (sinc(cycles) + (sinc(cycles - 1.0) + sinc(cycles + 1.0)) / 2.0).powi(2)
+}
+
+fn sinc(x: F64) -> F64 {
+  if x == 0.0 { 1.0 } else { (pi * x).sin() / (pi * x) }
 }
 
 fn around(power: [F64], bin: Int, reach: Int) -> [F64] {

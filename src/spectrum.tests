@@ -44,3 +44,15 @@ test "a tone resembles another that's near in pitch, and not its octaves or nois
   expect other.resembles(model, 100.0) == (cents.abs() < 100.0)
   expect not of(noise(0.1), rate).resembles(model, 100.0)
 }
+
+type Strength = Int where 0 <= it <= 10
+
+test "each harmonic has its own power, and none above half the rate" (overtones: [Strength; 4]) {
+  hz = each(32.7, 261.6, 1479.9)
+  amplitudes: List<F64> = [1.0] + overtones.map(strength => 0.15 * F64(strength))
+  powers = harmonic_powers(tone(hz, amplitudes, each(0.6, 1.7)), rate, hz, 5)
+  for i, amplitude in amplitudes {
+    expected = if F64(i + 1) * hz < F64(rate / 2) { amplitude * amplitude } else { 0.0 }
+    expect (powers[i] / powers[0]).is_near(expected, 0.001)
+  }
+}
