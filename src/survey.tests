@@ -1,0 +1,142 @@
+const usual = Limits { cents: 3.0, db: 3.0 }
+
+fn exact(value: F64) -> Millionths { millionths(value) else panic("too large") }
+
+fn pipe(key: Key, cents: F64 = 0.0, level: F64 = -20.0, brightness: F64? = -5.0) -> Pipe {
+  values = Values { cents: exact(cents), level: exact(level), brightness: brightness.map(exact) }
+  Pipe { key, status: :counts(values) }
+}
+
+fn overblown(key: Key) -> Pipe { Pipe { key, status: :off_pitch("heard an octave high") } }
+
+fn surveyed(pipes: [Pipe], limits: Limits = usual) -> Survey {
+  of(pipes, limits) else panic("too few pipes")
+}
+
+fn Survey.tenths(self, measure: Measure) -> List<Int?> {
+  @lines.map(line => line.finding.figure(measure)?.tenths)
+}
+
+test "three pipes have to count" {
+  expect of([], usual) is none
+  expect of([pipe(60), overblown(61), Pipe { key: 62, status: :missing }, pipe(63)], usual) is none
+  expect surveyed([pipe(60), overblown(61), pipe(62), pipe(63)]).to_look_at() == [61]
+}
+
+test "halves round away from zero, wherever the rank's pitch and gain are" (thousandths: i16) {
+  filed = [7200, 10350, 7400, 4250].map(it => F64(it + Int(thousandths)) / 1000.0)
+  found = surveyed(List.filled_by(4, i => pipe(Key(60 + i), filed[i], filed[i])))
+  expect found.tenths(:cents) == [-1, 31, 1, -31]
+  expect found.tenths(:level) == [-2, 32, 2, -32]
+  expect found.scatter_tenths == 16
+}
+
+test "the rank's pitch and scatter round halves away from zero too" {
+  found = surveyed([pipe(60, -1.15), pipe(61, -1.15), pipe(62, -0.1)])
+  expect (found.pitch_tenths, found.scatter_tenths) == (-12, 4)
+}
+
+test "a figure stands out only if it's past its limit as shown" {
+  rest: List<Pipe> = [pipe(61), pipe(62), pipe(63)]
+  expect surveyed([pipe(60, 3.049, -23.049, -1.51)] + rest).to_look_at() == []
+  for odd in [pipe(60, cents: 3.05), pipe(60, level: -23.05), pipe(60, brightness: -1.5)] {
+    expect surveyed([odd] + rest).to_look_at() == [60]
+  }
+
+  limits = Limits { cents: 0.3, db: 4.6 }
+  expect surveyed([pipe(60, 0.3, -15.4)] + rest, limits).to_look_at() == []
+  expect surveyed([pipe(60, brightness: -9.5)] + rest, limits).to_look_at() == [60]
+}
+
+test "a neighbor is within six semitones" {
+  found = surveyed([pipe(60), pipe(61), pipe(62), pipe(66), pipe(68)])
+  expect found.tenths(:level) == [0, 0, 0, 0, none]
+}
+
+test "a pipe whose take is lost is a neighbor for level, and is passed over for brightness" {
+  found = surveyed([
+    pipe(60),
+    pipe(61, brightness: none),
+    pipe(62),
+    pipe(63, level: -30.0, brightness: -15.0),
+    pipe(64, level: -30.0, brightness: -15.0),
+  ])
+
+  expect found.tenths(:level)[0] == 0 and found.tenths(:brightness)[..2] == [100, none]
+}
+
+// Floats hold sixteenths exactly, so the model below can use them, halves and all.
+type Sixteenths = Int where -80 <= it <= 80
+type Drawn = not_walked | missing | overblown | lost([Sixteenths; 2]) | kept([Sixteenths; 3])
+
+fn Drawn.value(self, measure: Measure) -> F64? {
+  match self {
+    :lost(values) => F64(try values.get(Int(measure))) / 16.0
+    :kept(values) => F64(values[Int(measure)]) / 16.0
+    else => none
+  }
+}
+
+// The keys are from C4 up.
+fn pipes_of(rank: [Drawn]) -> List<Pipe> {
+  var pipes = List<Pipe>()
+  for at, drawn in rank {
+    key = Key(60 + at)
+    if drawn is :missing { pipes.push(Pipe { key, status: :missing }) }
+    if drawn is :overblown { pipes.push(overblown(key)) }
+    if drawn.value(:cents) is some(cents) and drawn.value(:level) is some(level) {
+      pipes.push(pipe(key, cents, level, drawn.value(:brightness)))
+    }
+  }
+
+  pipes
+}
+
+fn plain_median(values: [F64]) -> F64 {
+  (rising, half) = (values.sorted_by(it => it), values.size / 2)
+  if values.size % 2 == 1 { rising[half] } else { (rising[half - 1] + rising[half]) / 2.0 }
+}
+
+fn plain_figure(rank: [Drawn], at: Int, measure: Measure) -> F64? {
+  own = try rank[at].value(measure)
+  if measure is :cents {
+    return (own - plain_median(rank.filter_map(it => it.value(:cents)))).round_to(1)
+  }
+
+  var neighbors = List<F64>()
+  for side in [-1, 1] {
+    var found = 0
+    for semitones in 1..=6 {
+      if found < 3 and rank.get(at + side * semitones)?.value(measure) is some(value) {
+        neighbors.push(value)
+        found += 1
+      }
+    }
+  }
+
+  if neighbors.size < 3 { return none }
+  (own - plain_median(neighbors)).round_to(if measure is :level { 1 } else { 0 })
+}
+
+test "a survey matches a plain model" (rank: [Drawn; 16], limits: Limits) {
+  errors = rank.filter_map(it => it.value(:cents))
+  expect (of(pipes_of(rank), limits) is none) == (errors.size < 3)
+  found = of(pipes_of(rank), limits) else return
+
+  pitch = plain_median(errors)
+  expect F64(found.pitch_tenths) == (10.0 * pitch).round()
+  expect F64(found.scatter_tenths)
+    == (10.0 * errors.sum(it => (it - pitch).abs()) / F64(errors.size)).round()
+  expect found.lines.size == rank.count(it => it is not :not_walked)
+  for line in found.lines {
+    var stands_out = rank[line.key - 60] is :overblown
+    for measure in Measure.all {
+      expected = plain_figure(rank, line.key - 60, measure)
+      expect line.finding.figure(measure).map(it => F64(it.tenths) / 10.0) == expected
+      limit = if measure is :cents { limits.cents } else { limits.db }
+      if expected is some(figure) and figure.abs() > limit { stands_out = true }
+    }
+
+    expect found.to_look_at().has(line.key) == stands_out
+  }
+}
