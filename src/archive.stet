@@ -1,13 +1,19 @@
 // The folder of filed sessions, each of which is in RANK/SESSION.
+import cores
 import error
 import file_trees
 import io
 import json
 import system
+import ./audio
 import ./file_names
+import ./hearing
 import ./inbox { Inbox }
+import ./keys { Key }
 import ./plan { Entry, Plan }
+import ./preview
 import ./session { Session }
+import ./survey { Survey }
 
 // The name of a rank or a session, which is also its folder's.
 pub type Label = Text
@@ -23,6 +29,7 @@ pub type Problem =
   | already_filed(session: Text)
   | not_filed(rank: Text, session: Text)
   | damaged(session: Text, why: Text)
+  | too_few_pipes(session: Text)
 
 const record_file = "session.json"
 
@@ -83,6 +90,42 @@ pub fn load(archive: Path, rank: Label, name: Label) -> Session {
   }
 
   json.decode<Session>(record) catch e { fail Problem.damaged(name, "{e}") }
+}
+
+pub fn load_survey(
+  archive: Path,
+  rank: Label,
+  name: Label,
+  limits: survey.Limits,
+) -> (Session, Survey) {
+  filed = load(archive, rank, name)
+  rising = Set.of(filed.pipes.map(pipe => pipe.key)).keys().sorted()
+  pipes = cores.map(rising, key => {
+    survey.Pipe { key, status: status_of("{archive}/{rank}/{name}", name, filed, key) }
+  })
+
+  (filed, survey.of(pipes, limits) else fail Problem.too_few_pipes(name))
+}
+
+fn status_of(folder: Path, name: Label, filed: Session, key: Key) -> survey.Status {
+  reading = filed.pipe(key)?.reading else return :missing
+  var brightness: survey.Millionths? = none
+  if filed.chosen_take(key) is some(chosen) {
+    if preview.slip_among(chosen.remarks) is some(how) { return :off_pitch(how) }
+    brightness = brightness_of("{folder}/{chosen.filed_as}", filed.raw_format, reading.hz)
+  }
+
+  (some(cents), some(level)) = (
+    survey.millionths(reading.cents),
+    survey.millionths(reading.level_db),
+  ) else fail Problem.damaged(name, "the reading of {keys.name(key)} is out of range")
+  :counts(survey.Values { cents, level, brightness })
+}
+
+// Returns none if the take is gone, can't be read for any reason, or has changed.
+fn brightness_of(take_file: Path, raw: audio.Format?, filed_hz: F64) -> survey.Millionths? {
+  recording = audio.decode(io.read(take_file), raw) catch _ { return none }
+  survey.millionths(try hearing.brightness_db(recording, filed_hz))
 }
 
 pub proof fn no_take_is_filed_as_the_record(entry: Entry) {

@@ -1,5 +1,5 @@
 // The names that takes come with, and the names that they're filed under.
-import ./keys
+import ./keys { Key }
 import ./plan { Entry, Plan }
 
 // Photos, documents, and what audio editors leave beside a recording.
@@ -58,13 +58,18 @@ fn extension(file: Str) -> Text {
   if is_word and end.size <= max_extension_bytes { ".{end}" } else { "" }
 }
 
-// Where a take goes in its session's folder. The MIDI number sorts a listing by key.
+// Where a take goes in its session's folder.
 pub fn filed_as(entry: Entry) -> Text {
   file = entry.source.file
   naming = entry.naming else return "unnamed/{file}"
-  key = "{naming.key.zero_pad(3)}-{keys.name(naming.key)}"
+  key = key_label(naming.key)
   if entry.is_chosen { "{key}{extension(file)}" } else { "retakes/{key}/{file}" }
 }
+
+pub fn is_chosen_for(key: Key, filed_name: Str) -> Bool { stem(filed_name) == key_label(key) }
+
+// The MIDI number sorts a listing by key.
+fn key_label(key: Key) -> Text { "{key.zero_pad(3)}-{keys.name(key)}" }
 
 // Takes that came under different names are filed under different ones.
 pub proof fn no_name_is_shared(planned: Plan, i: Size, j: Size) {

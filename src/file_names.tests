@@ -79,3 +79,10 @@ test "no two takes are filed under one name" (semitones: List<Semitone?>) {
   hearings = semitones.map(semitone => if semitone is some(n) { at(100 * n) } else { :silent })
   expect Set.of(plan_of("C4..E4", hearings).entries.map(filed_as)).size == semitones.size
 }
+
+test "a key's chosen take is known by its filed name, with any extension or none" {
+  for name in ["060-C4.raw", "060-C4.WAV", "060-C4"] { expect is_chosen_for(60, name) }
+  for name in ["061-C#4.raw", "retakes/060-C4/060-C4.raw", "unnamed/060-C4.raw", "../060-C4.raw"] {
+    expect not is_chosen_for(60, name)
+  }
+}

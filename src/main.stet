@@ -10,7 +10,9 @@ import ./inbox { Inbox }
 import ./keys { Walk }
 import ./plan { Plan, Row }
 import ./preview
+import ./survey { Limit, Limits }
 import ./tuning { ConcertPitch, Feet, Temperament, Tuning }
+import ./work_list
 
 // Names numbered recordings of organ pipes by their pitch, and files them by rank and key.
 type Command =
@@ -18,6 +20,8 @@ type Command =
   | file(takes: cli.File, Recorded, Destination)  // show the same, and copy the takes to an archive
   // show two filed sessions of a rank side by side
   | compare(archive: cli.File, rank: Label, before: Label, after: Label)
+  // list the pipes of a filed session that stand out from their rank
+  | survey(archive: cli.File, rank: Label, session: Label, SurveyOptions)
 
 // What was recorded, and how.
 data Recorded {
@@ -39,7 +43,13 @@ data Destination {
   anyway: Bool,    // file the takes even if their names are in doubt
 }
 
+data SurveyOptions {
+  cents: Limit = 3.0,  // how far a pipe may be from the rank's pitch
+  db: Limit = 3.0,     // how far its level or brightness may be from its neighbors'
+}
+
 Command is cli.Cli
+SurveyOptions is cli.Cli
 
 Destination is cli.Cli {
   into as "--into ARCHIVE"
@@ -78,6 +88,11 @@ fn log_left_out(left_out: [inbox.LeftOut]) {
   }
 }
 
+fn show_survey(folder: Path, rank: Label, name: Label, options: SurveyOptions) {
+  limits = Limits { cents: options.cents, db: options.db }
+  io.write_stdout(work_list.text(archive.load_survey(folder, rank, name, limits).1))
+}
+
 data InDoubt {}
 
 fn run(command: Command) {
@@ -103,6 +118,7 @@ fn run(command: Command) {
         (archive.load(folder.path(), rank, before), archive.load(folder.path(), rank, after))
       io.write_stdout(comparison.text(before, was, after, now))
     }
+    :survey(folder, rank, name, options) => show_survey(folder.path(), rank, name, options)
   }
 }
 
@@ -127,6 +143,8 @@ fn main() -> u8 {
         1,
         "pipes: the record of the session {name} is damaged: {system.unquoted_line(why)}",
       )
+      archive.Problem(:too_few_pipes(name)) =>
+        io.report(1, "pipes: the session {system.unquoted_line(name)} has too few pipes to survey")
       InDoubt(_) => io.report(1, "pipes: nothing was filed. If the names are right, add --anyway")
       error.Error(failure) => io.report(1, "pipes: couldn't file the session: {failure.detail()}")
       io.Error(failure) => io.report(1, "pipes: {failure}")

@@ -1,9 +1,11 @@
 // These tests run the real main on a simulated machine.
+import json
 import math { tau }
 import server/scenarios {
   CommandResult, check_all_or_nothing, check_concurrent, read_file_bytes, run_command, write_file,
 }
 import sim
+import ./session { Session }
 import ./synth
 
 // A pipe this many cents above A3.
@@ -609,5 +611,201 @@ test "takes go in the order that they were recorded, which decides the last one"
 
         """,
     }
+  })
+}
+
+// A key's pipe, with its level and its brightness in decibels from a usual pipe's.
+fn voiced(key: Str, cents: F64 = 0.0, louder: F64 = 0.0, brighter: F64 = 0.0) -> List<u8> {
+  semitones = F64((keys.parse(key) else panic("not a key")) - 69) + cents / 100.0
+  octave = synth.from_db(brighter - 6.0)
+  gain = synth.from_db(louder) / octave.hypot(1.0)
+  synth.raw(synth.tone(440.0 * (semitones / 12.0).exp2(), [gain, gain * octave], 0.5))
+}
+
+fn file_takes(session: Str, walk: Str, takes: [List<u8>], options: Str = "") {
+  for i, contents in takes { write_file("{session}/{i + 1}.raw", contents) }
+  destination = "--into organ --rank Flute --session {session}"
+  expect run_command("file {session} --walk {walk} --rate 8000 {destination} {options}").exit_code
+    == 0
+}
+
+fn expect_survey(arguments: Str, expected: Str) {
+  expect run_command("survey organ Flute {arguments}") == CommandResult { stdout: expected }
+}
+
+fn file_before() {
+  file_takes("before", "C3..B3", [
+    voiced("C3", -3.0),
+    voiced("C#3", 4.1),
+    voiced("D#3", -20.0, louder: 6.0, brighter: 9.0),
+    voiced("D#3", -4.0),
+    voiced("E3", -5.0, louder: 5.0),
+    voiced("F3", -4.0),
+    voiced("F#4", -4.0),
+    voiced("G3", -2.0),
+    voiced("G#3", -9.0, louder: -4.0, brighter: -6.0),
+    voiced("A3", -4.0),
+    voiced("A#3", -11.0),
+    voiced("B3", -4.0),
+  ])
+}
+
+test "a survey lists the pipes that stand out, by the limits given" with scenarios {
+  scenarios.run(main, autostart: false, () => {
+    file_before()
+    expect_survey(
+      "before",
+      """
+        Key  Cents  Level  Brightness  Remarks
+        C3    +1.0    0.0           0
+        C#3   +8.1    0.0           0  sharp
+        D3       -      -           -  missing
+        D#3    0.0    0.0           0
+        E3    -1.0   +5.0           0  loud
+        F3     0.0    0.0           0
+        F#3      -      -           -  heard an octave high
+        G3    +2.0    0.0           0
+        G#3   -5.0   -4.0          -6  flat; soft; dull
+        A3     0.0    0.0           0
+        A#3   -7.0    0.0           0  flat
+        B3     0.0    0.0           0
+
+        Rank's pitch: -4.0 cents
+        Scatter: 2.4 cents
+        To look at: C#3, E3, F#3, G#3, A#3
+
+        """,
+    )
+    expect_survey(
+      "before --cents 7 --db 4.5",
+      """
+        Key  Cents  Level  Brightness  Remarks
+        C3    +1.0    0.0           0
+        C#3   +8.1    0.0           0  sharp
+        D3       -      -           -  missing
+        D#3    0.0    0.0           0
+        E3    -1.0   +5.0           0  loud
+        F3     0.0    0.0           0
+        F#3      -      -           -  heard an octave high
+        G3    +2.0    0.0           0
+        G#3   -5.0   -4.0          -6  dull
+        A3     0.0    0.0           0
+        A#3   -7.0    0.0           0
+        B3     0.0    0.0           0
+
+        Rank's pitch: -4.0 cents
+        Scatter: 2.4 cents
+        To look at: C#3, E3, F#3, G#3
+
+        """,
+    )
+  })
+}
+
+test "on one side of a chest, a pipe may have too few neighbors" with scenarios {
+  scenarios.run(main, autostart: false, () => {
+    takes = ["C2", "D2", "E2", "F#2", "G#2", "D3", "E3", "F#3", "A#3"].map(key => {
+      voiced(key, brighter: if key == "G#2" { -4.0 } else { -90.0 })
+    })
+
+    file_takes("sides", "C2..A#3/2", takes)
+    expect_survey(
+      "sides",
+      """
+        Key  Cents  Level  Brightness  Remarks
+        C2     0.0    0.0           0
+        D2     0.0    0.0           0
+        E2     0.0    0.0           0
+        F#2    0.0    0.0           0
+        G#2    0.0    0.0         +20  bright
+        A#2      -      -           -  missing
+        C3       -      -           -  missing
+        D3     0.0    0.0           0
+        E3     0.0    0.0           0
+        F#3    0.0    0.0           0
+        G#3      -      -           -  missing
+        A#3    0.0      -           -
+
+        Rank's pitch: 0.0 cents
+        Scatter: 0.0 cents
+        To look at: G#2
+
+        """,
+    )
+  })
+}
+
+// The errors of these pipes are filed as exactly 7.2, 10.35, 7.4 and 4.25 cents.
+fn file_halves() {
+  errors = [("C3", 7.2), ("C#3", 10.35), ("D3", 7.4), ("D#3", 4.25)]
+  file_takes("halves", "C3..D#3", errors.map(((key, cents)) => voiced(key, cents)))
+  for i, (_, cents) in errors { set_filed_error("halves", i, cents) }
+}
+
+fn set_filed_error(name: Str, place: Int, cents: F64) {
+  record = "organ/Flute/{name}/session.json"
+  var filed = json.decode<Session>(read_file_bytes(record) else panic("not filed"))
+  if edit filed.pipes[place].reading is some(reading) { reading.cents = cents }
+  write_file(record, filed.encode())
+}
+
+test "a survey rounds halves away from zero" with scenarios {
+  scenarios.run(main, autostart: false, () => {
+    file_halves()
+    expect_survey(
+      "halves",
+      """
+        Key  Cents  Level  Brightness  Remarks
+        C3    -0.1    0.0           0
+        C#3   +3.1    0.0           0  sharp
+        D3    +0.1    0.0           0
+        D#3   -3.1    0.0           0  flat
+
+        Rank's pitch: +7.3 cents
+        Scatter: 1.6 cents
+        To look at: C#3, D#3
+
+        """,
+    )
+  })
+}
+
+test "a take that's changed or unreadable costs its pipe only its brightness" with scenarios {
+  replacement: List<u8> =
+    each(voiced("C#3", 12.0), synth.raw(synth.noise(0.1)), [], copy "fLaC".bytes)
+  scenarios.run(main, autostart: false, () => {
+    file_halves()
+    write_file("organ/Flute/halves/049-C#3.raw", replacement)
+    expect run_command("survey organ Flute halves").stdout.lines()[1..3] == [
+      "C3    -0.1    0.0           -",
+      "C#3   +3.1    0.0           -  sharp; take lost or changed",
+    ]
+  })
+}
+
+test "a limit is a number above 0 and at most 100" with scenarios {
+  option = each("--cents", "--db")
+  scenarios.run(main, autostart: false, () => {
+    file_halves()
+    expect run_command("survey organ Flute halves {option} 100").exit_code == 0
+    for value in ["0", "-1", "100.1", "NaN", "inf", "loud"] {
+      result = run_command("survey organ Flute halves {option} {value}")
+      expect result.exit_code == 2 and result.stdout == "" and result.stderr.contains(option)
+    }
+  })
+}
+
+test "a session that's unfiled, too small or damaged isn't surveyed" with scenarios {
+  scenarios.run(main, autostart: false, () => {
+    expect run_command("survey organ Flute few")
+      == refused(1, "no session few is filed for the rank Flute")
+    file_takes("few", "C3..D#3", [voiced("C3"), voiced("C#4"), voiced("D3")])
+    expect run_command("survey organ Flute few")
+      == refused(1, "the session few has too few pipes to survey")
+    set_filed_error("few", 0, 1e300)
+    expect run_command("survey organ Flute few")
+      == refused(1, "the record of the session few is damaged: the reading of C3 is out of range")
+    write_file("organ/Flute/few/session.json", "[]")
+    expect run_command("survey organ Flute few") == run_command("compare organ Flute few few")
   })
 }

@@ -45,6 +45,16 @@ pub fn remarks(entry: Entry, drift: Int) -> Text {
   notes.join("; ")
 }
 
+// The one of a take's remarks that says how it was heard off its pitch.
+pub fn slip_among(filed_remarks: Str) -> Text? {
+  for remark in filed_remarks.split_text("; ") {
+    if Slip.all.any(slip => slip_remark(slip) == remark) { return remark }
+  }
+
+  none
+}
+
+// A filed session records a slip only in these words, so a survey of it depends on them.
 table slip_remark(slip: Slip) -> Str? {
   :exact            => none
   :octave_high      => "heard an octave high"
@@ -70,7 +80,7 @@ fn summary(planned: Plan) -> Text {
   missing = planned.missing()
   var lines = "{planned.entries.size.with_noun("take", "takes")}: {chosen} chosen, "
   lines.add("{retakes.with_noun("retake", "retakes")}, {unnamed} unnamed\n")
-  lines.add("Missing pipes: {if missing.is_empty() { "none" } else { key_ranges(missing) }}\n")
+  lines.add("Missing pipes: {key_ranges(missing)}\n")
   errors =
     planned.entries.filter_map(entry => if entry.is_chosen { entry.naming?.cents } else { none })
   if errors.sorted_by(cents => cents).get(errors.size / 2) is some(median)
@@ -90,7 +100,9 @@ fn summary(planned: Plan) -> Text {
 }
 
 // Shortens rising keys, as in "D2, F3..A3".
-fn key_ranges(rising: [Key]) -> Text {
+pub fn key_ranges(rising: [Key]) -> Text {
+  if rising.is_empty() { return "none" }
+
   var ranges = List<Text>(), from = 0
   for at, key in rising {
     if at + 1 < rising.size and rising[at + 1] == key + 1 { continue }

@@ -85,3 +85,9 @@ test "a take that was heard an octave low says so" {
 }
 
 expect signed(-0.04) == "0.0"
+
+test "a slip is read back from among a take's remarks" {
+  how = each("an octave high", "a twelfth high", "two octaves high", "an octave low")
+  expect slip_among("heard {how}{each("", "; out of turn")}") == "heard {how}"
+  expect slip_among(each("", "out of turn; far out of tune, so check its name")) is none
+}

@@ -82,6 +82,10 @@ pub fn Session.encode(self) -> Text { json.pretty(json.encode(self)) + "\n" }
 
 pub fn Session.pipe(self, key: Key) -> Pipe? { @pipes.first_where(pipe => pipe.key == key) }
 
+pub fn Session.chosen_take(self, key: Key) -> FiledTake? {
+  @takes.first_where(filed => file_names.is_chosen_for(key, filed.filed_as))
+}
+
 // What a comparison finds when it looks a key up.
 pub proof fn key_finds_its_chosen_take(planned: Plan, raw_format: audio.Format?, key: Key) {
   claim if Session(planned, raw_format) returns made {
