@@ -19,15 +19,14 @@ pub fn text(before_name: Str, before: Session, after_name: Str, after: Session) 
     rows.push(cells)
   }
 
-  var shown =
-    "{unicode.format_table(rows, [:left, :right, :right, :right, :right])}\n{summary(pairs)}\n"
-  if tuning_of(before) != tuning_of(after) {
-    shown.add(
-      "The tunings differ, and each error is from its own: {tuning_of(before)}, then {tuning_of(after)}.\n"
-    )
-  }
+  "{unicode.format_table(rows, [:left, :right, :right, :right, :right])}\n{summary(pairs)}\n"
+    + tunings_line(before, after)
+}
 
-  shown
+// This is empty if the tunings are the same.
+pub fn tunings_line(before: Session, after: Session) -> Text {
+  if tuning_of(before) == tuning_of(after) { return "" }
+  "The tunings differ, and each error is from its own: {tuning_of(before)}, then {tuning_of(after)}.\n"
 }
 
 fn cell(recorded: Session, key: Key) -> Text {

@@ -44,12 +44,13 @@ data Destination {
 }
 
 data SurveyOptions {
+  since: Label?,       // also say what is new and what is mended since this session
   cents: Limit = 3.0,  // how far a pipe may be from the rank's pitch
   db: Limit = 3.0,     // how far its level or brightness may be from its neighbors'
 }
 
 Command is cli.Cli
-SurveyOptions is cli.Cli
+SurveyOptions is cli.Cli { since as "--since EARLIER" }
 
 Destination is cli.Cli {
   into as "--into ARCHIVE"
@@ -90,7 +91,14 @@ fn log_left_out(left_out: [inbox.LeftOut]) {
 
 fn show_survey(folder: Path, rank: Label, name: Label, options: SurveyOptions) {
   limits = Limits { cents: options.cents, db: options.db }
-  io.write_stdout(work_list.text(archive.load_survey(folder, rank, name, limits).1))
+  if options.since is some(earlier_name) {
+    (was, earlier) = archive.load_survey(folder, rank, earlier_name, limits)
+    (now, found) = archive.load_survey(folder, rank, name, limits)
+    io.write_stdout(work_list.text_since(earlier, found) + comparison.tunings_line(was, now))
+  } else {
+    (_, found) = archive.load_survey(folder, rank, name, limits)
+    io.write_stdout(work_list.text(found))
+  }
 }
 
 data InDoubt {}

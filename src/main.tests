@@ -809,3 +809,111 @@ test "a session that's unfiled, too small or damaged isn't surveyed" with scenar
     expect run_command("survey organ Flute few") == run_command("compare organ Flute few few")
   })
 }
+
+test "a survey says what's new and what's mended, on a warmer day and at another gain"
+    with scenarios {
+  scenarios.run(main, autostart: false, () => {
+    file_before()
+    file_takes("after", "B3..C3", [
+      voiced("B3", 9.0, 4.0),
+      voiced("A3", 10.0, 4.0),
+      voiced("G#3", 9.0, 4.0, brighter: -6.0),
+      voiced("G3", 9.0, 4.0),
+      voiced("F#3", 9.0, 4.0),
+      voiced("F3", 8.0, 4.0),
+      voiced("E3", 9.0, 5.0),
+      voiced("D#3", 9.0, 4.0),
+      voiced("D3", 9.0, 4.0),
+      voiced("C#3", 9.0, 4.0),
+      voiced("C3", 9.0, 4.0, brighter: 5.0),
+    ])
+    expect_survey(
+      "after --since before",
+      """
+        Key  Cents  Level  Brightness  Remarks
+        C3     0.0    0.0          +5  bright
+        C#3    0.0    0.0           0
+        D3     0.0    0.0           0
+        D#3    0.0    0.0           0
+        E3     0.0   +1.0           0
+        F3    -1.0    0.0           0
+        F#3    0.0    0.0           0
+        G3     0.0    0.0           0
+        G#3    0.0    0.0          -6  dull
+        A3    +1.0    0.0           0
+        A#3      -      -           -  missing
+        B3     0.0    0.0           0
+
+        Rank's pitch: -4.0 cents, then +9.0
+        Scatter: 2.4 cents, then 0.2
+        To look at: C3, G#3
+        New: C3
+        Mended: C#3, E3, F#3
+        Not checked: A#3
+
+        """,
+    )
+  })
+}
+
+test "a pipe whose fault wasn't measured again is not checked" with scenarios {
+  scenarios.run(main, autostart: false, () => {
+    file_takes("old", "C3..G3", [
+      voiced("C3"),
+      voiced("C#3"),
+      voiced("D3", brighter: -6.0),
+      voiced("D#3"),
+      voiced("E3"),
+      voiced("F3", 6.0),
+      voiced("F#3"),
+      voiced("G3", louder: 5.0),
+    ])
+
+    // The scatter is then exactly 0.75.
+    for place in 0..8 {
+      set_filed_error("old", place, if place == 5 { 6.0 } else { 0.0 })
+    }
+
+    at_442_hz = ["C3", "C#3", "D3", "D#3", "E3", "F3", "F#3"].map(key => voiced(key, 7.85))
+    file_takes("new", "C3..F#3", at_442_hz, "--a4 442")
+    scenarios.main_host()
+      .edit_disk(disk => { _ = disk.files.swap_remove("organ/Flute/new/050-D3.raw") })
+    write_file("organ/Flute/new/053-F3.raw", voiced("F3"))
+    expect_survey(
+      "new --since old",
+      """
+        Key  Cents  Level  Brightness  Remarks
+        C3     0.0    0.0           0
+        C#3    0.0    0.0           0
+        D3     0.0    0.0           -  take lost or changed
+        D#3    0.0    0.0           0
+        E3     0.0    0.0           0
+        F3     0.0    0.0           -  take lost or changed
+        F#3    0.0    0.0           0
+
+        Rank's pitch: 0.0 cents, then 0.0
+        Scatter: 0.8 cents, then 0.0
+        To look at: none
+        New: none
+        Mended: F3
+        Not checked: D3, G3
+        The tunings differ, and each error is from its own: 8' equal at 440 Hz, then 8' equal at 442 Hz.
+
+        """,
+    )
+  })
+}
+
+test "the earlier session's failure comes first" with scenarios {
+  scenarios.run(main, autostart: false, () => {
+    file_halves()
+    file_takes("few", "C3..D#3", [voiced("C3"), voiced("C#4"), voiced("D3")])
+    for sessions in ["halves --since few", "few --since halves", "unfiled --since few"] {
+      expect run_command("survey organ Flute {sessions}")
+        == refused(1, "the session few has too few pipes to survey")
+    }
+
+    expect run_command("survey organ Flute few --since unfiled")
+      == refused(1, "no session unfiled is filed for the rank Flute")
+  })
+}

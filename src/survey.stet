@@ -135,3 +135,28 @@ fn Finding.stands_out(self) -> Bool {
 pub fn Survey.to_look_at(self) -> List<Key> {
   @lines.filter(line => line.finding.stands_out()).map(line => line.key)
 }
+
+// Each list is from the lowest key up.
+pub data Progress { new: List<Key>, mended: List<Key>, not_checked: List<Key> }
+
+pub fn Survey.since(self, earlier: Survey) -> Progress {
+  (then, now) = (earlier.to_look_at(), @to_look_at())
+  gone = then.filter(key => not now.has(key))
+  Progress {
+    new: now.filter(key => not then.has(key)),
+    mended: gone.filter(key => @has_measured_again(key, earlier)),
+    not_checked: gone.filter(key => not @has_measured_again(key, earlier)),
+  }
+}
+
+fn Survey.has_measured_again(self, key: Key, earlier: Survey) -> Bool {
+  (some(then), some(now)) = (earlier.finding(key), @finding(key)) else return false
+  now is :counts(_)
+    and Measure.all.all(
+      measure => not then.stands_out_by(measure) or now.figure(measure) is not none
+    )
+}
+
+fn Survey.finding(self, key: Key) -> Finding? {
+  @lines.first_where(line => line.key == key)?.finding
+}

@@ -140,3 +140,23 @@ test "a survey matches a plain model" (rank: [Drawn; 16], limits: Limits) {
     expect found.to_look_at().has(line.key) == stands_out
   }
 }
+
+test "a pipe is mended only if it has the figure that it stood out by" {
+  rest: List<Pipe> = [pipe(61), pipe(62), pipe(63)]
+  loud = surveyed([pipe(60, level: -10.0)] + rest)
+  mended = Progress { new: [], mended: [60], not_checked: [] }
+  expect surveyed([pipe(60, brightness: none)] + rest).since(loud) == mended
+
+  // With two neighbors it has no level, though it counts, which is all that an overblown pipe
+  // needs.
+  lonely = surveyed([pipe(60)] + rest[..2])
+  expect lonely.since(loud) == Progress { new: [], mended: [], not_checked: [60] }
+  expect lonely.since(surveyed([overblown(60)] + rest)) == mended
+}
+
+test "a pipe that stands out for a new reason is neither new nor mended" {
+  rest: List<Pipe> = [pipe(61), pipe(62), pipe(63)]
+  now = surveyed([each(overblown(60), pipe(60, cents: 9.0))] + rest)
+  expect now.since(surveyed([pipe(60, level: -10.0)] + rest))
+    == Progress { new: [], mended: [], not_checked: [] }
+}

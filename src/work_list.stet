@@ -7,9 +7,23 @@ import ./survey { Figure, Finding, Measure, Survey }
 pub fn text(found: Survey) -> Text {
   """
     {pipe_table(found)}
-    Rank's pitch: {signed_tenths(found.pitch_tenths)} cents
+    Rank's pitch: {pitch(found)} cents
     Scatter: {scatter(found)} cents
     To look at: {key_ranges(found.to_look_at())}
+
+    """
+}
+
+pub fn text_since(earlier: Survey, found: Survey) -> Text {
+  progress = found.since(earlier)
+  """
+    {pipe_table(found)}
+    Rank's pitch: {pitch(earlier)} cents, then {pitch(found)}
+    Scatter: {scatter(earlier)} cents, then {scatter(found)}
+    To look at: {key_ranges(found.to_look_at())}
+    New: {key_ranges(progress.new)}
+    Mended: {key_ranges(progress.mended)}
+    Not checked: {key_ranges(progress.not_checked)}
 
     """
 }
@@ -47,5 +61,7 @@ fn remarks(finding: Finding) -> Text {
 }
 
 fn signed_tenths(tenths: Int) -> Text { signed(F64(tenths) / 10.0) }
+
+fn pitch(found: Survey) -> Text { signed_tenths(found.pitch_tenths) }
 
 fn scatter(found: Survey) -> Text { (F64(found.scatter_tenths) / 10.0).to_fixed(1) }
