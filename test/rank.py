@@ -1,6 +1,6 @@
 #!/usr/bin/env python3
 """Takes a whole rank through the built program, $PROGRAM, at a recorder's real sample rates."""
-import array, math, os, random, subprocess, wave
+import array, math, os, random, statistics, subprocess, wave
 from pathlib import Path
 
 NOTES = "C C# D D# E F F# G G# A A# B".split()
@@ -87,3 +87,27 @@ for key in range(36, 97):
         assert abs(float(cells[3]) + errors[key]) <= 0.2, cells
     else:
         assert cells[1] == "missing", cells
+
+# A survey of both, which reads the raw takes and the WAVs again. It leaves the disk as it was.
+def disk():
+    return {p: (p.stat().st_mtime_ns, p.is_file() and p.read_bytes()) for p in Path().rglob("*")}
+
+
+untouched = disk()
+surveyed = run("survey", "organ", "Octave 4'", "before")
+since = run("survey", "organ", "Octave 4'", "after", "--since", "before", "--cents", "100")
+assert disk() == untouched
+
+overblown = {36: "an octave", 67: "a twelfth", 96: "an octave"}
+pitch = statistics.median(errors[key] for key in chosen if key not in overblown)
+for key in range(36, 97):
+    line = surveyed[key - 35]
+    if key in overblown:
+        assert line.endswith(f"-  heard {overblown[key]} high"), line
+    elif key in chosen:
+        _, cents, _, brightness, *_ = line.split()
+        assert abs(float(cents) - (errors[key] - pitch)) <= 0.2, line
+        assert brightness == ("+17" if key == 60 else "0"), line
+    else:
+        assert line.endswith("-  missing"), line
+assert since[-4:] == ["To look at: none", "New: none", "Mended: C2, C4, G4, C7", "Not checked: none"], since
