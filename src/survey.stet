@@ -1,5 +1,7 @@
 // Judges each pipe of a session against the rest of its rank. The figures are worked out in whole
 // numbers, since with floats a half would round either way as the rank's pitch or gain moved.
+part proofs/survey
+
 import ./keys { Key }
 
 // Of a cent or a decibel. Within this range, a float's six decimals convert exactly.
@@ -41,6 +43,11 @@ const max_semitones = 6
 
 // The pipes are from the lowest key up. Returns none if too few of them count.
 pub fn of(pipes: [Pipe], limits: Limits) -> Survey? {
+  claim (result is none) == (pipes.count(pipe => pipe.status is :counts(_)) < 3)
+  claim if result is some(found) {
+    found.lines.size == pipes.size and every i, pipe in pipes { describes(found.lines[i], pipe) }
+  }
+
   errors = pipes.filter_map(pipe => pipe.value(:cents))
   if errors.size < min_pipes { return none }
 
@@ -50,6 +57,46 @@ pub fn of(pipes: [Pipe], limits: Limits) -> Survey? {
     lines: pipes.map(pipe => Line { key: pipe.key, finding: finding_of(pipe, pipes, limits) }),
     pitch_tenths: rounded_ratio(twice_pitch, 2 * tenth),
     scatter_tenths: rounded_ratio(twice_distances, 2 * tenth * errors.size),
+  }
+}
+
+// A pipe has figures just if it counts, and none for brightness unless its take was measured.
+spec fn describes(line: Line, pipe: Pipe) -> Bool {
+  line.key == pipe.key and match pipe.status {
+    :missing => line.finding is :missing
+    :off_pitch(how) => line.finding is :off_pitch(shown) and shown == how
+    :counts(values) => line.finding is :counts(figures)
+      and figures.is_take_lost == (values.brightness is none)
+      and (figures.brightness is none or not figures.is_take_lost)
+  }
+}
+
+// Warmth moves every error alike, and gain every level. Neither changes what's found of any pipe.
+pub proof fn warmth_and_gain_change_nothing(
+  pipes: [Pipe],
+  moved: [Pipe],
+  warmth: Int,
+  gain: Int,
+  limits: Limits,
+) {
+  require moved.size == pipes.size
+  require every i in 0..pipes.size { is_moved(pipes[i], moved[i], warmth, gain) }
+
+  claim of(moved, limits)?.lines == of(pipes, limits)?.lines
+
+  prove every at in 0..pipes.size {
+    finding_of(moved[at], moved, limits) == finding_of(pipes[at], pipes, limits)
+  } by {
+    finding_stays(pipes, moved, warmth, gain, at, limits)
+  }
+}
+
+pub spec fn is_moved(pipe: Pipe, moved: Pipe, warmth: Int, gain: Int) -> Bool {
+  moved.key == pipe.key and match (pipe.status, moved.status) {
+    (:counts(was), :counts(now)) => now.cents == was.cents + warmth
+      and now.level == was.level + gain
+      and now.brightness == was.brightness
+    else => moved.status == pipe.status
   }
 }
 
@@ -129,10 +176,14 @@ fn Finding.stands_out_by(self, measure: Measure) -> Bool {
 }
 
 fn Finding.stands_out(self) -> Bool {
+  claim result == has_fault(self)
+
   self is :off_pitch(_) or Measure.all.any(measure => @stands_out_by(measure))
 }
 
 pub fn Survey.to_look_at(self) -> List<Key> {
+  claim every key: Key { result.has(key) == is_listed(self, key) }
+
   @lines.filter(line => line.finding.stands_out()).map(line => line.key)
 }
 
@@ -140,6 +191,24 @@ pub fn Survey.to_look_at(self) -> List<Key> {
 pub data Progress { new: List<Key>, mended: List<Key>, not_checked: List<Key> }
 
 pub fn Survey.since(self, earlier: Survey) -> Progress {
+  claim every key: Key {
+    result.new.has(key) == (is_listed(self, key) and not is_listed(earlier, key))
+  }
+
+  // No pipe leaves the work list without a word, or with both words.
+  claim every key: Key {
+    (result.mended.has(key) or result.not_checked.has(key))
+      == (is_listed(earlier, key) and not is_listed(self, key))
+  }
+
+  claim every key in result.mended { not result.not_checked.has(key) }
+
+  // It's mended just if what was wrong was measured again.
+  claim every key in result.mended { is_measured_again(earlier.finding(key), @finding(key)) }
+  claim every key in result.not_checked {
+    not is_measured_again(earlier.finding(key), @finding(key))
+  }
+
   (then, now) = (earlier.to_look_at(), @to_look_at())
   gone = then.filter(key => not now.has(key))
   Progress {
@@ -149,7 +218,31 @@ pub fn Survey.since(self, earlier: Survey) -> Progress {
   }
 }
 
+spec fn is_listed(found: Survey, key: Key) -> Bool {
+  any line in found.lines { line.key == key and has_fault(line.finding) }
+}
+
+spec fn has_fault(finding: Finding) -> Bool {
+  match finding {
+    :missing => false
+    :off_pitch(_) => true
+    :counts(figures) =>
+      is_fault(figures.cents) or is_fault(figures.level) or is_fault(figures.brightness)
+  }
+}
+
+spec fn is_fault(figure: Figure?) -> Bool { figure is some(shown) and shown.stands_out }
+
+spec fn is_measured_again(earlier: Finding?, later: Finding?) -> Bool {
+  some(:counts(now)) = later else return false
+  some(:counts(then)) = earlier else return earlier is not none
+  (now.level is not none or not is_fault(then.level))
+    and (now.brightness is not none or not is_fault(then.brightness))
+}
+
 fn Survey.has_measured_again(self, key: Key, earlier: Survey) -> Bool {
+  claim result == is_measured_again(earlier.finding(key), @finding(key))
+
   (some(then), some(now)) = (earlier.finding(key), @finding(key)) else return false
   now is :counts(_)
     and Measure.all.all(

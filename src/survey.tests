@@ -141,6 +141,27 @@ test "a survey matches a plain model" (rank: [Drawn; 16], limits: Limits) {
   }
 }
 
+test "filed values may move by any amount, and no figure does" (
+  rank: [Drawn; 16],
+  warmth: i32,
+  gain: i32,
+) {
+  parts = each(1000.0, 7.0)
+  var moved = pipes_of(rank)
+  for edit it in moved {
+    drawn = rank[it.key - 60]
+    (some(cents), some(level)) = (drawn.value(:cents), drawn.value(:level)) else continue
+    it = pipe(
+      it.key,
+      cents + F64(warmth) / parts,
+      level + F64(gain) / parts,
+      drawn.value(:brightness),
+    )
+  }
+
+  expect of(moved, usual)?.lines == of(pipes_of(rank), usual)?.lines
+}
+
 test "a pipe is mended only if it has the figure that it stood out by" {
   rest: List<Pipe> = [pipe(61), pipe(62), pipe(63)]
   loud = surveyed([pipe(60, level: -10.0)] + rest)
