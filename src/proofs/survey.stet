@@ -18,8 +18,6 @@ proof fn margins_stay(
     last = pipes.size - 1
     margins_stay(was, now, pipes[..last], moved[..last], warmth, gain, measure)
     prove pipes == pipes[..last] + [pipes[last]]
-    prove moved == moved[..last] + [moved[last]]
-    prove is_moved(pipes[last], moved[last], warmth, gain)
   }
 }
 
