@@ -1,7 +1,8 @@
 # pipes
 
 Names numbered recordings of organ pipes by their pitch, and files them by rank and key. It copes
-with retakes, skipped pipes and misleading overtones, and compares a rank before and after voicing.
+with retakes, skipped pipes and misleading overtones, compares a rank before and after voicing, and
+lists the pipes that stand out from their rank.
 
 Build it with `stet release -o out/pipes`, and put `out` on your PATH.
 
@@ -44,6 +45,40 @@ and compare each pipe's tuning and loudness.
 
 It exits with 1 if it couldn't do the work, and with 2 for a mistake in the command.
 
+## A work list
+
+`survey` lists the pipes of any filed session that stand out, whatever the day's warmth or the gain.
+
+    pipes survey organ "Principal 8" after --since before
+
+    Key  Cents  Level  Brightness  Remarks
+    C2     0.0    0.0          +5  bright
+    C#2    0.0    0.0           0
+    D2    -4.2   +1.0           0  flat
+    D#2    0.0    0.0           0
+    E2    +0.8    0.0           0
+    F2       -      -           -  missing
+
+    Rank's pitch: +2.0 cents, then +9.0
+    Scatter: 3.7 cents, then 1.0
+    To look at: C2, D2
+    New: C2, D2
+    Mended: C#2, D#2
+    Not checked: F2
+
+A pipe counts unless it's missing or its chosen take was heard off its pitch, and a session needs three
+that count. The rank's pitch is their median error, and the scatter is their mean distance from it.
+
+- **Cents** is from the rank's pitch. **Level** and **Brightness** are in dB from the median of the
+  nearest three pipes on each side that have one, within six semitones. With fewer than three in all,
+  there's no figure.
+- A tone's brightness is the power of its harmonics 2 to 16 against its fundamental's, from -30 to +30 dB.
+  It's measured from the take in the archive, so a pipe whose take is lost or changed has none.
+- A pipe stands out if it was heard off its pitch, or if a figure, as shown, is past its limit. `--cents`
+  is the first limit and `--db` the other two. Each is 3 unless you say, and is above 0 and at most 100.
+- `--since` judges the earlier session by the same limits. A pipe that has left the list is **mended**
+  if it now counts and has each figure that it stood out by. Otherwise it's **not checked**.
+
 ## What the sound can't tell
 
 - A take that could be an earlier pipe out of turn, or the octave, twelfth or two octaves of the pipe
@@ -68,6 +103,8 @@ It exits with 1 if it couldn't do the work, and with 2 for a mistake in the comm
   throughout, since pipes after a sudden drop of 25 dB may be taken for hum.
 - **Keep test tones out of the folder.** Loud ones can make a soft rank pass for hum, even if you reject
   them.
+- Hum within about 2 Hz of a pipe's harmonic, or 4 Hz in a short take, is measured as part of it, and
+  may move the brightness. Very loud hiss may move a very dull or very bright pipe's by a decibel or two.
 
 ## What's proved, and what's tested
 
@@ -107,6 +144,13 @@ Proved, for all inputs:
 - **The record.** It has each take's first name and filed name. It has a reading for just the keys that
   have a named take, and that's the chosen take's, rounded. Its text reads back as the same session, in
   which looking up a key finds that reading.
+- **Surveying.** A survey changes nothing on the disk. Given each pipe's error, level and brightness in
+  whole millionths, it has a line for every pipe, and is refused just if fewer than three count. Only a
+  pipe that counts has figures, and one whose take is lost has no brightness. Moving every error or
+  every level alike changes no pipe's figures, nor what it stands out by.
+- **Mending.** A pipe is new just if it stands out now and didn't then. One that stood out then and
+  doesn't now is either mended or not checked, and it's mended just if it now counts and has each figure
+  that it stood out by.
 
 Checked on every run: it can write only inside the `--into` folder, and a take is filed only if its
 checksum is still that of the bytes that were measured.
@@ -128,3 +172,6 @@ Only tested:
 - That the bytes handed over reach the disk, and that a session appears whole or not at all through
   kills, power cuts, disk errors and a second run at the same time.
 - The text of the preview and of the comparison, and the changes and means that the comparison works out.
+- Reading a session for a survey: which pipes count, finding their takes, noticing that one has changed,
+  measuring its brightness, and turning the filed numbers into millionths.
+- A survey's neighbors, medians, rounding and limits, which are compared with a plain model, and its text.
