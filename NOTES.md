@@ -1,8 +1,11 @@
 # Notes
 
 ## Open questions
-- Should a survey say "take lost or changed" of a pipe that was heard off its pitch? For now it doesn't:
-  such a pipe has no brightness to lose, so its take isn't read.
+- What should `--name` do with a take that's silent, unsteady or unreadable, or doesn't sound like the
+  key? Rules 3, 5, 9 and 11 forbid the name. For now the command prints only why, files nothing, and
+  exits with 2.
+- Should `--name` be able to lift or raise a doubt about the row? For now it can, but only one that rests
+  on a stray take and a missing end, since those are judged as the preview shows them.
 
 ## Rules that must always hold
 1. No key has two chosen takes in one session, and a key with any named take has one.
@@ -25,6 +28,7 @@
    - Straight after the pipe that it sounds like, it's that pipe's retake. In A4, A4, D3, the second
      take is A4's, and is chosen.
    - It may be read as a skipped pipe, or among pipes recorded an overtone apart, as under rule 4.
+   - If I name it by hand for the key that it sounds like, it's a good take of that key.
 9. Hum that's 25 dB below the pipes around it gets no note, however often I recorded it. Except:
    - Faint takes at a folder's start or end keep their names if they make a scale, with three steps of
      a semitone or a whole tone. Between louder pipes they're silent, whatever their pitches.
@@ -35,6 +39,7 @@
 13. Moving every filed error or every filed level in a session by the same amount, as warmth or gain
     does, changes no pipe's figures or remarks in a survey.
 14. A pipe is never called mended unless what was wrong was measured again.
+15. Naming a take by hand never changes another take's key, Hz, Cents or remarks.
 
 ## Other rules
 - A take is a file with a number in its name, and takes are ordered by those numbers. Where those
@@ -91,6 +96,12 @@
   both ends of the walk. Failing that, they're in doubt if a take that "fits no key here" is one or two
   semitones beyond the row's lowest or highest key (50 to 249 cents, after drift), and the key at the
   other extreme is missing. The message then gives the furthest such take, and the lower in a tie.
+- `--name` is applied once every take has been read as usual. So a take's first reading still counts
+  toward the drift, its neighbors' names and whether a higher or a lower row would find more pipes.
+- A take that's named by hand has to sound like its key as any other does: within 70 cents, after drift
+  and any slip, and within 15 if it's that near to another key of the row. To be "heard an octave low",
+  it still needs strong even harmonics.
+- Naming a take twice is a mistake even if both give the same key.
 - A key's last steady take is chosen. But one whose octave had to be corrected doesn't displace one
   that was heard at the key's own pitch.
 - Tuning errors are from the given tuning, and include any drift of the whole rank. A pipe that's
@@ -104,7 +115,7 @@
 - A survey reads session.json and the chosen takes of the pipes that count, so it works on any session
   that's already filed. A take that can't be opened, or that the record doesn't list, is "lost or changed".
 - Of a take's filed remarks, a survey repeats only how it was heard off its pitch. Such a pipe is mended
-  once it counts and doesn't stand out.
+  once it counts and doesn't stand out. It never says "take lost or changed".
 - A survey reads filed errors and levels to six decimals, and works exactly from there. One that's beyond
   a billion, which no filing writes, makes the record damaged.
 - Brightness leaves out a harmonic that's lost in the hiss, or is above half the sample rate. A tone with
