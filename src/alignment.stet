@@ -570,6 +570,14 @@ fn places_found(takes: [Heard?], pipes: [Int], drift: Int) -> Set<Size> {
   Set.of(vouched_names(takes, pipes, drift).filter_map(name => name?.place))
 }
 
+// The name of a take whose place is known, or none if it doesn't sound like that pipe.
+pub fn name_at(place: Size, heard: Heard?, pipes: [Int], drift: Int) -> Name? {
+  claim may_be_named(heard, pipes, drift, result)
+
+  fit = try fits(heard, pipes, drift, may_slip: true).first_where(it => it.place == place)
+  Name { place, slip: fit.slip, is_out_of_turn: false }
+}
+
 // A pipe that a take could be, going by its sound alone.
 data Fit { place: Size, slip: Slip, tuning_cost: Int }
 

@@ -10,7 +10,15 @@ pub data Row { walk: Walk, tuning: Tuning }
 pub data Take { file: Text, hearing: Hearing, is_rejected: Bool }
 
 // `hz` is the pipe's own pitch, with any slip taken out.
-pub data Naming { key: Key, hz: F64, cents: F64, level_db: F64, slip: Slip, is_out_of_turn: Bool }
+pub data Naming {
+  key: Key,
+  hz: F64,
+  cents: F64,
+  level_db: F64,
+  slip: Slip,
+  is_out_of_turn: Bool,
+  is_by_hand: Bool = false,
+}
 
 pub data Entry { source: Take, naming: Naming?, is_chosen: Bool }
 
@@ -137,15 +145,50 @@ pub fn Plan.new(takes: [Take], row: Row) -> Plan {
   prove heard == sounds and pipes == pitches
   aligned = alignment.align(heard, pipes)
   namings = List.filled_by(takes.size, i => naming_of(takes[i], aligned.names[i], row))
-  entries = List.filled_by(takes.size, i => Entry {
-    source: takes[i],
-    naming: namings[i],
-    is_chosen: namings[i] is some(naming) and choice_for(naming.key, namings) == i,
-  })
-
+  entries = with_choices(takes, namings)
   prove entries.map(entry => name_of(entry, row)) == aligned.names
   better_transposition = alignment.better_transposition(heard, pipes, aligned)
   Plan { row, entries, drift: aligned.drift, better_transposition }
+}
+
+// The take has no steady pitch, or doesn't sound like the key.
+pub data CannotName { source: Take, key: Key }
+
+// Gives takes the keys that the voicer says they are, by file. The rest aren't aligned again.
+pub fn Plan.named_by_hand(self, given: Map<Text, Key>) -> Plan {
+  claim if succeeds {
+    identical(result.row, @row)
+      and result.drift == @drift
+      and result.better_transposition == @better_transposition
+      and result.entries.size == @entries.size
+  }
+
+  // A take that's given a key has that key, and any other is named just as it was.
+  claim if succeeds {
+    every i, entry in result.entries {
+      identical(entry.source, @entries[i].source) and match given.get(entry.source.file) {
+        some(key) => entry.naming is some(naming)
+          and naming.key == key
+          and naming.is_by_hand
+          and not naming.is_out_of_turn
+        none => identical(entry.naming, @entries[i].naming)
+      }
+    }
+  }
+
+  claim if given.is_empty() { succeeds and identical(result, self) }
+
+  namings = @entries.map(entry => {
+    key = given.get(entry.source.file) else return entry.naming
+    some(@naming_as(key, entry.source) else fail CannotName { source: entry.source, key })
+  })
+
+  Plan { ..self, entries: with_choices(@entries.map(entry => entry.source), namings) }
+}
+
+fn Plan.naming_as(self, key: Key, source: Take) -> Naming? {
+  name = alignment.name_at(try @row.walk.keys.find(key), source.heard(), @row.pipe_cents(), @drift)
+  Naming { ..(try naming_of(source, name, @row)), is_by_hand: true }
 }
 
 fn Take.heard(self) -> Heard? {
@@ -173,6 +216,14 @@ fn naming_of(source: Take, name: Name?, row: Row) -> Naming? {
     slip,
     is_out_of_turn,
   }
+}
+
+fn with_choices(takes: [Take], namings: [Naming?]) -> List<Entry> {
+  List.filled_by(takes.size, i => Entry {
+    source: takes[i],
+    naming: namings[i],
+    is_chosen: namings[i] is some(naming) and choice_for(naming.key, namings) == i,
+  })
 }
 
 // The last take that was heard at the key's own pitch, or else the last of all the key's takes.

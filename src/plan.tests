@@ -1,4 +1,4 @@
-import ./sample_plans { at, plan_of, row_of }
+import ./sample_plans { at, by_hand, plan_of, row_of }
 
 // Shows each take's key, in brackets unless it's the chosen one.
 fn shown(made: Plan) -> Text {
@@ -140,4 +140,70 @@ test "a stray counts only if the other end is missing, and it wasn't named or re
 
 test "a row that fits better elsewhere says where, whatever its strays say" {
   expect plan_of("C4..A4", List.filled_by(10, i => at(100 * i - 300))).suspected_shift() == -3
+}
+
+test "a take that's named by hand is chosen by the usual rule" {
+  made = plan_of("C4..D4", [at(0), at(5), at(1200), at(100)])
+  expect shown(made.named_by_hand(by_hand([(each(1, 2, 3), "C4")]))) == "(C4) C4 (C4) C#4"
+}
+
+test "the key that a take leaves has another chosen take, or is missing" {
+  made = plan_of("A4,D3,C#3", [at(900), at(902), at(-1100)])
+  expect shown(made) == "(A4) A4 C#3"
+  expect shown(made.named_by_hand(by_hand([(2, "D3")]))) == "A4 D3 C#3"
+  both = made.named_by_hand(by_hand([(2, "D3"), (1, "D3")]))
+  expect shown(both) == "(D3) D3 C#3" and both.missing() == [69]
+}
+
+test "by hand, a take may be 70 cents from its key, after drift and a slip that nobody vouches for" {
+  (slip, drift, side) = (each(Slip.all), each(-30, 0, 30), each(-1, 1))
+  for error in [0, 70 * side, 71 * side] {
+    var last = at(drift + slip.cents + error)
+    if edit last is :steady(tone) { tone.may_be_octave_up = true }
+    made = plan_of("C4,C#7..C9", List.filled_by(24, i => at(3700 + 100 * i + drift)) + [last])
+    given = by_hand([(25, "C4")])
+    expect made.drift == drift
+    if error.abs() > 70 {
+      expect made.named_by_hand(given) fails CannotName { key: 60, .. }
+    } else {
+      naming = made.named_by_hand(given).entries[24].naming else panic("it was named")
+      expect naming.key == 60 and naming.slip == slip and naming.cents.round() == F64(drift + error)
+    }
+  }
+}
+
+test "a take can't be named by hand if it has no steady pitch, or doesn't sound like the key" {
+  hearing: Hearing = each(
+    :silent,
+    :unsteady(:wavers, -20.0),
+    :unreadable(:damaged_wav),
+    at(100),
+    at(700),
+    at(-1200),  // Its even harmonics are weak.
+  )
+  expect plan_of("C4..D4", [at(0), hearing]).named_by_hand(by_hand([(2, "C4")])) fails CannotName {
+    key: 60,
+    ..,
+  }
+}
+
+test "in meantone, a take that's in tune with C can't be named C# by hand" {
+  made = played("C4..C#4", "meantone", [(60, 14)])
+  expect made.named_by_hand(by_hand([(1, "C#4")])) fails CannotName { key: 61, .. }
+}
+
+test "a stray and a missing end are judged after naming by hand" {
+  in_doubt = plan_of("C4..C5", [at(400), at(500), at(1100), at(1200), at(1400)])
+  expect in_doubt.suspected_shift() == 2
+  expect in_doubt.named_by_hand(by_hand([(1, "E4")])).suspected_shift() == 2
+  expect in_doubt.named_by_hand(by_hand([(5, "D4")])).suspected_shift() is none
+
+  sure = plan_of("C4..C5", [at(-100), at(0), at(1100), at(1200)])
+  expect sure.suspected_shift() is none
+  expect sure.named_by_hand(by_hand([(4, "C4")])).suspected_shift() == -1
+}
+
+test "a row that fits better elsewhere stays in doubt, though every take is named by hand" {
+  made = plan_of("C4..D4", [at(1200), at(1300), at(1400)])
+  expect made.named_by_hand(by_hand([(1, "C4"), (2, "C#4"), (3, "D4")])).suspected_shift() == 12
 }

@@ -42,6 +42,7 @@ pub fn remarks(entry: Entry, drift: Int) -> Text {
     notes.push("far out of tune, so check its name")
   }
 
+  if naming.is_by_hand { notes.push("named by hand") }
   notes.join("; ")
 }
 

@@ -28,3 +28,8 @@ pub fn plan_of(walk: Str, hearings: [Hearing], rejected: [Int] = []) -> Plan {
 
   Plan(takes, row_of(walk))
 }
+
+// Keys for takes by their numbers, as in (2, "C4") for 2.raw.
+pub fn by_hand(names: [(Int, Str)]) -> Map<Text, keys.Key> {
+  Map.of(names, ((number, key)) => ("{number}.raw", keys.parse(key) else panic("not a key")))
+}
