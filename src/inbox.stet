@@ -22,9 +22,11 @@ pub type Problem =
   | no_takes(numbered: List<LeftOut>)
   | needs_rate(file: Text)
   | no_such_take(file: Text)
+  | no_take_to_name(file: Text)
   | changed(file: Text)
 
-pub fn read(folder: Path, raw: audio.Format?, rejected: [Text]) -> Inbox {
+// Each file that's `rejected` or `named` has to be one of the takes.
+pub fn read(folder: Path, raw: audio.Format?, rejected: [Text], named: [Text] = []) -> Inbox {
   var found = List<Text>(), left_out = List<LeftOut>()
   for name in io.list_names(folder) {
     if file_names.is_hidden(name) { continue }
@@ -42,6 +44,10 @@ pub fn read(folder: Path, raw: audio.Format?, rejected: [Text]) -> Inbox {
 
   if rejected.first_where(name => not found.has(name)) is some(name) {
     fail Problem.no_such_take(name)
+  }
+
+  if named.first_where(name => not found.has(name)) is some(name) {
+    fail Problem.no_take_to_name(name)
   }
 
   files = file_names.in_recorded_order(found)

@@ -6,6 +6,7 @@ import system
 import ./archive { Label }
 import ./audio
 import ./comparison
+import ./hand_names
 import ./inbox { Inbox }
 import ./keys { Walk }
 import ./plan { Plan, Row }
@@ -34,6 +35,7 @@ data Recorded {
   encoding: audio.Encoding = :s16le,  // for files that aren't WAV
   channels: audio.Channels = 1,       // for files that aren't WAV
   reject: List<Text>,                 // keep this take, but give it no name
+  name: List<Text>,                   // say which key a take is of, as in 12.raw=D4
 }
 
 data Destination {
@@ -64,6 +66,7 @@ Recorded is cli.Cli {
   temperament as "--temperament NAME"
   encoding as "--encoding"
   reject as "--reject FILE"
+  name as "--name FILE=KEY"
 }
 
 fn Recorded.raw_format(self) -> audio.Format? {
@@ -75,9 +78,10 @@ fn Recorded.row(self) -> Row {
 }
 
 fn show_plan(takes: Path, recorded: Recorded) -> (Inbox, Plan) {
-  found = inbox.read(takes, recorded.raw_format(), recorded.reject)
+  given = hand_names.parse(recorded.name, recorded.walk, recorded.reject)
+  found = inbox.read(takes, recorded.raw_format(), recorded.reject, given.keys())
+  planned = Plan(found.takes, recorded.row()).named_by_hand(given)
   log_left_out(found.left_out)
-  planned = Plan(found.takes, recorded.row())
   io.write_stdout(preview.text(planned))
   (found, planned)
 }
@@ -141,8 +145,21 @@ fn main() -> u8 {
       inbox.Problem(:needs_rate(file)) =>
         io.report(2, "pipes: {file} isn't a WAV file, so give its --rate")
       inbox.Problem(:no_such_take(file)) => io.report(2, "pipes: there's no take {file} to reject")
+      inbox.Problem(:no_take_to_name(file)) => io.report(2, "pipes: there's no take {file} to name")
       inbox.Problem(:changed(file)) =>
         io.report(1, "pipes: nothing was filed, since {file} has changed")
+      hand_names.Mistake(:malformed(value)) =>
+        io.report(2, "pipes: --name {value} isn't FILE=KEY, with a key such as D4")
+      hand_names.Mistake(:not_walked(value)) =>
+        io.report(2, "pipes: --name {value} gives a key that isn't in the walk")
+      hand_names.Mistake(:named_twice(file)) => io.report(2, "pipes: {file} is named twice")
+      hand_names.Mistake(:also_rejected(file)) =>
+        io.report(2, "pipes: {file} is both named and rejected")
+      plan.CannotName(refusal) => {
+        key = system.unquoted_line(keys.name(refusal.key))
+        why = system.unquoted_line(preview.why_not_named(refusal))
+        io.report(2, "pipes: {refusal.source.file} can't be named {key}, since {why}")
+      }
       archive.Problem(:already_filed(name)) =>
         io.report(1, "pipes: this rank already has a session {name}")
       archive.Problem(:not_filed(rank, name)) =>

@@ -64,6 +64,11 @@ table slip_remark(slip: Slip) -> Str? {
   :octave_low       => "heard an octave low"
 }
 
+pub fn why_not_named(refusal: plan.CannotName) -> Text {
+  tone = refusal.source.hearing.tone() else return "it's {why_unnamed(refusal.source)}"
+  "at {tone.hz.to_fixed(2)} Hz it doesn't sound like that key"
+}
+
 fn why_unnamed(source: plan.Take) -> Text {
   if source.is_rejected { return "rejected" }
   match source.hearing {
