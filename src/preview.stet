@@ -46,6 +46,15 @@ pub fn remarks(entry: Entry, drift: Int) -> Text {
   notes.join("; ")
 }
 
+pub proof fn naming_changes_no_other_remarks(planned: Plan, given: Map<Text, Key>, i: Size) {
+  require i < planned.entries.size
+  require not given.has(planned.entries[i].source.file)
+
+  claim if planned.named_by_hand(given) returns named {
+    remarks(named.entries[i], named.drift) == remarks(planned.entries[i], planned.drift)
+  }
+}
+
 // The one of a take's remarks that says how it was heard off its pitch.
 pub fn slip_among(filed_remarks: Str) -> Text? {
   for remark in filed_remarks.split_text("; ") {

@@ -64,6 +64,16 @@ assert [line.split()[1] for line in shown[1 : len(takes) + 1]] == [name(k) if k 
 assert shown[-1] == "Missing pipes: G#2, C#5", shown
 assert os.listdir() == ["before"]
 
+# Naming every take by hand, for the key that it has, changes only its remarks.
+names = [f"--name=take{number}.raw={name(key)}" for number, (key, _) in enumerate(takes, 1) if key]
+by_hand = run("preview", "before", *row, "--rate", "48000", *names)
+for (key, _), was, now in zip(takes, shown[1:], by_hand[1:]):
+    if key:
+        assert now.endswith("named by hand"), now
+        was, now = was.removesuffix("out of turn"), now.removesuffix("named by hand")
+    assert now.rstrip("; ") == was.rstrip(), now
+assert by_hand[len(takes) + 1 :] == shown[len(takes) + 1 :], by_hand
+
 archive = ["--into", "organ", "--rank", "Octave 4'"]
 run("file", "before", *row, "--rate", "48000", *archive, "--session", "before")
 for key, recorded in chosen.items():
