@@ -41,9 +41,20 @@ and compare each pipe's tuning and loudness.
 | `--temperament` | `equal` (the default), `meantone`, `werckmeister3`, `kirnberger3`, `vallotti`, or twelve offsets in cents from C to B, with commas between. |
 | `--rate`, `--encoding`, `--channels` | How to read raw samples. They're mono `s16le` unless you say. |
 | `--reject 2.raw` | Keep this take but give it no name, so that an earlier one is chosen. |
+| `--name 12.raw=D4` | This take is of that key, wherever it came in the walk. Repeat it for each take that was read wrongly or "fits no key here". |
 | `--anyway` | File the takes although their names are in doubt, since they'd better fit a higher or a lower row. |
 
 It exits with 1 if it couldn't do the work, and with 2 for a mistake in the command.
+
+## Putting a name right
+
+A take that you `--name` is measured against that key, with any slip taken out, and its last remark is
+"named by hand". No other take's reading changes, so name each one that's wrong. It gets no preference:
+if another take of the key is chosen and you don't want it, `--reject` that one.
+
+The key has to be in the walk, and a take can't be named twice, or both named and rejected. Nor can you
+name one that's silent, unsteady or unreadable, or that doesn't sound like the key, slips aside. Each of
+these prints only an error, files nothing, and exits with 2.
 
 ## A work list
 
@@ -83,12 +94,16 @@ that count. The rank's pitch is their median error, and the scatter is their mea
 
 - A take that could be an earlier pipe out of turn, or the octave, twelfth or two octaves of the pipe
   recorded just before or after it, is read as that pipe's overtone. So **a real late retake at one of
-  those intervals from its neighbor is read as the neighbor's.** Record some other pipe on each side.
+  those intervals from its neighbor is read as the neighbor's.** Use `--name` on it, or record some other
+  pipe on each side.
+- A late retake may also be read as a slip of a pipe just recorded or skipped, or, if it's well out of
+  tune, as the pipe beside its own. One that overblew, or a take of a pipe far ahead in the walk, may get
+  the wrong name or none. Use `--name` on it.
 - An overblown take that comes straight after the pipe that it sounds like is read as a retake of that
-  pipe, as when you go from A4 to D3 and D3 gives its twelfth. Use `--reject` on it.
+  pipe, as when you go from A4 to D3 and D3 gives its twelfth. Use `--name` or `--reject` on it.
 - An overblown take at the pitch of a pipe you skipped may be read as that pipe. So may one at that
   pipe's overtone, unless it's beside a good take of its own pipe. A good take beside the gap may then
-  lose its name. Use `--reject` on the overblown one.
+  lose its name. Use `--name` on both, or `--reject` on the overblown one.
 - If `--a4` is a semitone out, or the rank is over 50 cents from it, every name may be shifted. The
   names are put in doubt if a stray take lies a semitone or two past one end of the row, and the other
   end is missing. But **a shifted row with no stray take can't be noticed,** so record both end pipes.
@@ -96,7 +111,8 @@ that count. The rank's pitch is their median error, and the scatter is their mea
   are over 9 dB below the loudest aren't counted.
 - A quick waver may not show in the bass, from about C2 down, so turn the tremulant off.
 - Two pipes that sound together a fourth or a fifth apart, or a pipe over loud hum that's exactly an
-  octave or a twelfth below it, may be heard as one lower pipe. Use `--reject` on it.
+  octave or a twelfth below it, may be heard as one lower pipe. Use `--name` on it if it was heard just
+  an octave low, and otherwise `--reject`.
 - A tone that's 25 dB below the pipes recorded around it is "silent", as a blower's hum is, however
   many such takes there are. But **a folder with nothing but hum can't be told from a quiet pipe,** so
   the hum may be given a note. A rank may grow gradually quieter, but keep the gain the same
@@ -132,6 +148,10 @@ Proved, for all inputs:
   an earlier good take had gone past, so it can't displace a good take there. That leaves out the
   furthest key reached. If the neighbor is in turn, the take also isn't named as a different overtone
   of a key that has no good take. Both leave out the further takes in a run of overblown ones.
+- **Naming by hand.** Unless the names are refused, each take that you name has that key and isn't out of
+  turn, and every other take keeps its key, Hz, Cents and remarks. With no names, the plan is unchanged.
+  Choosing and No guesses hold for takes named by hand too. Skipped pipes and Overblown takes are about
+  the names before `--name` is applied.
 - **Hum.** Judging hum can only turn a steady take silent, and only one that's 25 dB below some other
   take. It leaves every other take as it was heard. It does silence any amount of hum in a folder whose
   first and last tones are pipes, if the pipes are less than 25 dB apart and the hum is 25 dB below them
@@ -168,6 +188,8 @@ Only tested:
   out of tune. That includes an overblown take getting its own pipe's name, and a run of them displacing
   no other key's take and filling no gap. Some sequences have two readings, so look over the takes that
   have remarks.
+- Reading `--name` and refusing its mistakes, that a name is accepted if the take sounds like the key, and
+  the remark "named by hand".
 - Noticing that a row has shifted, which is what puts its names in doubt.
 - That the bytes handed over reach the disk, and that a session appears whole or not at all through
   kills, power cuts, disk errors and a second run at the same time.
