@@ -56,6 +56,9 @@ The key has to be in the walk, and a take can't be named twice, or both named an
 name one that's silent, unsteady or unreadable, or that doesn't sound like the key, slips aside. Each of
 these prints only an error, files nothing, and exits with 2.
 
+A name is judged after the rank's drift. If most of a folder's takes overblew, that may be misjudged, and
+a right name refused until you reject some of them.
+
 ## A work list
 
 `survey` lists the pipes of any filed session that stand out, whatever the day's warmth or the gain.

@@ -207,3 +207,14 @@ test "a row that fits better elsewhere stays in doubt, though every take is name
   made = plan_of("C4..D4", [at(1200), at(1300), at(1400)])
   expect made.named_by_hand(by_hand([(1, "C4"), (2, "C#4"), (3, "D4")])).suspected_shift() == 12
 }
+
+test "a name by hand is judged by the drift that was found, even if overblown takes misled it" {
+  hearings = [2388, 2388, 2388, 2488, 2488, 2484, 2479, 2479].map(at)
+  given = by_hand([(8, "C#4")])
+  misled = plan_of("C4..C6", hearings)
+  expect misled.drift == 50
+  expect misled.named_by_hand(given) fails CannotName { key: 61, .. }
+  expect plan_of("C4..C6", hearings, rejected: [4, 5, 6, 7])
+    .named_by_hand(given).entries[7]
+    .is_of(61)
+}

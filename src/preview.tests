@@ -1,4 +1,3 @@
-import ./hearing
 import ./sample_plans { at, by_hand, plan_of }
 
 test "a preview has names, tuning errors and missing pipes" {
@@ -128,16 +127,22 @@ test "naming takes by hand changes no other take's key, Hz, Cents or remarks" (
   takes: [(WalkedKey, Error, Slip, Bool); 8],
   drift: Drift,
 ) {
-  var hearings = List<hearing.Hearing>(), given = Map<Text, Key>()
-  for i, (key, error, slip, is_named) in takes {
-    hearings.push(at(100 * (key - 60) + drift + error + max(slip.cents, 0)))
-    if is_named { given["{i + 1}.raw"] = key }
+  pitches =
+    takes.map(((key, error, slip, _)) => 100 * (key - 60) + drift + error + max(slip.cents, 0))
+  planned = plan_of("C4..C6", pitches.map(at))
+  var given = Map<Text, Key>()
+  for i, (key, error, _, is_named) in takes {
+    if not is_named { continue }
+    if (drift + error - planned.drift).abs() <= 70 {
+      given["{i + 1}.raw"] = key
+    } else {
+      expect planned.named_by_hand(by_hand([(i + 1, keys.name(key))])) fails plan.CannotName { .. }
+    }
   }
 
-  planned = plan_of("C4..C6", hearings)
   (before, after) = (text(planned), text(planned.named_by_hand(given)))
-  for i, (key, _, _, is_named) in takes {
-    if is_named {
+  for i in 0..takes.size {
+    if given.get("{i + 1}.raw") is some(key) {
       expect reading_of(after, i)[1] == keys.name(key)
     } else {
       expect reading_of(after, i) == reading_of(before, i)
