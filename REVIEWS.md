@@ -83,6 +83,7 @@ Each of these follows a rule as it's written, but could hurt.
 3. **`--name` can lift a doubt while the row is still shifted.** With C4..C#5 played a semitone low and the
    top pipe skipped, the names were in doubt. Naming the third take C#5 ("heard an octave low") let every
    shifted name be filed without `--anyway`. It takes a wrong name to do so. This is the second open question.
+   Rejecting the stray take, which is an easier thing to do, lifts the doubt too.
 4. **`compare` doesn't say that a take overblew.** A pipe whose only take was "heard an octave high" shows
    there as an ordinary reading. Only `survey` repeats the remark.
 5. **An overblow to the fifth harmonic displaces another key's take.** Walking G5..C#3, D3 gave that overtone
