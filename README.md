@@ -127,53 +127,58 @@ that count. The rank's pitch is their median error, and the scatter is their mea
 
 ## What's proved, and what's tested
 
-A good take, below, is one that's named at the pitch that was heard, with no slip of an octave or more.
-Takes are neighbors if no take with a pitch comes between them, other than a rejected one.
+The proofs start from what was heard in each take: its pitch and level, and whether it's steady. **That
+hearing is only tested,** so a take that's misheard can still be named and chosen.
+
+Below, a slip is a take heard an octave, a twelfth or two octaves above its pipe, or an octave below. A
+good take is one that's named with no slip. Takes are neighbors if no steady take comes between them,
+other than a rejected one.
 
 Proved, for all inputs:
 - **Choosing.** In a session's plan, every take appears once. No key has two chosen takes, and a key
   with a named take has one: its last good take, or else its last take. The missing pipes are exactly
   the row's keys with no named take.
 - **No guesses.** A take that was judged silent, unsteady or unreadable, or that you rejected, gets no
-  name, and so is never chosen over a good one. Any other is named only for a key of the row that's
-  within 70 cents of it, after allowing up to 60 for the whole rank's drift, and for a slip of an
-  octave, a twelfth or two octaves. Its pitch, error and level in the plan are worked out from that take
-  and that key. Allowing for that drift, a take that's within 15 cents of a key is never a good take of
-  a key that it's more than 15 cents from.
-- **Skipped pipes.** If you never go back, every take with a pitch that you didn't reject gets its own
-  pipe's name, through any skips and retakes. That's for takes within 12 cents of their pipes, where the
-  pipes are at least 95 cents apart, as in equal temperament. The alignment also does so for takes
-  under 25 cents from their pipes and over 70 from any other, measured from the drift that it found.
-  Both stop short of a session with two neighbors that are an octave, a twelfth or two octaves apart,
-  within 70 cents.
-- **Overblown takes.** Say that a take is within 70 cents of the octave, twelfth or two octaves of a
-  pipe, and its neighbor is a good take of that pipe. Then it isn't named as a good take of any key that
-  an earlier good take had gone past, so it can't displace a good take there. That leaves out the
-  furthest key reached. If the neighbor is in turn, the take also isn't named as a different overtone
-  of a key that has no good take. Both leave out the further takes in a run of overblown ones.
+  name, and so is never chosen. Any other is named only for a key of the row that's within 70 cents of
+  it, after allowing for a slip and for up to 60 cents of drift in the whole rank. If it's then within 15
+  cents of a key, it's never a good take of a key that's more than 15 away. Its pitch, error and level in
+  the plan are worked out from that take and that key.
+- **Skipped pipes.** In a well-tuned session, every steady take that you didn't reject gets its own pipe's
+  name, through any skips and retakes. The proof covers a session only if all of these hold:
+  - You never go back to an earlier pipe.
+  - Every one of those takes is within 12 cents of its pipe, in the tuning that you gave.
+  - The pipes are at least 95 cents apart, as in equal temperament.
+  - No two neighbors are an octave, a twelfth or two octaves apart, to within 70 cents.
+- **Overblown takes.** Say that a take is within 70 cents of a pipe's octave, twelfth or two octaves, and
+  its neighbor is named as a good take of that pipe. Then it can't displace the good take of a key that
+  you had already passed, if by then you had a good take further along the walk. If the neighbor isn't
+  "out of turn", the take also can't fill a gap as a different overtone of another pipe. In a run of
+  overblown takes, this covers only the one beside the good take.
 - **Naming by hand.** Unless the names are refused, each take that you name has that key and isn't out of
-  turn, and every other take keeps its key, Hz, Cents and remarks. With no names, the plan is unchanged.
-  Choosing and No guesses hold for takes named by hand too. Skipped pipes and Overblown takes are about
-  the names before `--name` is applied.
+  turn, and every other take keeps its key, Hz, Cents and remarks. Which takes are chosen may change. With
+  no names, the plan is unchanged. Choosing and No guesses hold for takes named by hand too. Skipped pipes
+  and Overblown takes are about the names before `--name` is applied.
 - **Hum.** Judging hum can only turn a steady take silent, and only one that's 25 dB below some other
   take. It leaves every other take as it was heard. It does silence any amount of hum in a folder whose
-  first and last tones are pipes, if the pipes are less than 25 dB apart and the hum is 25 dB below them
-  all.
+  first and last steady takes are pipes, if the steady pipes are less than 25 dB apart and the hum is 25 dB
+  below them all.
 - **Filing.** Takes that came under different names, as a folder's do, get different filed names, and
   none gets the record's. Filing succeeds only after handing over each take under its filed name, with
   the bytes just read for it, and then the session's record. Only `file` changes anything on the disk,
   and only by making folders and saving a new session's folder. It never asks for one to be replaced.
-- **Doubt.** A row whose names were put in doubt is never filed without `--anyway`.
+- **Doubt.** A row whose names are in doubt is never filed without `--anyway`. That's judged after `--name`
+  and `--reject`, and either can lift a doubt although the row is still shifted.
 - **The record.** It has each take's first name and filed name. It has a reading for just the keys that
   have a named take, and that's the chosen take's, rounded. Its text reads back as the same session, in
   which looking up a key finds that reading.
-- **Surveying.** A survey changes nothing on the disk. Given each pipe's error, level and brightness in
-  whole millionths, it has a line for every pipe, and is refused just if fewer than three count. Only a
-  pipe that counts has figures, and one whose take is lost has no brightness. Moving every error or
-  every level alike changes no pipe's figures, nor what it stands out by.
+- **Surveying.** A survey changes nothing on the disk. Once the session is read, it has a line for every
+  pipe, and is refused just if fewer than three count. Only a pipe that counts has figures, and one whose
+  take is lost has no brightness. Moving every error or every level alike changes no pipe's figures, nor
+  what it stands out by.
 - **Mending.** A pipe is new just if it stands out now and didn't then. One that stood out then and
   doesn't now is either mended or not checked, and it's mended just if it now counts and has each figure
-  that it stood out by.
+  that it stood out by. That doesn't prove that the pipe changed, since it's judged against the rest of
+  its own session. **If you record only the pipes on the work list, they may be called mended untouched.**
 
 Checked on every run: it can write only inside the `--into` folder, and a take is filed only if its
 checksum is still that of the bytes that were measured.
@@ -187,10 +192,10 @@ Only tested:
   that such a rank's own pipes keep their names.
 - The pitch that a tuning gives each key. The proofs take that as given, along with the logarithm that
   turns hertz into cents.
-- Finding a rank's drift, and the names in sessions that go back for a pipe, have slips, or are further
-  out of tune. That includes an overblown take getting its own pipe's name, and a run of them displacing
-  no other key's take and filling no gap. Some sequences have two readings, so look over the takes that
-  have remarks.
+- Finding a rank's drift, and the names in any session that Skipped pipes doesn't cover, even if just one
+  take is too far out. That includes an overblown take getting its own pipe's name, and a run of them
+  displacing no other key's take and filling no gap. Some sequences have two readings, so look over the
+  takes that have remarks, and the missing pipes.
 - Reading `--name` and refusing its mistakes, that a name is accepted if the take sounds like the key, and
   the remark "named by hand".
 - Noticing that a row has shifted, which is what puts its names in doubt.
