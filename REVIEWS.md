@@ -94,3 +94,99 @@ Each of these follows a rule as it's written, but could hurt.
    folder's two steady pipes were soft. Rule 9 doesn't list that exception, though a later line implies it.
 7. **redo2.wav is taken to come before take2.wav,** so the earlier take is chosen, with no remark. Only a name
    that's longer, such as retake2.wav, is sure to come after.
+
+## 2027-01-08, a second look, at 48dc19f
+
+This too was run through the built program, with made-up sounds. The code hasn't changed since the
+review above, whose findings aren't repeated.
+
+Tried, with no fault found beyond what's below or already in README.md and NOTES.md:
+- A survey's figures for five timbres at 16' and 4', with slight glides and wavers, slow speech, hum, rumble
+  and a key pressed twice. Whole ranks in simulated rooms, and with noise before and after each note.
+- 4,000 random sessions in three temperaments, on two-sided, major-third and short-octave walks, with skips,
+  overblows and `--reject`. 2,000 more had hum among pipes that fade or grow.
+- Five kinds of WAV, a wrong `--rate`, `--encoding` or `--channels`, and the temperaments' tables (by eye).
+- A file, an empty folder or a dead link in a session's place, one archive inside another, names that differ
+  only in case or accents, and 6,000 short takes, which were filed in about a second.
+
+### Bugs
+
+This makes the folders for all four.
+
+```python
+import math, os, struct
+
+def take(path, sound, seconds=2):  # At 48000.
+    os.makedirs(os.path.dirname(path), exist_ok=True)
+    with open(path, "wb") as out:
+        for i in range(round(48000 * seconds)):
+            out.write(struct.pack("<h", round(sound(i / 48000))))
+
+def pipe(midi, levels=(6000, 3600, 1800)):
+    hz = 440 * 2 ** ((midi - 69) / 12)
+    return lambda t: sum(a * math.sin(math.tau * n * hz * t) for n, a in enumerate(levels, 1))
+
+def twice(sound):
+    return lambda t: sound(t) if t < 1 else 0 if t < 1.152 else sound(t - 1.152)
+
+for n in range(5):
+    for folder in "twice", "dull", "dull-twice":
+        take(f"{folder}/{n + 1}.raw", pipe(36 + n))
+    take(f"flutter/{n + 1}.raw", pipe(48 + n))
+dull, d3 = pipe(38, (6800, 2300, 1150)), pipe(50)
+take("twice/3.raw", twice(pipe(38)), 2.152)
+take("dull/3.raw", dull)
+take("dull-twice/3.raw", twice(dull), 2.152)
+take("notch/1.raw", pipe(60, (2000, 2500, 2500, 3000, 100, 2000, 1500, 1000)))
+take("flutter/3.raw", lambda t: d3(t) * (1 + 0.2 * math.sin(math.tau * 24.5 * t)))
+for number, midi in enumerate([*range(48, 67), 55, *range(68, 73)], 1):
+    take(f"doubt/{number}.raw", pipe(midi))
+```
+
+**1. A key that's pressed twice in quick succession gets a wrong brightness, or no name.**
+- Input: file `twice`, `dull` and `dull-twice` with `--walk C2..E2 --rate 48000`, and survey them. In `twice`
+  all five pipes have one timbre, and D2 is held for a second, let go for 0.152 s, and held again.
+- Right: D2's brightness is 0, as when it's pressed once. README.md allows two presses, and holds of a second.
+- Got: no remark in the preview, and `D2 -0.5 -0.2 +5 bright` in the survey. And a survey of `dull-twice`
+  since `dull` says "Mended: D2", although it's the same dull pipe in both.
+- It depends on the exact gap. Of 50 gaps from 0.1 to 0.2 s, three gave "bright", and 33 left D2 missing.
+  In C2..C7 with gaps of 0.15 s, 29 of 61 pipes were "unsteady". With a 2 s echo, gaps of 0.3 s still lost six.
+  Holds of two seconds seldom went wrong.
+
+**2. A steady pipe with one weak harmonic has "more than one pitch", and can't be named at all.**
+- Input: `pipes preview notch --walk C4 --rate 48000`. It's an exactly periodic C4 with a strong fundamental.
+  Its fourth harmonic is the loudest, and its fifth is 30 dB below that.
+- Right: C4, at 0.0 cents, since it has none of the flaws that NOTES.md lists.
+- Got: "unsteady: more than one pitch", and C4 is missing. `--name 1.raw=C4` is refused.
+- Unlike bug 3 above, this loses every key of C2..C7. With the fifth at 150 in place of 100, all are named.
+  A room's echoes can do it: a trumpet with no weak harmonic lost a pipe so in 3 of 13 simulated rooms.
+
+**3. A slight, quick flutter in loudness is taken for the pipe's pitch.**
+- Input: `pipes preview flutter --walk C3..E3 --rate 48000`. 3.raw is a D3 of constant pitch, whose level
+  moves under 2 dB each way, 24.5 times a second. It holds no sound below 122 Hz.
+- Right: D3, at 146.83 Hz, since NOTES.md lets a level move 15 dB.
+- Got: a steady 24.47 Hz that "fits no key here", and D3 is missing. `--name 3.raw=D3` is refused.
+- At 24 a second, 27 of 61 keys went wrong, and none did with a depth of 0.15 in place of 0.2. In C2..F4 at
+  16', a D4 that fluttered 49 times a second was named G2, "out of turn", and displaced the good G2.
+
+**4. One late retake puts a row that's rightly named in doubt.**
+- Input: `pipes preview doubt --walk C3..C5 --rate 48000`. Every pipe is exactly in tune. G4 is skipped, and
+  G3 is taken again at that point, as when the wrong octave's key is pressed.
+- Right: the names that it gives, with G4 missing, and no doubt. All 25 takes are at their keys' own pitches.
+- Got: "These names are in doubt: the takes better fit a row that's 12 semitones lower", and `file` refuses
+  without `--anyway`. NOTES.md's rule allows that only if 24 of the 25 pipes overblew. Going back for C3
+  instead gives "19 semitones lower", and going back for F#3 gives no doubt.
+
+### For the owner to decide
+
+1. **`survey --since` doesn't say that an earlier take is lost.** D4 was "bright" in the earlier session. Once
+   that take was deleted, a D4 that was still bright became "New". One that wasn't recorded again dropped out
+   of "Not checked", so it left the work list without a word.
+2. **Rumble before and after a soft pipe makes it "waver".** With random rumble of about 30 Hz and down, 6 dB
+   below the pipe, and 2 s of it on each side of the note, all of C2..C7 was "unsteady: the pitch wavers".
+   With no lead-in or tail, only C2 was. That follows from the 9 dB rule, but README.md doesn't say to trim takes.
+3. **Faint hum can make a steady pipe near its pitch "waver".** Hum of 50 to 120 Hz, 20 dB down, lost up to four
+   pipes of a 16' rank. At 26 dB down, 100 Hz still lost a string's F#2. README.md doesn't warn of it, and
+   `--name` refuses an unsteady take.
+4. **One numbered .m4a among WAVs stops the run,** with "isn't a WAV file, so give its --rate". NOTES.md keeps
+   a take that can't be decoded as unnamed, but lists only FLAC, AIFF and a damaged WAV.
