@@ -904,6 +904,71 @@ test "a pipe whose fault wasn't measured again is not checked" with scenarios {
   })
 }
 
+test "flat pipes that are recorded again by themselves, still flat, are not checked"
+    with scenarios {
+  scenarios.run(main, autostart: false, () => {
+    flat = ["C#4", "D#4", "F#4"]
+    rank = ["C4", "C#4", "D4", "D#4", "E4", "F4", "F#4", "G4"]
+    file_takes(
+      "before",
+      "C4..G4",
+      rank.map(key => voiced(key, if flat.has(key) { -10.01 } else { 0.0 })),
+    )
+    file_takes("untouched", "C4..G4", flat.map(key => voiced(key, -10.01)))
+    expect_survey(
+      "untouched --since before",
+      """
+        Key  Cents  Level  Brightness  Remarks
+        C4       -      -           -  missing
+        C#4    0.0      -           -
+        D4       -      -           -  missing
+        D#4    0.0      -           -
+        E4       -      -           -  missing
+        F4       -      -           -  missing
+        F#4    0.0      -           -
+        G4       -      -           -  missing
+
+        Rank's pitch: 0.0 cents, then -10.0
+        Scatter: 3.8 cents, then 0.0
+        To look at: none
+        New: none
+        Mended: none
+        Not checked: C#4, D#4, F#4
+
+        """,
+    )
+
+    // Among enough sound pipes, one that was tuned is mended, though some were left out.
+    file_takes(
+      "part",
+      "C4..G4",
+      rank[..5].map(key => voiced(key, if key == "D#4" { -4.0 } else { 6.0 })),
+    )
+    expect_survey(
+      "part --since before",
+      """
+        Key  Cents  Level  Brightness  Remarks
+        C4     0.0    0.0           0
+        C#4    0.0    0.0           0
+        D4     0.0    0.0           0
+        D#4  -10.0    0.0           0  flat
+        E4     0.0    0.0           0
+        F4       -      -           -  missing
+        F#4      -      -           -  missing
+        G4       -      -           -  missing
+
+        Rank's pitch: 0.0 cents, then +6.0
+        Scatter: 3.8 cents, then 2.0
+        To look at: D#4
+        New: none
+        Mended: C#4
+        Not checked: F#4
+
+        """,
+    )
+  })
+}
+
 test "the earlier session's failure comes first" with scenarios {
   scenarios.run(main, autostart: false, () => {
     file_halves()
