@@ -218,6 +218,22 @@ pub fn Survey.since(self, earlier: Survey) -> Progress {
   }
 }
 
+// If every pipe that was recorded again reads just as it did, none is mended.
+pub proof fn untouched_pipes_are_not_mended(earlier: [Pipe], later: [Pipe], limits: Limits) {
+  require is_rising(earlier), is_rising(later)
+  require every pipe in later { pipe.status is :missing or earlier.has(pipe) }
+
+  claim if of(earlier, limits) is some(then) and of(later, limits) is some(now) {
+    now.since(then).mended.is_empty()
+  }
+}
+
+spec fn is_rising(pipes: [Pipe]) -> Bool {
+  every i in 0..pipes.size {
+    every j in 0..i { pipes[j].key < pipes[i].key }
+  }
+}
+
 spec fn is_listed(found: Survey, key: Key) -> Bool {
   any line in found.lines { line.key == key and has_fault(line.finding) }
 }

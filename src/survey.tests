@@ -181,3 +181,14 @@ test "a pipe that stands out for a new reason is neither new nor mended" {
   expect now.since(surveyed([pipe(60, level: -10.0)] + rest))
     == Progress { new: [], mended: [], not_checked: [] }
 }
+
+test "no untouched pipe is mended, whichever are left out" (
+  rank: [Drawn; 16],
+  is_left_out: [Bool; 16],
+  limits: Limits,
+) {
+  gap = each(Drawn.missing, Drawn.not_walked)
+  again = List.filled_by(16, at => if is_left_out[at] { gap } else { rank[at] })
+  later = of(pipes_of(again), limits) else return
+  expect later.since(surveyed(pipes_of(rank), limits)).mended == []
+}
