@@ -1,11 +1,9 @@
 # Notes
 
 ## Open questions
-- What should `--name` do with a take that's silent, unsteady or unreadable, or doesn't sound like the
-  key? Rules 3, 5, 9 and 11 forbid the name. For now the command prints only why, files nothing, and
-  exits with 2.
-- Should `--name` be able to lift or raise a doubt about the row? For now it can, but only one that rests
-  on a stray take and a missing end, since those are judged as the preview shows them.
+- An untouched pipe can still be "Mended" if the later session adds pipes that the earlier lacked, or if a
+  neighbor's later take is lost, since either moves what it's judged against. Should the later session be
+  judged again too, and a lost take be left out of both? For now only the earlier one is, as README.md says.
 
 ## Rules that must always hold
 1. No key has two chosen takes in one session, and a key with any named take has one.
@@ -38,7 +36,8 @@
 12. A survey changes nothing on the disk.
 13. Moving every filed error or every filed level in a session by the same amount, as warmth or gain
     does, changes no pipe's figures or remarks in a survey.
-14. A pipe is never called mended unless what was wrong was measured again.
+14. A pipe is never called mended unless what was wrong was measured again. If every pipe in the later
+    session reads just as it did in the earlier, none is mended, however many were left out.
 15. Naming a take by hand never changes another take's key, Hz, Cents or remarks.
 
 ## Other rules
@@ -98,6 +97,7 @@
   other extreme is missing. The message then gives the furthest such take, and the lower in a tie.
 - `--name` is applied once every take has been read as usual. So a take's first reading still counts
   toward the drift, its neighbors' names and whether a higher or a lower row would find more pipes.
+- A doubt that rests on a stray take and a missing end is judged after `--name`, which can lift or raise it.
 - A take that's named by hand has to sound like its key as any other does: within 70 cents, after drift
   and any slip, and within 15 if it's that near to another key of the row. To be "heard an octave low",
   it still needs strong even harmonics.

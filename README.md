@@ -91,7 +91,11 @@ that count. The rank's pitch is their median error, and the scatter is their mea
 - A pipe stands out if it was heard off its pitch, or if a figure, as shown, is past its limit. `--cents`
   is the first limit and `--db` the other two. Each is 3 unless you say, and is above 0 and at most 100.
 - `--since` judges the earlier session by the same limits. A pipe that has left the list is **mended**
-  if it now counts and has each figure that it stood out by. Otherwise it's **not checked**.
+  if it now counts and has each figure that it stood out by. It must also keep every remark that it stood
+  out by when the earlier session is judged again, with only the pipes that count in both, of which there
+  have to be three. Otherwise it's **not checked**. One that was heard off its pitch only has to count now.
+- So **a pipe that you really did mend may be "Not checked" if others were left out.** Record its sound
+  neighbors with it, or the whole rank.
 
 ## What the sound can't tell
 
@@ -177,8 +181,10 @@ Proved, for all inputs:
   what it stands out by.
 - **Mending.** A pipe is new just if it stands out now and didn't then. One that stood out then and
   doesn't now is either mended or not checked, and it's mended just if it now counts and has each figure
-  that it stood out by. That doesn't prove that the pipe changed, since it's judged against the rest of
-  its own session. **If you record only the pipes on the work list, they may be called mended untouched.**
+  that it stood out by, and its earlier figures keep their remarks among the pipes that count in both
+  sessions. If every pipe in the later session reads just as it did in the earlier, none is mended, however
+  many were left out. **An untouched pipe may still be called mended if others changed, were added or lost
+  their takes,** since it's judged against the rest of its own session.
 
 Checked on every run: it can write only inside the `--into` folder, and a take is filed only if its
 checksum is still that of the bytes that were measured.

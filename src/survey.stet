@@ -34,7 +34,14 @@ pub data Figures { cents: Figure, level: Figure?, brightness: Figure?, is_take_l
 pub type Finding = missing | off_pitch(how: Text) | counts(Figures)
 pub data Line { key: Key, finding: Finding }
 
-pub data Survey { lines: List<Line>, pitch_tenths: Int, scatter_tenths: Int }
+// The pipes and the limits are kept so that a part of the session can be judged again.
+pub data Survey {
+  lines: List<Line>,
+  pitch_tenths: Int,
+  scatter_tenths: Int,
+  pipes: List<Pipe>,
+  limits: Limits,
+}
 
 const min_pipes = 3
 const min_neighbors = 3
@@ -57,6 +64,8 @@ pub fn of(pipes: [Pipe], limits: Limits) -> Survey? {
     lines: pipes.map(pipe => Line { key: pipe.key, finding: finding_of(pipe, pipes, limits) }),
     pitch_tenths: rounded_ratio(twice_pitch, 2 * tenth),
     scatter_tenths: rounded_ratio(twice_distances, 2 * tenth * errors.size),
+    pipes,
+    limits,
   }
 }
 
@@ -171,6 +180,17 @@ pub fn Finding.figure(self, measure: Measure) -> Figure? {
   }
 }
 
+pub fn Finding.remark(self, measure: Measure) -> Str? {
+  figure = try @figure(measure)
+  if not figure.stands_out {
+    none
+  } else if figure.tenths > 0 {
+    measure.above
+  } else {
+    measure.below
+  }
+}
+
 fn Finding.stands_out_by(self, measure: Measure) -> Bool {
   @figure(measure) is some(figure) and figure.stands_out
 }
@@ -203,18 +223,16 @@ pub fn Survey.since(self, earlier: Survey) -> Progress {
 
   claim every key in result.mended { not result.not_checked.has(key) }
 
-  // It's mended just if what was wrong was measured again.
-  claim every key in result.mended { is_measured_again(earlier.finding(key), @finding(key)) }
-  claim every key in result.not_checked {
-    not is_measured_again(earlier.finding(key), @finding(key))
-  }
+  // It's mended just if what was wrong was measured again, among pipes that would have shown it.
+  claim every key in result.mended { is_checked(key, earlier, self) }
+  claim every key in result.not_checked { not is_checked(key, earlier, self) }
 
   (then, now) = (earlier.to_look_at(), @to_look_at())
   gone = then.filter(key => not now.has(key))
   Progress {
     new: now.filter(key => not then.has(key)),
-    mended: gone.filter(key => @has_measured_again(key, earlier)),
-    not_checked: gone.filter(key => not @has_measured_again(key, earlier)),
+    mended: gone.filter(key => @has_checked(key, earlier)),
+    not_checked: gone.filter(key => not @has_checked(key, earlier)),
   }
 }
 
@@ -226,6 +244,10 @@ pub proof fn untouched_pipes_are_not_mended(earlier: [Pipe], later: [Pipe], limi
   claim if of(earlier, limits) is some(then) and of(later, limits) is some(now) {
     now.since(then).mended.is_empty()
   }
+
+  (some(then), some(now)) = (of(earlier, limits), of(later, limits)) else return
+  key = now.since(then).mended.first() else return
+  listed_pipe_stays_listed(then, now, key)
 }
 
 spec fn is_rising(pipes: [Pipe]) -> Bool {
@@ -249,12 +271,56 @@ spec fn has_fault(finding: Finding) -> Bool {
 
 spec fn is_fault(figure: Figure?) -> Bool { figure is some(shown) and shown.stands_out }
 
+spec fn is_checked(key: Key, earlier: Survey, later: Survey) -> Bool {
+  is_measured_again(earlier.finding(key), later.finding(key))
+    and keeps_its_remarks(earlier.finding(key), earlier.judged_again(key, later))
+}
+
+spec fn keeps_its_remarks(first: Finding?, again: Finding?) -> Bool {
+  some(:counts(was)) = first else return true
+  some(:counts(still)) = again else return false
+  keeps_remark(was.cents, still.cents)
+    and keeps_remark(was.level, still.level)
+    and keeps_remark(was.brightness, still.brightness)
+}
+
+spec fn keeps_remark(first: Figure?, again: Figure?) -> Bool {
+  some(was) = first else return true
+  not was.stands_out
+    or (again is some(still) and still.stands_out and (still.tenths > 0) == (was.tenths > 0))
+}
+
 spec fn is_measured_again(earlier: Finding?, later: Finding?) -> Bool {
   some(:counts(now)) = later else return false
   some(:counts(then)) = earlier else return earlier is not none
   (now.level is not none or not is_fault(then.level))
     and (now.brightness is not none or not is_fault(then.brightness))
 }
+
+fn Survey.has_checked(self, key: Key, earlier: Survey) -> Bool {
+  claim result == is_checked(key, earlier, self)
+
+  if not @has_measured_again(key, earlier) { return false }
+
+  // That a pipe was heard off its pitch doesn't depend on the others.
+  some(:counts(figures)) = earlier.finding(key) else return true
+  then = Finding.counts(figures)
+  again = earlier.judged_again(key, self) else return false
+  Measure.all.all(
+    measure => then.remark(measure) is none or again.remark(measure) == then.remark(measure)
+  )
+}
+
+// What would have been found of a pipe, had only those that count in both sessions been recorded.
+fn Survey.judged_again(self, key: Key, later: Survey) -> Finding? {
+  in_both = counted(later.pipes).filter_map(pipe => at_key(counted(@pipes), pipe.key))
+  if in_both.size < min_pipes { return none }
+  finding_of(try at_key(in_both, key), in_both, @limits)
+}
+
+fn counted(pipes: [Pipe]) -> List<Pipe> { pipes.filter(pipe => pipe.status is :counts(_)) }
+
+fn at_key(pipes: [Pipe], key: Key) -> Pipe? { pipes.first_where(pipe => pipe.key == key) }
 
 fn Survey.has_measured_again(self, key: Key, earlier: Survey) -> Bool {
   claim result == is_measured_again(earlier.finding(key), @finding(key))

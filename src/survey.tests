@@ -192,3 +192,59 @@ test "no untouched pipe is mended, whichever are left out" (
   later = of(pipes_of(again), limits) else return
   expect later.since(surveyed(pipes_of(rank), limits)).mended == []
 }
+
+test "a fault has to show among the pipes that count in both sessions, and the same way" {
+  not_checked = Progress { new: [], mended: [], not_checked: [60, 61, 62] }
+  tuned = surveyed([pipe(60), pipe(61), pipe(62)])
+  sound: List<Pipe> = [pipe(63), pipe(64), pipe(65), pipe(66)]
+
+  // Beside two flatter pipes, the flat one would have been sharp.
+  expect tuned.since(surveyed([pipe(60, -10.0), pipe(61, -20.0), pipe(62, -20.0)] + sound))
+    == not_checked
+
+  // It would still have been flat, but no longer loud.
+  loud = [
+    pipe(60, -10.0, -10.0),
+    pipe(61, level: -10.0),
+    pipe(62),
+    pipe(63),
+    pipe(64, level: -10.0),
+    pipe(65, level: -10.0),
+  ]
+  later = surveyed([pipe(60), pipe(61), pipe(64), pipe(65)])
+  expect later.since(surveyed(loud)).not_checked.has(60)
+}
+
+test "with two pipes that count in both sessions, only one that was heard off its pitch is mended" {
+  earlier = surveyed([pipe(60, -10.0), pipe(61), overblown(62), pipe(63), pipe(64)])
+  expect surveyed([pipe(60), pipe(61), pipe(62), pipe(65)]).since(earlier)
+    == Progress { new: [], mended: [62], not_checked: [60] }
+}
+
+// The sign of each figure that stands out, and 0 for the others.
+fn plain_remarks(rank: [Drawn], at: Int) -> List<Int> {
+  Measure.all.map(measure => {
+    figure = plain_figure(rank, at, measure) else return 0
+    if figure > 3.0 { 1 } else if figure < -3.0 { -1 } else { 0 }
+  })
+}
+
+test "what's mended matches a plain model" (then: [Drawn; 12], now: [Drawn; 12]) {
+  (some(earlier), some(later)) = (of(pipes_of(then), usual), of(pipes_of(now), usual)) else return
+  in_both =
+    List.filled_by(12, at => if now[at].value(:cents) is none { Drawn.missing } else { then[at] })
+  progress = later.since(earlier)
+  for key in progress.mended + progress.not_checked {
+    at = key - 60
+    var is_mended = now[at].value(:cents) is not none
+    for i, remark in plain_remarks(then, at) {
+      if remark == 0 { continue }
+      is_mended = is_mended
+        and plain_figure(now, at, Measure.all[i]) is not none
+        and in_both.count(it => it.value(:cents) is not none) >= 3
+        and plain_remarks(in_both, at)[i] == remark
+    }
+
+    expect progress.mended.has(key) == is_mended
+  }
+}

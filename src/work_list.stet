@@ -46,9 +46,7 @@ fn cell(figure: Figure?, measure: Measure) -> Text {
 fn remarks(finding: Finding) -> Text {
   var notes = List<Text>()
   for measure in Measure.all {
-    if finding.figure(measure) is some(figure) and figure.stands_out {
-      notes.push(if figure.tenths > 0 { measure.above } else { measure.below })
-    }
+    if finding.remark(measure) is some(remark) { notes.push(remark) }
   }
 
   match finding {
