@@ -587,6 +587,14 @@ test "a steady scrap after a long waver displaces no good take" with scenarios {
   expect_unsteady(scrap, settled, "the pitch wavers")
 }
 
+test "a pipe that flies to its octave or its twelfth displaces no good take" with scenarios {
+  (low, high): (List<F64>, List<F64>) =
+    each(([1.0, 0.6, 0.3], [0.0, 1.33, 0.0, 0.4]), ([1.33, 0.0, 0.5], [0.0, 0.0, 1.42, 0.0]))
+  flies = synth.tone(c4, low, 0.8) + synth.tone(c4, high, 1.2)
+  touches = synth.tone(c_sharp_4, high, 0.2) + synth.tone(c_sharp_4, low, 1.8)
+  expect_unsteady(flies, touches, "more than one pitch")
+}
+
 test "takes go in the order that they were recorded, which decides the last one" with scenarios {
   scenarios.run(main, autostart: false, () => {
     for (name, hz) in [
