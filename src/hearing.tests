@@ -300,6 +300,72 @@ test "a pipe that flies to its octave midway gets no pitch" {
   expect heard(tone(220.0, [1.0]) + tone(440.0, [1.0])) is :unsteady(_, _)
 }
 
+table Timbre | harmonics: List<F64> {
+  flute      | [1.0]
+  principal  | [1.0, 0.6, 0.3]
+  stopped    | [1.0, 0.0, 0.4]
+  quintadena | [0.4, 0.0, 1.0]
+  string     | [0.8, 1.0, 0.3]
+  thin_bass  | [0.0, 1.0, 0.6]
+}
+
+// The amplitudes of its harmonics, when it's this much louder than a flute.
+fn Timbre.at(self, louder_db: F64) -> List<F64> {
+  gain = from_db(louder_db + synth_db([1.0]) - synth_db(@harmonics))
+  @harmonics.map(amplitude => gain * amplitude)
+}
+
+type Overtone = Int where 2 <= it <= 3
+type Louder = Int where -9 <= it <= 9
+type Mistuning = Int where -8 <= it <= 8  // In cents.
+
+data Flight {
+  key: Semitones,
+  timbre: Timbre,
+  overtone: Overtone,
+  louder: Louder,
+  mistuning: Mistuning,
+  starts_high: Bool,
+} where key <= 48
+
+fn Flight.samples(self, low_seconds: F64, high_seconds: F64) -> List<F64> {
+  high_hz = above_c2(@key) * F64(@overtone) * (F64(@mistuning) / 1200.0).exp2()
+  low = tone(above_c2(@key), @timbre.at(0.0), low_seconds)
+  high = tone(high_hz, Timbre.flute.at(F64(@louder)), high_seconds)
+  if @starts_high { high + low } else { low + high }
+}
+
+test "a note that holds a pitch and its overtone in turn has more than one pitch" (
+  flown: Flight,
+  longer: Tenths,
+  later: Strength,
+) {
+  seconds = 1.0 + 0.1 * F64(longer)
+  least = max(0.5, 0.3 * seconds)
+  low_seconds = least + (seconds - 2.0 * least) * F64(later) / 10.0
+  expect heard(flown.samples(low_seconds, seconds - low_seconds)) is :unsteady(:several_pitches, _)
+}
+
+test "a pipe that only touches its overtone is named" (flown: Flight, longer: Strength) {
+  touch = Flight { ..flown, louder: min(flown.louder, 6) }
+  expect is_at(heard(touch.samples(1.7, 0.1 + 0.02 * F64(longer))), above_c2(flown.key))
+}
+
+test "a steady press doesn't make up for one that flies" {
+  flown = tone(220.0, principal, 0.8) + tone(440.0, principal, 1.2)
+  expect heard(flown + noise(0.0005, 0.3) + tone(220.0, principal, each(1.0, 2.5)))
+    is :unsteady(:several_pitches, _)
+}
+
+test "a harmonic that the room takes away, or an echo that's lost in hiss, isn't a flight" {
+  later: List<F64> = each([0.2, 0.6, 0.3], [1.0, 0.0, 0.3], [1.0, 0.6, 0.0])
+  expect is_at(heard(tone(220.0, principal) + tone(220.0, later)), 220.0)
+
+  ringing = varying(1.8, [0.2, 1.0], _ => 440.0, t => from_db(-30.0 * max(t - 0.8, 0.0)))
+  samples = mixed(ringing, noise(0.04, 1.8, each(1..6)))
+  expect hear(Recording { rate, samples }) is not :unsteady(:several_pitches, _)
+}
+
 test "a blip gets no pitch" {
   expect hear(Recording { rate, samples: tone(440.0, principal, 0.1) }) is :unsteady(:too_short, _)
   expect heard(tone(440.0, principal, 0.1)) is :unsteady(_, _)
