@@ -11,7 +11,7 @@
 3. A silent or unsteady recording is never given a note. Except that only its loudest held sounds are
    judged, and one steady sound will do. So these may be named: a louder beep, a throb with only two
    measured swells or only brief dips, an echo that swells, and a steady stretch beside any flaw but a
-   longer waver. So may the hum that rule 9 excepts.
+   longer waver or a flight to an overtone. So may the hum that rule 9 excepts.
 4. A pipe that I skipped is shown as missing, and the pipes after it keep their own names. Except:
    - A take at a skipped pipe's own pitch may be read as that pipe, and so may one at its overtone that
      no good neighbor in turn accounts for. A good take beside the gap may then lose its name.
@@ -32,7 +32,8 @@
      a semitone or a whole tone. Between louder pipes they're silent, whatever their pitches.
    - In a folder with nothing but hum, it may be named.
 10. A row whose names are in doubt is never filed without `--anyway`.
-11. An unsteady take never displaces a good one. What passes for steady is under rule 3.
+11. An unsteady take never displaces a good one. What passes for steady is under rule 3. A take that flies,
+    as README.md describes, is unsteady.
 12. A survey changes nothing on the disk.
 13. Moving every filed error or every filed level in a session by the same amount, as warmth or gain
     does, changes no pipe's figures or remarks in a survey.

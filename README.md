@@ -114,6 +114,10 @@ that count. The rank's pitch is their median error, and the scatter is their mea
 - If `--a4` is a semitone out, or the rank is over 50 cents from it, every name may be shifted. The
   names are put in doubt if a stray take lies a semitone or two past one end of the row, and the other
   end is missing. But **a shifted row with no stray take can't be noticed,** so record both end pipes.
+- A note that holds a pitch and its octave or twelfth in turn has "more than one pitch", if they're within
+  9 dB and each lasts half a second and 30% of the note. The note's length includes its echo, down to 10 dB
+  below it, and times are judged to about 0.1 s. **A briefer or fainter flight, or one of two octaves, may
+  be named with no remark,** as a pipe that only touches its octave as it speaks is.
 - A throb with only two swells may be named, since it's like a key that was pressed twice. Swells that
   are over 9 dB below the loudest aren't counted.
 - A quick waver may not show in the bass, from about C2 down, so turn the tremulant off.

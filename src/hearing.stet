@@ -2,6 +2,7 @@
 part proofs/hearing
 
 import ./audio { Rate, Recording }
+import ./flight
 import ./harmonics
 import ./spectrum { Spectrum }
 import ./steadiness
@@ -90,6 +91,10 @@ fn hear_with_stretch(recording: Recording) -> (Hearing, [F64]) {
   if not agree { return (:unsteady(:several_pitches, pipe_db), note.samples) }
   if throbs(note, sounds, levels) { return (:unsteady(:fades, pipe_db), note.samples) }
   if is_scrap(note, sounds) { return (:unsteady(:wavers, pipe_db), note.samples) }
+  if flies(note, sounds, recording, levels, held_db) {
+    return (:unsteady(:several_pitches, pipe_db), note.samples)
+  }
+
   (note.hearing, note.samples)
 }
 
@@ -114,6 +119,24 @@ pub fn Hearing.tone(self) -> Tone? {
 
 fn Hearing.pipe_db(self) -> F64? {
   if self is :unsteady(_, pipe_db) { pipe_db } else { @tone()?.level_db }
+}
+
+// A pitch that's only just within `release_db` strays in and out of its sound, so the sound is
+// taken to reach this much further down.
+const stray_db = 1.0
+
+// Whether any sound holds the note's pitch and, in turn, one that's an overtone away.
+fn flies(note: Sound, sounds: [Sound], recording: Recording, levels: [F64], held_db: F64) -> Bool {
+  series = harmonics.find(note.spectrum) else return false
+  block = recording.rate / blocks_per_second
+  quiet_db = held_db - release_db - stray_db
+  sounds.any(sound => {
+    var from = sound.from, to = sound.to
+    while levels.get(from - 1) is some(level) and level >= quiet_db { from -= 1 }
+    while levels.get(to) is some(level) and level >= quiet_db { to += 1 }
+    whole = recording.samples[from * block..].first_items((to - from) * block)
+    flight.is_in(whole, recording.rate, series.hz)
+  })
 }
 
 // A swell is separate from the last one if the level sank further between than a steady tone's may.

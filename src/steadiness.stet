@@ -58,6 +58,23 @@ pub fn level_db(samples: [F64], rate: Rate, series: Series) -> F64 {
   10.0 * power.log10()
 }
 
+// A harmonic's amplitude in each `step` of the samples. A probe is wider than a step, so the steps
+// at each end share the nearest one. Returns nothing if there's no room for a probe.
+pub fn amplitudes(
+  samples: [F64],
+  rate: Rate,
+  fundamental_hz: F64,
+  number: Int,
+  step: Int,
+) -> List<F64> {
+  width = probe_width(rate, fundamental_hz, number)
+  probes = probe(samples, F64(rate) / (fundamental_hz * F64(number)), width, step)
+  if probes.is_empty() { return [] }
+  List.filled_by(samples.size / step, at => {
+    probes[(at - width / (2 * step)).clamp(0, probes.size - 1)].amplitude
+  })
+}
+
 // Four periods shut out the other harmonics. More shut out noise, but lose a pitch that moves.
 fn probe_width(rate: Rate, fundamental_hz: F64, harmonic: Int) -> Int {
   periods = max(4.0, min(reading_seconds * fundamental_hz, 32.0 / F64(harmonic)).floor())
