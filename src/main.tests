@@ -595,6 +595,30 @@ test "a pipe that flies to its octave or its twelfth displaces no good take" wit
   expect_unsteady(flies, touches, "more than one pitch")
 }
 
+test "a steady pipe with one weak overtone is named, and two pipes at once aren't" with scenarios {
+  scenarios.run(main, autostart: false, () => {
+    notched = [20, 25, 25, 30, 1, 20, 15, 10].map(amplitude => F64(amplitude) / 30.0)
+    write_file("in/1.raw", synth.raw(synth.tone(261.55, notched, 0.8)))
+    write_file("in/2.raw", synth.raw(synth.tone(277.07, notched, 0.8)))
+    write_file("in/3.raw", synth.raw(synth.mixed(held(293.66, 0.8), held(415.3, 0.8))))
+    expect run_command("preview in --walk C4..D4 --rate 8000") == CommandResult {
+      stdout: """
+        Take   Key      Hz  Cents  Filed as       Remarks
+        1.raw  C4   261.55   -0.5  060-C4.raw
+        2.raw  C#4  277.07   -0.7  061-C#4.raw
+        3.raw  -         -      -  unnamed/3.raw  unsteady: more than one pitch
+
+        3 takes: 2 chosen, 0 retakes, 1 unnamed
+        Missing pipes: D4
+
+        """,
+    }
+
+    expect run_command("preview in --walk C4..D4 --rate 8000 --name 1.raw=C4").stdout.lines()[1]
+      == "1.raw  C4   261.55   -0.5  060-C4.raw     named by hand"
+  })
+}
+
 test "takes go in the order that they were recorded, which decides the last one" with scenarios {
   scenarios.run(main, autostart: false, () => {
     for (name, hz) in [
