@@ -366,6 +366,44 @@ test "a harmonic that the room takes away, or an echo that's lost in hiss, isn't
   expect hear(Recording { rate, samples }) is not :unsteady(:several_pitches, _)
 }
 
+type Harmonic = Int where 1 <= it <= 12
+
+test "a pipe with a plain fundamental is named, whichever harmonic is loudest and whichever is weak" (
+  strengths: [Strength; 12],
+  loudest: Harmonic,
+  key: Semitones,
+) {
+  hz = above_c2(key % 25)
+  var amplitudes = strengths.map(strength => 0.15 + 0.08 * F64(strength))
+  amplitudes[0] = 0.3 + 0.06 * F64(strengths[0])
+  amplitudes[each(1..12)] = 0.0
+  amplitudes[loudest - 1] = 1.0
+  expect is_at(hear(Recording { rate, samples: tone(hz, amplitudes, 0.6) }), hz)
+}
+
+test "so is one whose loudest harmonic is its last, far above the rest, or very high" {
+  amplitudes: List<F64> = each(
+    [0.3, 0.4, 0.4, 1.0],
+    [0.3, 0.1, 0.1, 0.1, 0.0, 1.0],
+    [0.4, 0.0, 0.3, 0.0, 1.0],
+    List.filled_by(39, i => 0.6 / F64(i + 1)) + [1.0],
+  )
+  expect is_at(heard(tone(65.41, amplitudes)), 65.41)
+}
+
+test "hum isn't a pipe's fundamental, even if it divides the pitch exactly" {
+  timbre: List<F64> = each([1.0], principal, [0.7, 0.8, 0.8, 1.0, 0.0, 0.7])
+  hz = 50.0 * each(5.0, 7.0, 11.0)
+  expect is_at(heard(mixed(tone(hz, timbre), tone(50.0, [0.2, 0.2, 0.1]))), hz)
+}
+
+test "two pipes that share no low harmonic get no name" (key: Semitones, timbres: [Timbre; 2]) {
+  (low, semitones) = (12 + key % 25, each(1, 6, 11))
+  (first, second) =
+    (tone(above_c2(low), timbres[0].at(0.0)), tone(above_c2(low + semitones), timbres[1].at(0.0)))
+  expect heard(mixed(first, second)) is :unsteady(_, _)
+}
+
 test "a blip gets no pitch" {
   expect hear(Recording { rate, samples: tone(440.0, principal, 0.1) }) is :unsteady(:too_short, _)
   expect heard(tone(440.0, principal, 0.1)) is :unsteady(_, _)
