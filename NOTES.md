@@ -57,6 +57,8 @@
 - Only what's within 9 dB of the loudest sound that lasts 0.3 s is measured, so that hum and echo
   aren't. So louder talk makes a good take unsteady, and a louder beep is named in the pipe's place.
 - Pitches from 14 Hz up are measured. The start and the end of a tone are left out.
+- Where the harmonics beside the loudest are weak, the loudest has to be within a cent of a multiple of the
+  fundamental. Hum that's as exact, and as loud as a plain fundamental, may be heard in the pipe's place.
 - A tone's level is that of its own harmonics, without any hiss, thump or hum over it.
 - A take is silent if it holds nothing above -70 dB of full scale, or if its tone is 25 dB below
   the pipes around it, as a blower's hum is. That's measured from the median of its own level and

@@ -121,6 +121,10 @@ that count. The rank's pitch is their median error, and the scatter is their mea
 - A throb with only two swells may be named, since it's like a key that was pressed twice. Swells that
   are over 9 dB below the loudest aren't counted.
 - A quick waver may not show in the bass, from about C2 down, so turn the tremulant off.
+- A steady pipe is named whichever harmonic is its loudest, and however weak any one overtone is, if its
+  fundamental is within 13 dB of the loudest. With a fainter one, or with several overtones missing, it may
+  be heard at an overtone or have "more than one pitch". Two pipes that are whole octaves apart, and in
+  tune, are heard as one.
 - Two pipes that sound together a fourth or a fifth apart, or a pipe over loud hum that's exactly an
   octave or a twelfth below it, may be heard as one lower pipe. Use `--name` on it if it was heard just
   an octave low, and otherwise `--reject`.

@@ -36,7 +36,6 @@ const release_db = 9.0
 
 const max_pitch_spread_cents = 15.0
 const min_harmonic_share = 0.2
-const min_purity = 0.75
 
 // A tremulant keeps within a semitone, and a voice doesn't.
 const max_waver_cents = 100.0
@@ -193,7 +192,7 @@ fn hear_sound(samples: [F64], rate: Rate, partials: Spectrum) -> Hearing {
   }
 
   if not (course.level_spread_db <= max_level_spread_db) { return :unsteady(:fades, pipe_db) }
-  if series.purity < min_purity { return :unsteady(:several_pitches, pipe_db) }
+  if not series.is_one_pitch() { return :unsteady(:several_pitches, pipe_db) }
 
   :steady(Tone {
     hz: course.hz,
