@@ -657,3 +657,38 @@ test "only a take that's steady within a cent of its filed pitch has a brightnes
   wavering = varying(1.0, principal, t => 220.0 + 3.0 * (tau * 5.0 * t).sin(), _ => 1.0)
   for flawed in [wavering, noise(0.1), noise(0.0)] { expect brightness_of(flawed, 220.0) is none }
 }
+
+type Gap = Int where 100 <= it <= 300  // In milliseconds.
+
+test "two presses with any silence between have the pitch, level and brightness of one" (
+  key: Semitones,
+  timbre: Timbre,
+  longer: Strength,
+  gap: Gap,
+) {
+  press = tone(above_c2(key % 49), timbre.at(0.0), 0.6 + 0.07 * F64(longer))
+  twice = press + noise(each(0.0, 0.007), F64(gap) / 1000.0) + press
+  one = heard(press).tone() else panic("one press is steady")
+  expect heard(twice) is :steady(two)
+    and cents_above(two.hz, one.hz).abs() < 0.02
+    and two.level_db.is_near(one.level_db, 0.02)
+  expect_brightness(twice, one.hz, brightness_of(press, one.hz) else panic("one press is steady"))
+}
+
+test "two quick presses are parted beside a word or a knock, and if each touches its octave" {
+  press = tone(246.94, [1.0], 0.15) + tone(123.47, principal, 0.9)
+  aside = each(Aside.all).samples() + noise(0.0005, 0.3)
+  expect is_at(heard(aside + press + noise(0.0005, 0.152) + press), 123.47)
+}
+
+test "three quick presses, two unlike ones and two quick swells are unsteady" {
+  (press, gap) = (tone(220.0, principal, 0.6), noise(0.0005, 0.152))
+  flawed = each(
+    press + gap + press + gap + press,
+    press + gap + press + noise(0.0005, 0.07) + press,
+    press + gap + with_tremulant(220.0),
+    press + gap + tone(225.0, principal, 0.8),
+    varying(1.0, principal, _ => 220.0, t => (1.0 - 0.95 * (tau * 2.0 * t).cos()) / 2.0),
+  )
+  expect heard(flawed) is :unsteady(_, _)
+}
