@@ -73,6 +73,8 @@
 - A note that swells three or more times, sinking over 15 dB from each crest to the next, "fades or
   beats". So does a key that's pressed three times. A swell is a measured sound within a semitone of the
   note, so talk isn't one, and a dip of up to 0.15 s doesn't part two.
+- The gap between two presses is a silence if it's 25 dB below them, or 15 dB if only hiss or hum is left.
+  The longer press is then measured.
 - If a separate sound wavers within a semitone of the longest steady one, and lasts longer, "the pitch
   wavers". One whose pitch ranges over more than two semitones is taken for talk, and passed over.
 - An octave or twelfth is corrected only in a run of takes, at most two skipped pipes apart, of which

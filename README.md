@@ -118,6 +118,9 @@ that count. The rank's pitch is their median error, and the scatter is their mea
   9 dB and each lasts half a second and 30% of the note. The note's length includes its echo, down to 10 dB
   below it, and times are judged to about 0.1 s. **A briefer or fainter flight, or one of two octaves, may
   be named with no remark,** as a pipe that only touches its octave as it speaks is.
+- Two like presses are measured as one, if each is long enough to be named and there's 0.1 s of silence
+  between. With less, with an echo that fills the gap, or with a third press, the take may be unsteady or
+  have the wrong brightness. So let the pipe die away before you press again.
 - A throb with only two swells may be named, since it's like a key that was pressed twice. Swells that
   are over 9 dB below the loudest aren't counted.
 - A quick waver may not show in the bass, from about C2 down, so turn the tremulant off.

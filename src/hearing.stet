@@ -50,8 +50,33 @@ const min_fall_db = 3.0
 const max_swells = 2
 const same_note_cents = 100.0
 
+// This fits inside a silence of 0.1 s, wherever that starts.
+const min_silence_ms = 90
+
+// In so short a time, a bass tone's pitch shows only roughly.
+const dip_cents = 400.0
+
 // One of a recording's separate sounds, from one block up to another. The samples are its middle.
 data Sound { from: Int, to: Int, samples: [F64], rate: Rate, spectrum: Spectrum, hearing: Hearing }
+
+fn Sound.new(recording: Recording, levels: [F64], from: Int, to: Int) -> Sound {
+  from recording
+
+  rate = recording.rate
+  block = rate / blocks_per_second
+
+  // A pipe's speech and its echo are out of tune, so they're left out.
+  edge = min((to - from) / 5, blocks_per_second / 2)
+  samples = recording.samples[(from + edge) * block..].first_items((to - from - 2 * edge) * block)
+  partials = spectrum.of(samples, rate)
+  hearing: Hearing = if only_dies_away(levels[from..], to - from) {
+    :unsteady(:fades, none)
+  } else {
+    hear_sound(samples, rate, partials)
+  }
+
+  Sound { from, to, samples, rate, spectrum: partials, hearing }
+}
 
 pub fn hear(recording: Recording) -> Hearing { hear_with_stretch(recording).0 }
 
@@ -68,21 +93,9 @@ fn hear_with_stretch(recording: Recording) -> (Hearing, [F64]) {
   held_db = loudest_held(levels)
   if held_db < silence_db { return (:silent, []) }
 
-  var sounds = List<Sound>()
-  for (from, to) in long_runs(levels, held_db - release_db) {
-    // A pipe's speech and its echo are out of tune, so they're left out.
-    edge = min((to - from) / 5, blocks_per_second / 2)
-    samples = recording.samples[(from + edge) * block..(to - edge) * block]
-    partials = spectrum.of(samples, rate)
-    hearing: Hearing = if only_dies_away(levels[from..], to - from) {
-      :unsteady(:fades, none)
-    } else {
-      hear_sound(samples, rate, partials)
-    }
-
-    sounds.push(Sound { from, to, samples, rate, spectrum: partials, hearing })
-  }
-
+  runs =
+    long_runs(levels, held_db - release_db).map(((from, to)) => Sound(recording, levels, from, to))
+  sounds = with_presses_apart(runs, recording, levels, held_db)
   tones = sounds.filter_map(sound => sound.hearing.tone())
   note = sounds.first_where(sound => sound.hearing is :steady(_)) else sounds[0]
   pipe_db = note.hearing.pipe_db()
@@ -138,12 +151,106 @@ fn flies(note: Sound, sounds: [Sound], recording: Recording, levels: [F64], held
   })
 }
 
+// A run goes on through the silence between two quick presses of a key. The pipe starts again out
+// of step with itself, which spoils every measure, so the two are parted.
+fn with_presses_apart(
+  take runs: List<Sound>,
+  recording: Recording,
+  levels: [F64],
+  held_db: F64,
+) -> List<Sound> {
+  from runs, recording
+
+  for at, run in runs {
+    pieces = between_silences(run, recording, levels, held_db)
+    if pieces.size < 2 { continue }
+
+    parts = pieces.map(((from, to)) => Sound(recording, levels, from, to))
+    held = parts.filter(part => part.to - part.from >= min_blocks)
+    note = held.first_where(part => part.hearing is :steady(_)) else continue
+    presses = parts.filter(part => part.spectrum.resembles(note.spectrum, same_note_cents))
+    if presses.size != 2 or not presses.all(press => press.is_press_of(note)) { continue }
+
+    // A third press counts even if it's only a tap.
+    others = runs[..at] + runs[at + 1..]
+    has_third = others.any(other => other.is_swell_of(note))
+      or loud_runs(levels, held_db - release_db).any(((from, to)) => {
+        1 < to - from < min_blocks and Sound(recording, levels, from, to).is_swell_of(note)
+      })
+
+    if not has_third {
+      return (others + held).sorted_by(sound => sound.from - sound.to)
+    }
+  }
+
+  runs
+}
+
+// The start and end of each piece of a run that silence parts from the next.
+fn between_silences(
+  run: Sound,
+  recording: Recording,
+  levels: [F64],
+  held_db: F64,
+) -> List<(Int, Int)> {
+  block = recording.rate / blocks_per_second
+  var pieces = List<(Int, Int)>(), from = run.from, to = run.from
+  for at in run.from..min(run.to, recording.samples.size / block) {
+    if levels[at] < held_db - release_db { continue }
+    if at > to and run.stops_in(recording.samples[(to - 1) * block..(at + 1) * block], held_db) {
+      pieces.push((from, to))
+      from = at
+    }
+
+    to = at + 1
+  }
+
+  pieces + [(from, run.to)]
+}
+
+// Whether a dip has a silence in it, with nothing left but the room's hiss or hum. In a throb's
+// dip, the tone goes on.
+fn Sound.stops_in(self, dip: [F64], held_db: F64) -> Bool {
+  (size, step) = (@rate * min_silence_ms / 1000, @rate / 200)
+  starts = List.filled_by((dip.size - size) / step + 1, i => i * step)
+  start = starts.min_by(it => level_db(dip[it..][..size])) else panic("a dip spans three blocks")
+  quietest = dip[start..][..size]
+  left_db = level_db(quietest)
+  if left_db >= held_db - max_level_spread_db { return false }
+  if is_far_below(left_db, held_db) { return true }
+
+  left = spectrum.of(quietest, @rate)
+  left.partials.sum(partial => partial.share) < min_harmonic_share
+    or not left.resembles(@spectrum, dip_cents)
+}
+
+// Of two presses that are only just long enough, one may fall short as it lies across the blocks.
+fn Sound.is_press_of(self, note: Sound) -> Bool {
+  (some(series), some(held)) =
+    (harmonics.find(note.spectrum), note.hearing.tone()) else return false
+  is_alike = match @hearing {
+    :steady(tone) => cents_above(tone.hz, held.hz).abs() <= max_pitch_spread_cents
+    else => @hearing is :unsteady(:too_short, _)
+  }
+
+  if not is_alike or @to - @from < min_blocks - 1 { return false }
+
+  // It may be two presses itself, with a gap that's too brief to be a silence.
+  amplitudes = steadiness.amplitudes(@samples, @rate, series.hz, series.strongest, @rate / 100)
+  (some(least), some(most)) =
+    (amplitudes.min_by(it => it), amplitudes.max_by(it => it)) else return false
+  20.0 * (most / least).log10() <= max_level_spread_db
+}
+
+fn Sound.is_swell_of(self, note: Sound) -> Bool {
+  @waver_around(note) is some(cents) and cents <= max_waver_cents
+}
+
 // A swell is separate from the last one if the level sank further between than a steady tone's may.
 fn throbs(note: Sound, sounds: [Sound], levels: [F64]) -> Bool {
   if sounds.size <= max_swells { return false }
 
-  parts =
-    sounds.filter(sound => sound.waver_around(note) is some(cents) and cents <= max_waver_cents)
+  parts = sounds.filter(sound => sound.is_swell_of(note))
   var swells = 0, crest_db = -F64.infinity(), end = 0
   for part in parts.sorted_by(sound => sound.from) {
     has_sunk = levels[end..part.from].any(level => level < crest_db - max_level_spread_db)
@@ -231,9 +338,16 @@ fn only_dies_away(levels: [F64], run_blocks: Int) -> Bool {
   [1, 2, 3].all(i => quarters[i] <= quarters[i - 1] - min_fall_db)
 }
 
-// The start and end of each run of at least `min_blocks` loud blocks, longest first. A run goes on
-// through a short dip, or else each crest of a throbbing tone would pass for a steady one.
+// The runs of at least `min_blocks`, longest first.
 fn long_runs(levels: [F64], loud_db: F64) -> List<(Int, Int)> {
+  loud_runs(levels, loud_db)
+    .filter(((from, to)) => to - from >= min_blocks)
+    .sorted_by(((from, to)) => from - to)
+}
+
+// The start and end of each run of loud blocks. A run goes on through a short dip, or else each
+// crest of a throbbing tone would pass for a steady one.
+fn loud_runs(levels: [F64], loud_db: F64) -> List<(Int, Int)> {
   var runs = List<(Int, Int)>()
   for at, level in levels {
     if level < loud_db { continue }
@@ -244,7 +358,7 @@ fn long_runs(levels: [F64], loud_db: F64) -> List<(Int, Int)> {
     }
   }
 
-  runs.filter(((from, to)) => to - from >= min_blocks).sorted_by(((from, to)) => from - to)
+  runs
 }
 
 // When a dead pipe is recorded, the blower's hum is left, and that has a steady pitch. So a tone is
