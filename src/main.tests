@@ -619,6 +619,17 @@ test "a steady pipe with one weak overtone is named, and two pipes at once aren'
   })
 }
 
+test "a quick waver displaces no good take" with scenarios {
+  (hz, cents, pace) = each((c4, 30.0, 12.0), (c_sharp_4, 20.0, 11.0))
+  quick = synth.varying(
+    2.0,
+    [1.0, 0.6, 0.3],
+    t => hz * (cents * (tau * pace * t).sin() / 1200.0).exp2(),
+    _ => 1.0,
+  )
+  expect_unsteady(quick, held(c_sharp_4, 0.6), "the pitch wavers")
+}
+
 test "takes go in the order that they were recorded, which decides the last one" with scenarios {
   scenarios.run(main, autostart: false, () => {
     for (name, hz) in [
