@@ -243,6 +243,55 @@ test "a note is unsteady if it wavers for longer than it's steady, and only then
   expect is_at(waver.heard_with_note(offset, short, long), above_c2(waver.key))
 }
 
+type Swing = Int where 20 <= it <= 50       // In cents, each way.
+type QuickPace = Int where 50 <= it <= 120  // In wavers to 10 s.
+
+fn swinging(hz: F64, timbre: Timbre, cents: F64, pace: F64, seconds: F64) -> List<F64> {
+  varying(
+    seconds,
+    timbre.at(0.0),
+    t => hz * (cents * (tau * pace * t).sin() / 1200.0).exp2(),
+    _ => 1.0,
+  )
+}
+
+test "from 130 Hz up, a swing of any pace wavers if it's wide, and is steady if it's slight" (
+  key: Semitones,
+  timbre: Timbre,
+  swing: Swing,
+  quick: QuickPace,
+  longer: Tenths,
+) {
+  (hz, pace) = (130.0 * (F64(key) / 18.0).exp2(), 0.1 * F64(quick))
+  wide = swinging(hz, timbre, F64(swing), pace, 0.4 + 0.1 * F64(longer))
+  expect heard(wide) is :unsteady(_, _)
+  expect is_at(heard(swinging(hz, timbre, 4.0, pace, 2.0)), hz)
+}
+
+test "the narrowest quick waver is called one, alone or beside a steady scrap" {
+  hz = each(130.0, 329.63)
+  quick = swinging(hz, :principal, 20.0, F64(each(5..=12)), 1.5)
+  expect heard(quick) is :unsteady(:wavers, some(_))
+  expect heard(quick + noise(0.0005, 0.3) + tone(hz, principal, 0.6)) is :unsteady(:wavers, some(_))
+}
+
+test "the partials that a quick waver splits off aren't taken for a bass pipe's" {
+  samples = each(
+    swinging(140.0, :quintadena, 30.0, 10.0, 0.8),
+    swinging(180.0, :quintadena, 30.0, 10.0, 2.0),
+    swinging(1608.0, :flute, 38.64, 8.0, 0.8),
+  )
+  expect hear(Recording { rate, samples }) is :unsteady(_, _)
+}
+
+test "neither hum beside the fundamental, nor the lowest reed's own harmonics, are a quick waver" {
+  expect is_at(heard(mixed(tone(130.81, principal, 2.0), tone(120.0, [0.115], 2.0))), 130.81)
+
+  reed = List.filled(8, 0.0) + [0.7, 0.8, 0.9, 0.95, 1.0, 0.95, 0.9, 0.8, 0.7, 0.5]
+  hz = each(15.29, 16.35, 17.32)
+  expect is_at(heard(tone(hz, reed, 3.0)), hz)
+}
+
 test "a long waver of some other note is passed over" (waver: Waver) {
   offset = each(-200, 200, 700, 1200)
   expect is_at(waver.heard_with_note(offset, 1.5, 0.6), above_c2(waver.key))
