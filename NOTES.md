@@ -32,8 +32,8 @@
      a semitone or a whole tone. Between louder pipes they're silent, whatever their pitches.
    - In a folder with nothing but hum, it may be named.
 10. A row whose names are in doubt is never filed without `--anyway`.
-11. An unsteady take never displaces a good one. What passes for steady is under rule 3. A take that flies,
-    as README.md describes, is unsteady.
+11. An unsteady take never displaces a good one. What passes for steady is under rule 3. A take that flies
+    or wavers, as README.md describes, is unsteady.
 12. A survey changes nothing on the disk.
 13. Moving every filed error or every filed level in a session by the same amount, as warmth or gain
     does, changes no pipe's figures or remarks in a survey.
@@ -70,6 +70,8 @@
 - A take is unsteady if it lasts under 0.3 s, its pitch moves over 15 cents, its level moves over
   15 dB, or it's mostly noise or has two pitches. So turn the tremulant off. An echo, which falls by
   15 dB without ever being held, is unsteady too.
+- A waver of 5 to 12 a second is averaged out of that 15 cents, in part. So from 125 Hz up it's also judged by
+  itself, and "the pitch wavers" if the two strongest harmonics both swing over 15 cents each way.
 - A note that swells three or more times, sinking over 15 dB from each crest to the next, "fades or
   beats". So does a key that's pressed three times. A swell is a measured sound within a semitone of the
   note, so talk isn't one, and a dip of up to 0.15 s doesn't part two.

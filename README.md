@@ -123,7 +123,8 @@ that count. The rank's pitch is their median error, and the scatter is their mea
   have the wrong brightness. So let the pipe die away before you press again.
 - A throb with only two swells may be named, since it's like a key that was pressed twice. Swells that
   are over 9 dB below the loudest aren't counted.
-- A quick waver may not show in the bass, from about C2 down, so turn the tremulant off.
+- From 130 Hz up, a tone that swings 20 to 50 cents each way, 5 to 12 times a second, is unsteady. **A waver
+  that's lower, narrower or quicker may be named,** so turn the tremulant off.
 - A steady pipe is named whichever harmonic is its loudest, and however weak any one overtone is, if its
   fundamental is within 13 dB of the loudest. With a fainter one, or with several overtones missing, it may
   be heard at an overtone or have "more than one pitch". Two pipes that are whole octaves apart, and in

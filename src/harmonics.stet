@@ -4,7 +4,7 @@ import ./tuning { cents_above }
 
 pub data Series {
   hz: F64,
-  numbers: List<Int>,  // The harmonics that were found, where the fundamental is 1.
+  numbers: List<Int>,  // The harmonics that were found, strongest first. The fundamental is 1.
   strongest: Int,      // The number of the strongest harmonic.
   share: F64,          // The harmonics' part of all the sound's power.
   purity: F64,         // Their part of the partials' power. The rest is hum, or another pipe.

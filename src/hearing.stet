@@ -40,6 +40,11 @@ const min_harmonic_share = 0.2
 // A tremulant keeps within a semitone, and a voice doesn't.
 const max_waver_cents = 100.0
 
+// Hum beats against a steady pipe as a quick waver does. So one counts only if it's this wide each
+// way, and above the mains' 100 or 120 Hz.
+const max_quick_swing_cents = 15.0
+const min_quick_waver_hz = 125.0
+
 // This is generous, since a steady treble swells and sinks as it meets its own echoes.
 const max_level_spread_db = 15.0
 
@@ -265,10 +270,12 @@ fn throbs(note: Sound, sounds: [Sound], levels: [F64]) -> Bool {
 // Whether the note wavers for longer than it's steady. Talk ranges over more than a semitone each
 // way.
 fn is_scrap(note: Sound, sounds: [Sound]) -> Bool {
+  series = harmonics.find(note.spectrum) else return false
   note.hearing is :steady(_) and sounds.any(sound => {
     sound.to - sound.from > note.to - note.from
       and sound.waver_around(note) is some(cents)
-      and max_pitch_spread_cents < cents <= 2.0 * same_note_cents
+      and cents <= 2.0 * same_note_cents
+      and (cents > max_pitch_spread_cents or wavers_quickly(sound.samples, sound.rate, series))
   })
 }
 
@@ -300,12 +307,32 @@ fn hear_sound(samples: [F64], rate: Rate, partials: Spectrum) -> Hearing {
 
   if not (course.level_spread_db <= max_level_spread_db) { return :unsteady(:fades, pipe_db) }
   if not series.is_one_pitch() { return :unsteady(:several_pitches, pipe_db) }
+  if wavers_quickly(samples, rate, series) { return :unsteady(:wavers, pipe_db) }
 
   :steady(Tone {
     hz: course.hz,
     level_db: steadiness.level_db(samples, rate, series),
     may_be_octave_up: series.may_be_octave_up,
   })
+}
+
+fn wavers_quickly(samples: [F64], rate: Rate, series: harmonics.Series) -> Bool {
+  is_split = may_be_split(series)
+  if series.hz < min_quick_waver_hz and not is_split { return false }
+
+  // Hum beats against one harmonic, where a waver moves them all, so the two strongest are asked.
+  // Of a false series, only the strongest is sure to be where it's looked for.
+  series.numbers.first_items(if is_split { 1 } else { 2 }).all(number => {
+    steadiness.quick_swing_cents(samples, rate, series.hz, number) > max_quick_swing_cents
+  })
+}
+
+// The partials that a waver splits off may suggest a false fundamental, far below them all. The
+// lowest reeds can sound like that too, and their harmonics beat nearly as slowly as a waver, but
+// they have nothing between them.
+fn may_be_split(series: harmonics.Series) -> Bool {
+  is_lowest_reed = series.hz < 20.0 and series.purity >= 0.95
+  not is_lowest_reed and series.numbers.all(number => number > 3)
 }
 
 fn level_db(samples: [F64]) -> F64 {

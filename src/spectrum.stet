@@ -98,7 +98,7 @@ fn whole_bins(count: F64) -> Int {
 }
 
 // The part of a tone's power that shows in a bin that's this many cycles a frame away from it.
-fn hann_gain(cycles: F64) -> F64 {
+pub fn hann_gain(cycles: F64) -> F64 {
   (sinc(cycles) + (sinc(cycles - 1.0) + sinc(cycles + 1.0)) / 2.0).powi(2)
 }
 

@@ -26,13 +26,8 @@ pub fn follow(samples: [F64], rate: Rate, series: Series) -> Course? {
   var pitches = List<F64>(), levels = List<F64>()
   for reading in 0..count {
     span = probes[reading * hops_per_reading..][..hops_per_reading + 1]
-    var gained_cycles = 0.0
-    for i in 1..span.size {
-      gained = span[i].phase - span[i - 1].phase - F64(hop) / cycle
-      gained_cycles += gained - gained.round()
-    }
-
-    pitches.push(series.hz * (1.0 + gained_cycles * cycle / F64(hop * hops_per_reading)))
+    gained = gained_cycles(span, cycle, hop)
+    pitches.push(series.hz * (1.0 + gained * cycle / F64(hop * hops_per_reading)))
     levels.push(span.sum(point => point.amplitude) / F64(span.size))
   }
 
@@ -43,6 +38,64 @@ pub fn follow(samples: [F64], rate: Rate, series: Series) -> Course? {
     pitch_spread_cents: cents_above(usual_pitches[last], usual_pitches[0]),
     level_spread_db: 20.0 * (usual_levels[last] / usual_levels[0]).log10(),
   }
+}
+
+// A quick waver is looked for at these paces, in swings a second, over this long at a time.
+const slowest_pace = 5
+const quickest_pace = 12
+const swing_seconds = 0.5
+
+// How far one harmonic swings each way in a waver so quick that `follow`'s readings average it out.
+// Briefer readings are noisier, so this counts only what swings at an even pace. The samples have
+// to be enough for `follow`.
+pub fn quick_swing_cents(samples: [F64], rate: Rate, fundamental_hz: F64, number: Int) -> F64 {
+  cycle = F64(rate) / (fundamental_hz * F64(number))
+
+  // Two periods are the fewest that shut out the other harmonics.
+  width = min(
+    probe_width(rate, fundamental_hz, number, min_periods: 2.0),
+    whole_samples(reading_seconds * F64(rate)),
+  )
+  hop = width / 8
+  probes = probe(samples, cycle, width, hop)
+  cents_per_cycle = 1200.0 / F64(2.0).ln() * cycle / F64(hop)
+
+  // Where the tone drops out, its phase means nothing.
+  dropout = 0.05 * math.dot(samples, samples) * F64(width) / F64(samples.size)
+  offsets = List.filled_by(probes.size - 1, i => {
+    probed = samples[i * hop..][..width]
+    if math.dot(probed, probed) < dropout { return 0.0 }
+    gained_cycles(probes[i..][..2], cycle, hop) * cents_per_cycle
+  })
+
+  // A click throws a few readings far out, so they're brought in.
+  usual = without_extremes(offsets)
+  (mean, spread) = (usual.sum() / F64(usual.size), usual[usual.size - 1] - usual[0])
+  waver = offsets.map(offset => (offset - mean).clamp(-spread, spread))
+
+  per_second = F64(rate) / F64(hop)
+  span = min(whole_samples(swing_seconds * per_second), waver.size)
+  var widest = 0.0
+  for pace in slowest_pace..=quickest_pace {
+    swings = probe(waver, per_second / F64(pace), span, span.ceil_div(4))
+
+    // The probes themselves smooth a part of the swing away.
+    kept = spectrum.hann_gain(F64(pace * width) / F64(rate)).sqrt()
+    widest = max(widest, swings.sorted_by(it => it.amplitude)[swings.size / 2].amplitude / kept)
+  }
+
+  widest
+}
+
+// How many cycles the wave gains, from the first probe to the last, on the one that was probed for.
+fn gained_cycles(probes: [Probe], cycle: F64, hop: Int) -> F64 {
+  var total = 0.0
+  for i in 1..probes.size {
+    gained = probes[i].phase - probes[i - 1].phase - F64(hop) / cycle
+    total += gained - gained.round()
+  }
+
+  total
 }
 
 // The level of the harmonics alone, in decibels from full scale, without any noise over them.
@@ -76,8 +129,8 @@ pub fn amplitudes(
 }
 
 // Four periods shut out the other harmonics. More shut out noise, but lose a pitch that moves.
-fn probe_width(rate: Rate, fundamental_hz: F64, harmonic: Int) -> Int {
-  periods = max(4.0, min(reading_seconds * fundamental_hz, 32.0 / F64(harmonic)).floor())
+fn probe_width(rate: Rate, fundamental_hz: F64, harmonic: Int, min_periods: F64 = 4.0) -> Int {
+  periods = max(min_periods, min(reading_seconds * fundamental_hz, 32.0 / F64(harmonic)).floor())
   whole_samples(periods * F64(rate) / fundamental_hz)
 }
 
