@@ -45,7 +45,6 @@ proof fn only_counted_have_margins(pipe: Pipe, pipes: [Pipe], measure: Measure) 
   if not pipes.is_empty() {
     last = pipes.size - 1
     only_counted_have_margins(pipe, pipes[..last], measure)
-    prove pipes == pipes[..last] + [pipes[last]]
   }
 }
 
@@ -57,7 +56,6 @@ proof fn each_is_found(wanted: [Pipe], pipes: [Pipe]) {
   if not wanted.is_empty() {
     last = wanted.size - 1
     each_is_found(wanted[..last], pipes)
-    prove wanted == wanted[..last] + [wanted[last]]
   }
 }
 
@@ -95,9 +93,6 @@ proof fn listed_pipe_stays_listed(then: Survey, now: Survey, key: Key) {
 
   prove then.finding(key) is some(first) and has_fault(first)
   prove any pipe in now.pipes { pipe.key == key and pipe.status is :counts(_) }
-  prove any pipe in then.pipes { pipe.key == key and pipe.status is :counts(_) }
-  prove then.finding(key) is some(:counts(_))
-  prove then.judged_again(key, now) is some(again) and has_fault(again)
 
   untouched_is_judged_the_same(then, now, key)
 }
