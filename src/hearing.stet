@@ -327,11 +327,14 @@ fn wavers_quickly(samples: [F64], rate: Rate, series: harmonics.Series) -> Bool 
   })
 }
 
+const lowest_reeds_hz = 20.0
+const min_reed_share = 0.85
+
 // The partials that a waver splits off may suggest a false fundamental, far below them all. The
 // lowest reeds can sound like that too, and their harmonics beat nearly as slowly as a waver, but
 // they have nothing between them.
 fn may_be_split(series: harmonics.Series) -> Bool {
-  is_lowest_reed = series.hz < 20.0 and series.purity >= 0.95
+  is_lowest_reed = series.hz < lowest_reeds_hz and series.share >= min_reed_share
   not is_lowest_reed and series.numbers.all(number => number > 3)
 }
 

@@ -279,9 +279,10 @@ test "the partials that a quick waver splits off aren't taken for a bass pipe's"
   samples = each(
     swinging(140.0, :quintadena, 30.0, 10.0, 0.8),
     swinging(180.0, :quintadena, 30.0, 10.0, 2.0),
+    swinging(151.65, :quintadena, 27.0, 8.4, 0.6),
     swinging(1608.0, :flute, 38.64, 8.0, 0.8),
   )
-  expect hear(Recording { rate, samples }) is :unsteady(_, _)
+  expect hear(Recording { rate, samples }) is :unsteady(_, _) and heard(samples) is :unsteady(_, _)
 }
 
 test "neither hum beside the fundamental, nor the lowest reed's own harmonics, are a quick waver" {
