@@ -105,13 +105,12 @@ fn hear_with_stretch(recording: Recording) -> (Hearing, [F64]) {
   note = sounds.first_where(sound => sound.hearing is :steady(_)) else sounds[0]
   pipe_db = note.hearing.pipe_db()
   agree = tones.all(tone => cents_above(tone.hz, tones[0].hz).abs() <= max_pitch_spread_cents)
-  if not agree { return (:unsteady(:several_pitches, pipe_db), note.samples) }
-  if throbs(note, sounds, levels) { return (:unsteady(:fades, pipe_db), note.samples) }
-  if is_scrap(note, sounds) { return (:unsteady(:wavers, pipe_db), note.samples) }
-  if flies(note, sounds, recording, levels, held_db) {
+  if not agree or flies(note, sounds, recording, levels, held_db) {
     return (:unsteady(:several_pitches, pipe_db), note.samples)
   }
 
+  if throbs(note, sounds, levels) { return (:unsteady(:fades, pipe_db), note.samples) }
+  if is_scrap(note, sounds) { return (:unsteady(:wavers, pipe_db), note.samples) }
   (note.hearing, note.samples)
 }
 

@@ -396,6 +396,19 @@ test "a note that holds a pitch and its overtone in turn has more than one pitch
   expect heard(flown.samples(low_seconds, seconds - low_seconds)) is :unsteady(:several_pitches, _)
 }
 
+test "an overtone that's just 9 dB down is a flight, though it breaks up into steady scraps" {
+  flown = Flight {
+    key: 16,
+    timbre: :stopped,
+    overtone: 2,
+    louder: -9,
+    mistuning: 4,
+    starts_high: true,
+  }
+
+  expect heard(flown.samples(0.75, 1.75)) is :unsteady(:several_pitches, _)
+}
+
 test "a pipe that only touches its overtone is named" (flown: Flight, longer: Strength) {
   touch = Flight { ..flown, louder: min(flown.louder, 6) }
   expect is_at(heard(touch.samples(1.7, 0.1 + 0.02 * F64(longer))), above_c2(flown.key))
