@@ -87,7 +87,8 @@ that count. The rank's pitch is their median error, and the scatter is their mea
   nearest three pipes on each side that have one, within six semitones. With fewer than three in all,
   there's no figure.
 - A tone's brightness is the power of its harmonics 2 to 16 against its fundamental's, from -30 to +30 dB.
-  It's measured from the take in the archive, so a pipe whose take is lost or changed has none.
+  It's measured from the take in the archive, so a pipe whose take is lost or changed has none. That
+  includes a take that an older version filed, and that's now heard as unsteady or at another pitch.
 - A pipe stands out if it was heard off its pitch, or if a figure, as shown, is past its limit. `--cents`
   is the first limit and `--db` the other two. Each is 3 unless you say, and is above 0 and at most 100.
 - `--since` judges the earlier session by the same limits. A pipe that has left the list is **mended**
@@ -128,7 +129,7 @@ that count. The rank's pitch is their median error, and the scatter is their mea
 - A steady pipe is named whichever harmonic is its loudest, and however weak any one overtone is, if its
   fundamental is within 13 dB of the loudest. With a fainter one, or with several overtones missing, it may
   be heard at an overtone or have "more than one pitch". Two pipes that are whole octaves apart, and in
-  tune, are heard as one.
+  tune, may be heard as one.
 - Two pipes that sound together a fourth or a fifth apart, or a pipe over loud hum that's exactly an
   octave or a twelfth below it, may be heard as one lower pipe. Use `--name` on it if it was heard just
   an octave low, and otherwise `--reject`.
@@ -222,4 +223,5 @@ Only tested:
 - The text of the preview and of the comparison, and the changes and means that the comparison works out.
 - Reading a session for a survey: which pipes count, finding their takes, noticing that one has changed,
   measuring its brightness, and turning the filed numbers into millionths.
-- A survey's neighbors, medians, rounding and limits, which are compared with a plain model, and its text.
+- A survey's neighbors, medians, rounding and limits, and the figures of an earlier session that's judged
+  again, which are compared with a plain model, and its text.
