@@ -303,8 +303,9 @@ fn Survey.has_checked(self, key: Key, earlier: Survey) -> Bool {
   if not @has_measured_again(key, earlier) { return false }
 
   // That a pipe was heard off its pitch doesn't depend on the others.
-  some(:counts(figures)) = earlier.finding(key) else return true
-  then = Finding.counts(figures)
+  then = earlier.finding(key) else return false
+  if then is not :counts(_) { return true }
+
   again = earlier.judged_again(key, self) else return false
   Measure.all.all(
     measure => then.remark(measure) is none or again.remark(measure) == then.remark(measure)
