@@ -1,10 +1,5 @@
 # Notes
 
-## Open questions
-- An untouched pipe can still be "Mended" if the later session adds pipes that the earlier lacked, or if a
-  neighbor's later take is lost, since either moves what it's judged against. Should the later session be
-  judged again too, and a lost take be left out of both? For now only the earlier one is, as README.md says.
-
 ## Rules that must always hold
 1. No key has two chosen takes in one session, and a key with any named take has one.
 2. No take is lost: each is filed once, byte for byte, and my recordings are left as they were.
@@ -27,10 +22,13 @@
      take is A4's, and is chosen.
    - It may be read as a skipped pipe, or among pipes recorded an overtone apart, as under rule 4.
    - If I name it by hand for the key that it sounds like, it's a good take of that key.
+   - An overblow to the fifth harmonic isn't known for one, so it may be a good take of the key that it
+     sounds like.
 9. Hum that's 25 dB below the pipes around it gets no note, however often I recorded it. Except:
    - Faint takes at a folder's start or end keep their names if they make a scale, with three steps of
      a semitone or a whole tone. Between louder pipes they're silent, whatever their pitches.
    - In a folder with nothing but hum, it may be named.
+   - Among unsteady pipes, it may be named if the folder's steady pipes are soft.
 10. A row whose names are in doubt is never filed without `--anyway`.
 11. An unsteady take never displaces a good one. What passes for steady is under rule 3. A take that flies
     or wavers, as README.md describes, is unsteady.
