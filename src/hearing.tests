@@ -1,16 +1,9 @@
 import math { tau }
-import ./synth { from_db, mixed, noise, rate, tone, varying }
-
-const principal: List<F64> = [1.0, 0.6, 0.3, 0.1]
-
-// Puts the sound between two stretches of a quiet room.
-fn heard(sound: [F64]) -> Hearing {
-  hear(Recording { rate, samples: noise(0.0005, 0.43) + sound + noise(0.0005, 0.3) })
+import ./sample_sounds {
+  Semitones, Strength, Tenths, Timbre, above_c2, heard, in_room, is_at, principal, quiet, synth_db,
+  word,
 }
-
-fn is_at(hearing: Hearing, hz: F64) -> Bool {
-  hearing is :steady(tone) and cents_above(tone.hz, hz).abs() < 0.5
-}
+import ./synth { from_db, mixed, noise, raised, rate, tone, varying, wavering }
 
 test "a pipe is measured to half a cent, over noise and hum" {
   hz = each(16.35, 32.7, 73.4, 261.6, 1318.5, 3520.0)
@@ -33,21 +26,13 @@ test "a pipe that speaks flat and rings on is measured where it has settled" {
 }
 
 test "a loud knock or a spoken word before the pipe is passed over" {
-  before = if each(true, false) {
-    noise(0.5, 0.1)
-  } else {
-    varying(0.5, principal, t => 140.0 - 60.0 * t, _ => 1.0)
-  }
-
-  expect is_at(heard(before + noise(0.0005, 0.3) + tone(440.0, principal)), 440.0)
+  before = each(noise(0.5, 0.1), word())
+  expect is_at(heard(before + quiet(0.3) + tone(440.0, principal)), 440.0)
 }
 
 test "the level is the tone's own" {
   expect heard(tone(440.0, [1.0])).tone()?.level_db.to_fixed(1) == "-23.0"
 }
-
-type Strength = Int where 0 <= it <= 10
-type Tenths = Int where 0 <= it <= 19
 
 // Something other than the pipe that a take of 2 s may hold.
 type Intruder = hiss(Strength) | thump(Strength, Tenths) | mains(Strength)
@@ -78,10 +63,6 @@ test "whatever else a take holds, a steady tone's level is its own" (
   expect synth_db(audible) - 0.5 < measured.level_db < synth_db(own) + 0.5
 }
 
-fn synth_db(amplitudes: [F64]) -> F64 {
-  10.0 * amplitudes.sum(amplitude => (0.1 * amplitude).powi(2) / 2.0).log10()
-}
-
 test "nothing, or next to nothing, is silent" {
   expect hear(Recording { rate, samples: noise(each(0.0, 0.0001), each(0.0, 0.01, 1.0)) })
     == :silent
@@ -106,11 +87,8 @@ test "a rumble gets no pitch" {
 test "a glide or a wide tremulant gets no pitch" {
   hz = each(65.4, 440.0, 2093.0)
   cents = each(30.0, 100.0, 700.0)
-  expect heard(varying(1.5, principal, t => hz * (t * cents / 1200.0).exp2(), _ => 1.0))
-    is :unsteady(_, _)
-  expect heard(
-    varying(1.5, principal, t => hz * ((tau * 5.0 * t).sin() * cents / 1200.0).exp2(), _ => 1.0)
-  ) is :unsteady(_, _)
+  expect heard(varying(1.5, principal, t => raised(hz, t * cents), _ => 1.0)) is :unsteady(_, _)
+  expect heard(wavering(hz, principal, 1.5, cents)) is :unsteady(_, _)
 }
 
 test "the slight wander of a real pipe is steady" {
@@ -141,13 +119,10 @@ fn Swell.level_db(self, part: F64, depth: F64) -> F64 {
 
 type Swells = Int where 3 <= it <= 5
 type Period = Int where 8 <= it <= 25  // In tenths of a second.
-type Semitones = Int where 0 <= it <= 60
 
 // A quicker beat has only brief dips, which are passed over.
 data Throb { swell: Swell, swells: Swells, period: Period, key: Semitones }
   where swell is not :beating or period >= 12
-
-fn above_c2(key: Semitones) -> F64 { 65.41 * (F64(key) / 12.0).exp2() }
 
 fn Throb.samples(self, depth: Int) -> List<F64> {
   (seconds, hz) = (0.1 * F64(@period), above_c2(@key))
@@ -180,14 +155,14 @@ type Presses = List<(Tenths, Aside)> where 1 <= it.size <= 4
 fn Aside.samples(self) -> List<F64> {
   match self {
     :nothing => []
-    :word => varying(0.5, principal, t => 140.0 - 60.0 * t, _ => 1.0)
+    :word => word()
     :knock => noise(0.5, 0.1)
     :rustle => noise(0.08, 0.5)
   }
 }
 
 test "a key may be pressed twice and no more, whatever else the take holds" (presses: Presses) {
-  gap = noise(0.0005, 0.3)
+  gap = quiet(0.3)
   hearing = heard(presses.flat_map(((longer, aside)) => {
     tone(123.47, principal, 0.6 + 0.05 * F64(longer)) + gap + aside.samples() + gap
   }))
@@ -201,9 +176,8 @@ test "a key may be pressed twice and no more, whatever else the take holds" (pre
 
 test "brief dips, and another note's waver, aren't swells" {
   stretch = tone(440.0, principal, 1.5)
-  between =
-    each(noise(0.0005, 0.1), noise(0.0005, 0.3) + with_tremulant(330.0) + noise(0.0005, 0.3))
-  expect is_at(heard(stretch + between + stretch + noise(0.0005, 0.1) + stretch), 440.0)
+  between = each(quiet(0.1), quiet(0.3) + wavering(330.0, principal) + quiet(0.3))
+  expect is_at(heard(stretch + between + stretch + quiet(0.1) + stretch), 440.0)
 }
 
 type Depth = Int where 25 <= it <= 60  // In cents, each way.
@@ -220,15 +194,8 @@ fn Waver.timbre(self) -> List<F64> {
 // Hears the waver, this many cents from its note, and that note held steady before or after it.
 fn Waver.heard_with_note(self, offset: Int, seconds: F64, steady_seconds: F64) -> Hearing {
   hz = above_c2(@key)
-  waver = varying(
-    seconds,
-    @timbre(),
-    t => {
-      hz * ((F64(offset) + F64(@depth) * (tau * 0.1 * F64(@pace) * t).sin()) / 1200.0).exp2()
-    },
-    _ => 1.0,
-  )
-  (steady, gap) = (tone(hz, @timbre(), steady_seconds), noise(0.0005, 0.3))
+  waver = wavering(raised(hz, F64(offset)), @timbre(), seconds, F64(@depth), 0.1 * F64(@pace))
+  (steady, gap) = (tone(hz, @timbre(), steady_seconds), quiet(0.3))
   heard(if each(true, false) { waver + gap + steady } else { steady + gap + waver })
 }
 
@@ -246,15 +213,6 @@ test "a note is unsteady if it wavers for longer than it's steady, and only then
 type Swing = Int where 20 <= it <= 50       // In cents, each way.
 type QuickPace = Int where 50 <= it <= 120  // In wavers to 10 s.
 
-fn swinging(hz: F64, timbre: Timbre, cents: F64, pace: F64, seconds: F64) -> List<F64> {
-  varying(
-    seconds,
-    timbre.at(0.0),
-    t => hz * (cents * (tau * pace * t).sin() / 1200.0).exp2(),
-    _ => 1.0,
-  )
-}
-
 test "from 130 Hz up, a swing of any pace wavers if it's wide, and is steady if it's slight" (
   key: Semitones,
   timbre: Timbre,
@@ -263,24 +221,24 @@ test "from 130 Hz up, a swing of any pace wavers if it's wide, and is steady if 
   longer: Tenths,
 ) {
   (hz, pace) = (130.0 * (F64(key) / 18.0).exp2(), 0.1 * F64(quick))
-  wide = swinging(hz, timbre, F64(swing), pace, 0.4 + 0.1 * F64(longer))
+  wide = wavering(hz, timbre.at(0.0), 0.4 + 0.1 * F64(longer), F64(swing), pace)
   expect heard(wide) is :unsteady(_, _)
-  expect is_at(heard(swinging(hz, timbre, 4.0, pace, 2.0)), hz)
+  expect is_at(heard(wavering(hz, timbre.at(0.0), 2.0, cents: 4.0, pace: pace)), hz)
 }
 
 test "the narrowest quick waver is called one, alone or beside a steady scrap" {
   hz = each(130.0, 329.63)
-  quick = swinging(hz, :principal, 20.0, F64(each(5..=12)), 1.5)
+  quick = wavering(hz, Timbre.open.at(0.0), 1.5, cents: 20.0, pace: F64(each(5..=12)))
   expect heard(quick) is :unsteady(:wavers, some(_))
-  expect heard(quick + noise(0.0005, 0.3) + tone(hz, principal, 0.6)) is :unsteady(:wavers, some(_))
+  expect heard(quick + quiet(0.3) + tone(hz, principal, 0.6)) is :unsteady(:wavers, some(_))
 }
 
 test "the partials that a quick waver splits off aren't taken for a bass pipe's" {
   samples = each(
-    swinging(140.0, :quintadena, 30.0, 10.0, 0.8),
-    swinging(180.0, :quintadena, 30.0, 10.0, 2.0),
-    swinging(151.65, :quintadena, 27.0, 8.4, 0.6),
-    swinging(1608.0, :flute, 38.64, 8.0, 0.8),
+    wavering(140.0, Timbre.quintadena.at(0.0), 0.8, cents: 30.0, pace: 10.0),
+    wavering(180.0, Timbre.quintadena.at(0.0), 2.0, cents: 30.0, pace: 10.0),
+    wavering(151.65, Timbre.quintadena.at(0.0), 0.6, cents: 27.0, pace: 8.4),
+    wavering(1608.0, Timbre.flute.at(0.0), 0.8, cents: 38.64, pace: 8.0),
   )
   expect hear(Recording { rate, samples }) is :unsteady(_, _) and heard(samples) is :unsteady(_, _)
 }
@@ -306,7 +264,7 @@ test "a waver at the octave isn't the note's, even if that's its strongest harmo
 test "long talk or noise is passed over, even if it crosses the pipe's pitch" {
   talk = varying(2.0, principal, t => 123.47 * ((9.0 * t).sin() / 4.0).exp2(), _ => 1.0)
   before = each(talk, noise(0.08, 2.0))
-  expect is_at(heard(before + noise(0.0005, 0.3) + tone(123.47, principal)), 123.47)
+  expect is_at(heard(before + quiet(0.3) + tone(123.47, principal)), 123.47)
 }
 
 test "an echo that only dies away gets no pitch" {
@@ -343,26 +301,11 @@ test "two pipes in one recording get no pitch" {
   (first, second) = (tone(440.0, principal), tone(each(415.3, 466.2, 622.3), principal))
   expect heard(first + second) is :unsteady(_, _)
   expect heard(mixed(first, second)) is :unsteady(_, _)
-  expect heard(first + noise(0.0005, 0.3) + second) is :unsteady(:several_pitches, _)
+  expect heard(first + quiet(0.3) + second) is :unsteady(:several_pitches, _)
 }
 
 test "a pipe that flies to its octave midway gets no pitch" {
   expect heard(tone(220.0, [1.0]) + tone(440.0, [1.0])) is :unsteady(_, _)
-}
-
-table Timbre | harmonics: List<F64> {
-  flute      | [1.0]
-  principal  | [1.0, 0.6, 0.3]
-  stopped    | [1.0, 0.0, 0.4]
-  quintadena | [0.4, 0.0, 1.0]
-  string     | [0.8, 1.0, 0.3]
-  thin_bass  | [0.0, 1.0, 0.6]
-}
-
-// The amplitudes of its harmonics, when it's this much louder than a flute.
-fn Timbre.at(self, louder_db: F64) -> List<F64> {
-  gain = from_db(louder_db + synth_db([1.0]) - synth_db(@harmonics))
-  @harmonics.map(amplitude => gain * amplitude)
 }
 
 type Overtone = Int where 2 <= it <= 3
@@ -379,7 +322,7 @@ data Flight {
 } where key <= 48
 
 fn Flight.samples(self, low_seconds: F64, high_seconds: F64) -> List<F64> {
-  high_hz = above_c2(@key) * F64(@overtone) * (F64(@mistuning) / 1200.0).exp2()
+  high_hz = raised(above_c2(@key) * F64(@overtone), F64(@mistuning))
   low = tone(above_c2(@key), @timbre.at(0.0), low_seconds)
   high = tone(high_hz, Timbre.flute.at(F64(@louder)), high_seconds)
   if @starts_high { high + low } else { low + high }
@@ -416,7 +359,7 @@ test "a pipe that only touches its overtone is named" (flown: Flight, longer: St
 
 test "a steady press doesn't make up for one that flies" {
   flown = tone(220.0, principal, 0.8) + tone(440.0, principal, 1.2)
-  expect heard(flown + noise(0.0005, 0.3) + tone(220.0, principal, each(1.0, 2.5)))
+  expect heard(flown + quiet(0.3) + tone(220.0, principal, each(1.0, 2.5)))
     is :unsteady(:several_pitches, _)
 }
 
@@ -591,12 +534,8 @@ test "a dead pipe's hum is silent under a hiss of wind, or the thump of its key"
   expect without_background([before, dead, after]) == [before, :silent, after]
 }
 
-fn with_tremulant(hz: F64, cents: F64 = 25.0) -> List<F64> {
-  varying(1.0, principal, t => hz * ((tau * 5.0 * t).sin() * cents / 1200.0).exp2(), _ => 1.0)
-}
-
 test "hum is silent among pipes that waver" {
-  (before, after) = (heard(with_tremulant(92.5)), heard(with_tremulant(103.83)))
+  (before, after) = (heard(wavering(92.5, principal)), heard(wavering(103.83, principal)))
   expect before is :unsteady(_, _) and after is :unsteady(_, _)
   expect without_background([before, heard(tone(100.0, [0.04])), after]) == [before, :silent, after]
 }
@@ -607,7 +546,7 @@ type Speech = clear | tremulant(Strength) | throb | with_neighbor
 fn Speech.samples(self, hz: F64) -> List<F64> {
   match self {
     :clear => tone(hz, principal)
-    :tremulant(depth) => with_tremulant(hz, 4.0 * F64(depth))
+    :tremulant(depth) => wavering(hz, principal, cents: 4.0 * F64(depth))
     :throb => varying(1.0, principal, _ => hz, t => 1.0 + 0.95 * (tau * 4.0 * t).sin())
     :with_neighbor => mixed(tone(hz, principal), tone(hz * 1.0595, [0.9, 0.5]))
   }
@@ -633,18 +572,15 @@ test "however the pipes around it sound, hum that's 25 dB below them is silent" 
 }
 
 test "soft pipes keep their names beside loud talk, and a scale does beside a loud unsteady pipe" {
-  talk = heard(varying(0.5, principal, t => 140.0 - 60.0 * t, _ => 1.0))
-  takes =
-    each([talk] + rank_at([-50]), [heard(with_tremulant(92.5))] + rank_at([-50, -50, -50, -50]))
+  talk = heard(word())
+  takes = each(
+    [talk] + rank_at([-50]),
+    [heard(wavering(92.5, principal))] + rank_at([-50, -50, -50, -50]),
+  )
   expect without_background(takes) == takes
 }
 
-fn brightness_of(sound: [F64], filed_hz: F64) -> F64? {
-  brightness_db(
-    Recording { rate, samples: noise(0.0005, 0.43) + sound + noise(0.0005, 0.3) },
-    filed_hz,
-  )
-}
+fn brightness_of(sound: [F64], filed_hz: F64) -> F64? { brightness_db(in_room(sound), filed_hz) }
 
 fn expect_brightness(sound: [F64], hz: F64, expected_db: F64, tolerance_db: F64 = 0.1) {
   measured_db = brightness_of(sound, hz) else panic("not steady at that pitch")
@@ -688,37 +624,24 @@ test "hiss and hum make no pipe brighter or duller" {
 
 test "a pitch that moves as far as a steady one may keeps its brightness" {
   hz = each(65.4, 220.0, 587.3)
-  is_glide = each(true, false)
-  moving = varying(
-    2.0,
-    [1.0, 0.6, 0.0, 0.0, 0.0, 0.8],
-    t => {
-      cents = if is_glide { 12.0 * (t - 1.0) } else { 5.0 * (tau * 5.0 * t).sin() }
-      hz * (cents / 1200.0).exp2()
-    },
-    _ => 1.0,
-  )
-
+  harmonics = [1.0, 0.6, 0.0, 0.0, 0.0, 0.8]
+  glide = varying(2.0, harmonics, t => raised(hz, 12.0 * (t - 1.0)), _ => 1.0)
+  moving = each(glide, wavering(hz, harmonics, 2.0, cents: 5.0))
   expect_brightness(moving, hz, 0.0, 0.5)
 }
 
 test "brightness leaves out a word before the pipe, and the pipe's speech" {
-  word = varying(0.5, principal, t => 240.0 - 60.0 * t, _ => 1.0)
   speech = tone(220.0, [0.0, 1.0, 0.5], 0.15) + noise(0.0)
-  expect_brightness(
-    word + noise(0.0005, 0.3) + mixed(tone(220.0, [1.0, 0.1]), speech),
-    220.0,
-    -20.0,
-  )
+  expect_brightness(word(240.0) + quiet(0.3) + mixed(tone(220.0, [1.0, 0.1]), speech), 220.0, -20.0)
 }
 
 test "only a take that's steady within a cent of its filed pitch has a brightness" {
   cents = each(-1200.0, -1.1, -0.9, 0.9, 1.1)
-  filed_hz = 220.0 * (cents / 1200.0).exp2()
+  filed_hz = raised(220.0, cents)
   expect (brightness_of(tone(220.0, principal), filed_hz) is none) == (cents.abs() > 1.0)
 
-  wavering = varying(1.0, principal, t => 220.0 + 3.0 * (tau * 5.0 * t).sin(), _ => 1.0)
-  for flawed in [wavering, noise(0.1), noise(0.0)] { expect brightness_of(flawed, 220.0) is none }
+  waver = wavering(220.0, principal, cents: 23.6)
+  for flawed in [waver, noise(0.1), noise(0.0)] { expect brightness_of(flawed, 220.0) is none }
 }
 
 type Gap = Int where 100 <= it <= 300  // In milliseconds.
@@ -740,16 +663,16 @@ test "two presses with any silence between have the pitch, level and brightness 
 
 test "two quick presses are parted beside a word or a knock, and if each touches its octave" {
   press = tone(246.94, [1.0], 0.15) + tone(123.47, principal, 0.9)
-  aside = each(Aside.all).samples() + noise(0.0005, 0.3)
-  expect is_at(heard(aside + press + noise(0.0005, 0.152) + press), 123.47)
+  aside = each(Aside.all).samples() + quiet(0.3)
+  expect is_at(heard(aside + press + quiet(0.152) + press), 123.47)
 }
 
 test "three quick presses, two unlike ones and two quick swells are unsteady" {
-  (press, gap) = (tone(220.0, principal, 0.6), noise(0.0005, 0.152))
+  (press, gap) = (tone(220.0, principal, 0.6), quiet(0.152))
   flawed = each(
     press + gap + press + gap + press,
-    press + gap + press + noise(0.0005, 0.07) + press,
-    press + gap + with_tremulant(220.0),
+    press + gap + press + quiet(0.07) + press,
+    press + gap + wavering(220.0, principal),
     press + gap + tone(225.0, principal, 0.8),
     varying(1.0, principal, _ => 220.0, t => (1.0 - 0.95 * (tau * 2.0 * t).cos()) / 2.0),
   )

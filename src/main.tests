@@ -577,13 +577,10 @@ test "a slow, deep throb displaces no good take, and a key may be pressed twice"
   expect_unsteady(throb, twice, "the tone fades or beats")
 }
 
-fn wavering(hz: F64, seconds: F64) -> List<F64> {
-  synth.varying(seconds, [1.0], t => hz * ((tau * 5.3 * t).sin() / 30.0).exp2(), _ => 1.0)
-}
-
 test "a steady scrap after a long waver displaces no good take" with scenarios {
-  scrap = wavering(c4, 2.0) + pause() + held(260.42, 0.5)
-  settled = wavering(c_sharp_4, 0.5) + pause() + held(c_sharp_4, 1.0)
+  scrap = synth.wavering(c4, [1.0], 2.0, cents: 40.0, pace: 5.3) + pause() + held(260.42, 0.5)
+  settled =
+    synth.wavering(c_sharp_4, [1.0], 0.5, cents: 40.0, pace: 5.3) + pause() + held(c_sharp_4, 1.0)
   expect_unsteady(scrap, settled, "the pitch wavers")
 }
 
@@ -621,12 +618,7 @@ test "a steady pipe with one weak overtone is named, and two pipes at once aren'
 
 test "a quick waver displaces no good take" with scenarios {
   (hz, cents, pace) = each((c4, 30.0, 12.0), (c_sharp_4, 20.0, 11.0))
-  quick = synth.varying(
-    2.0,
-    [1.0, 0.6, 0.3],
-    t => hz * (cents * (tau * pace * t).sin() / 1200.0).exp2(),
-    _ => 1.0,
-  )
+  quick = synth.wavering(hz, [1.0, 0.6, 0.3], 2.0, cents, pace)
   expect_unsteady(quick, held(c_sharp_4, 0.6), "the pitch wavers")
 }
 
@@ -1198,7 +1190,7 @@ test "a name that's mistaken or can't be given prints only an error, and files n
     with scenarios {
   with_takes(() => {
     write_file("in/1.jpg", "a photo")
-    write_file("in/13.raw", synth.raw(wavering(c4, 1.0)))
+    write_file("in/13.raw", synth.raw(synth.wavering(c4, [1.0], cents: 40.0, pace: 5.3)))
     write_file("in/14.flac", "fLaC")
     write_file("in/9-hum.raw", pipe(0, [0.02]))
     for (value, message) in [

@@ -33,8 +33,21 @@ pub fn varying(
 
 pub fn from_db(decibels: F64) -> F64 { F64(10.0).pow(decibels / 20.0) }
 
+pub fn raised(hz: F64, cents: F64) -> F64 { hz * (cents / 1200.0).exp2() }
+
 pub fn tone(hz: F64, harmonics: [F64], seconds: F64 = 1.0) -> List<F64> {
   varying(seconds, harmonics, _ => hz, _ => 1.0)
+}
+
+// A tone that swings this many `cents` each way, `pace` times a second.
+pub fn wavering(
+  hz: F64,
+  harmonics: [F64],
+  seconds: F64 = 1.0,
+  cents: F64 = 25.0,
+  pace: F64 = 5.0,
+) -> List<F64> {
+  varying(seconds, harmonics, t => raised(hz, cents * (tau * pace * t).sin()), _ => 1.0)
 }
 
 pub fn noise(level: F64, seconds: F64 = 1.0, seed: Int = 1) -> List<F64> {
