@@ -3,7 +3,7 @@ import ./sample_sounds {
   Semitones, Strength, Tenths, Timbre, above_c2, heard, in_room, is_at, principal, quiet, synth_db,
   word,
 }
-import ./synth { from_db, mixed, noise, raised, rate, tone, varying, wavering }
+import ./synth { from_db, mixed, noise, raised, rate, silence, tone, varying, wavering }
 
 test "a pipe is measured to half a cent, over noise and hum" {
   hz = each(16.35, 32.7, 73.4, 261.6, 1318.5, 3520.0)
@@ -41,7 +41,7 @@ fn Intruder.samples(self) -> List<F64> {
   match self {
     :hiss(strength) => noise(0.007 * F64(strength), 2.0)
     :thump(strength, at) =>
-      noise(0.0, 0.1 * F64(at) + 0.02) + noise(0.1 * F64(strength), 0.03) + noise(0.0, 2.0)
+      silence(0.1 * F64(at) + 0.02) + noise(0.1 * F64(strength), 0.03) + silence(2.0)
     :mains(strength) => tone(50.0, [0.05 * F64(strength)], 2.0)
   }
 }
@@ -70,8 +70,7 @@ test "nothing, or next to nothing, is silent" {
 }
 
 test "a click in a silent recording is silent" {
-  expect hear(Recording { rate, samples: noise(0.0, 0.5) + noise(0.5, 0.1) + noise(0.0, 0.5) })
-    == :silent
+  expect hear(Recording { rate, samples: silence(0.5) + noise(0.5, 0.1) + silence(0.5) }) == :silent
 }
 
 test "noise gets no pitch" {
@@ -528,7 +527,7 @@ test "a dead pipe's tries are hum that the proof covers" {
 }
 
 test "a dead pipe's hum is silent under a hiss of wind, or the thump of its key" {
-  over = each(noise(0.0022, 2.0), noise(0.0, 0.42) + noise(0.08, 0.03) + noise(0.0, 1.55))
+  over = each(noise(0.0022, 2.0), silence(0.42) + noise(0.08, 0.03) + silence(1.55))
   dead = hear(Recording { rate, samples: mixed(tone(100.0, [0.05], 2.0), over) })
   (before, after) = (heard(tone(103.83, [1.0])), heard(tone(116.54, [1.0])))
   expect without_background([before, dead, after]) == [before, :silent, after]
@@ -631,7 +630,7 @@ test "a pitch that moves as far as a steady one may keeps its brightness" {
 }
 
 test "brightness leaves out a word before the pipe, and the pipe's speech" {
-  speech = tone(220.0, [0.0, 1.0, 0.5], 0.15) + noise(0.0)
+  speech = tone(220.0, [0.0, 1.0, 0.5], 0.15) + silence(1.0)
   expect_brightness(word(240.0) + quiet(0.3) + mixed(tone(220.0, [1.0, 0.1]), speech), 220.0, -20.0)
 }
 
@@ -641,7 +640,7 @@ test "only a take that's steady within a cent of its filed pitch has a brightnes
   expect (brightness_of(tone(220.0, principal), filed_hz) is none) == (cents.abs() > 1.0)
 
   waver = wavering(220.0, principal, cents: 23.6)
-  for flawed in [waver, noise(0.1), noise(0.0)] { expect brightness_of(flawed, 220.0) is none }
+  for flawed in [waver, noise(0.1), silence(1.0)] { expect brightness_of(flawed, 220.0) is none }
 }
 
 type Gap = Int where 100 <= it <= 300  // In milliseconds.

@@ -134,7 +134,7 @@ fn run(command: Command) {
   }
 }
 
-fn main() -> u8 {
+pub fn main() -> u8 {
   command = cli.read<Command>("pipes") catch e { return cli.report(e) }
   run(command) catch e {
     return match e {

@@ -1,32 +1,15 @@
 // These tests run the real main on a simulated machine.
-import json
 import math { tau }
 import server/scenarios {
   CommandResult, check_all_or_nothing, check_concurrent, read_file_bytes, run_command, write_file,
 }
 import sim
-import ./session { Session }
-import ./synth
-
-// A pipe this many cents above A3.
-fn pipe(cents: Int, harmonics: [F64] = [1.0, 0.5]) -> List<u8> {
-  synth.raw(synth.tone(220.0 * (F64(cents) / 1200.0).exp2(), harmonics, 0.5))
+import ./commands {
+  c4, c_sharp_4, expect_preview, expect_survey, expect_unsteady, file_takes, filed_record, filing,
+  on_machine, pipe, refused, row, set_filed_error, sine, sine_format, sines, with_usual_takes,
+  write_takes,
 }
-
-// The folder "in" has a retake, a pipe that overblew, a silent take and a skipped pipe.
-fn with_takes(scene: fn()) {
-  files: List<(Text, List<u8>)> = [
-    ("in/8.raw", pipe(-20)),
-    ("in/9.raw", pipe(2)),
-    ("in/10.raw", pipe(105, [0.0, 1.0])),
-    ("in/11.raw", synth.raw(synth.noise(0.0, 0.5))),
-    ("in/12.raw", pipe(296)),
-  ]
-
-  scenarios.run(main, autostart: false, files: files.map(file => (file.0[..], file.1[..])), scene)
-}
-
-const row = "--walk A3..C4 --rate 8000"
+import ./synth { from_db, mixed, noise, raw, silence, tone, varying, wav, wavering }
 
 const previewed = """
   Take    Key      Hz  Cents  Filed as              Remarks
@@ -41,18 +24,14 @@ const previewed = """
 
   """
 
-fn refused(exit_code: u8, message: Str) -> CommandResult {
-  CommandResult { exit_code, stderr: "pipes: {message}\n" }
-}
-
 test "a preview names the takes" with scenarios {
-  with_takes(() => {
+  with_usual_takes(() => {
     expect run_command("preview in {row}") == CommandResult { stdout: previewed }
   })
 }
 
 test "the tuning options set the pitches that are expected" with scenarios {
-  with_takes(() => {
+  with_usual_takes(() => {
     shown = run_command(
       "preview in --walk A2..C3 --rate 8000 --feet 4 --a4 442 --temperament vallotti"
     ).stdout
@@ -62,7 +41,7 @@ test "the tuning options set the pitches that are expected" with scenarios {
 }
 
 test "what isn't a take is left out, and a take that can't be decoded is listed" with scenarios {
-  with_takes(() => {
+  with_usual_takes(() => {
     for name in ["in/notes.txt", "in/._8.raw", "in/day2/1.raw", "in/13.flac"] {
       write_file(name, "fLaC")
     }
@@ -77,9 +56,9 @@ test "what isn't a take is left out, and a take that can't be decoded is listed"
 }
 
 test "a photo and an editor's file among WAVs are left out" with scenarios {
-  scenarios.run(main, autostart: false, () => {
-    write_file("in/1.wav", synth.wav(held(c4, 0.6)))
-    write_file("in/2.wav", synth.wav(held(c_sharp_4, 0.6)))
+  on_machine(() => {
+    write_file("in/1.wav", wav(tone(c4, [1.0], 0.6)))
+    write_file("in/2.wav", wav(tone(c_sharp_4, [1.0], 0.6)))
     write_file("in/1.wav.reapeaks", "RPKN peaks")
     write_file("in/IMG_0042.JPG", "a photo")
     expect run_command("preview in --walk C4..C#4") == CommandResult {
@@ -102,7 +81,8 @@ test "a photo and an editor's file among WAVs are left out" with scenarios {
 }
 
 test "a folder with only a numbered photo says what became of it" with scenarios {
-  scenarios.run(main, autostart: false, files: [("in/1.png", ""), ("in/notes.txt", "")], () => {
+  on_machine(() => {
+    for name in ["in/1.png", "in/notes.txt"] { write_file(name, "") }
     expect run_command("preview in {row}") == refused(
       1,
       "left out 1.png, which isn't a recording\npipes: that folder has no numbered files",
@@ -111,7 +91,7 @@ test "a folder with only a numbered photo says what became of it" with scenarios
 }
 
 test "a preview that can't be made says why" with scenarios {
-  with_takes(() => {
+  with_usual_takes(() => {
     write_file("empty/.hidden", "")
     expect run_command("preview empty {row}") == refused(1, "that folder has no numbered files")
     expect run_command("preview x {row}") == refused(1, "\"x\": no such file or folder")
@@ -130,12 +110,8 @@ test "a preview that can't be made says why" with scenarios {
   })
 }
 
-fn filing(session: Str, options: Str = row) -> Text {
-  "file in {options} --into organ --rank Flute --session {session}"
-}
-
 test "every take is filed byte for byte, and the originals stay" with scenarios {
-  with_takes(() => {
+  with_usual_takes(() => {
     places = [
       ("8.raw", "retakes/057-A3/8.raw"),
       ("9.raw", "057-A3.raw"),
@@ -154,18 +130,18 @@ test "every take is filed byte for byte, and the originals stay" with scenarios 
 }
 
 test "a session is never filed over another" with scenarios {
-  with_takes(() => {
+  with_usual_takes(() => {
     expect run_command(filing("before")).exit_code == 0
-    write_file("in/13.raw", pipe(300))
+    write_file("in/13.raw", pipe("C4"))
     again = run_command(filing("before"))
     expect again.exit_code == 1
       and again.stderr == "pipes: this rank already has a session before\n"
-    expect read_file_bytes("organ/Flute/before/060-C4.raw") == pipe(296)
+    expect read_file_bytes("organ/Flute/before/060-C4.raw") == pipe("C4", -4.0)
   })
 }
 
 test "names that are in doubt are filed only on request" with scenarios {
-  with_takes(() => {
+  with_usual_takes(() => {
     command = filing("before", "{row} --a4 415")
     result = run_command(command)
     expect result.exit_code == 1 and result.stdout.contains("a row that's 1 semitone higher")
@@ -175,14 +151,17 @@ test "names that are in doubt are filed only on request" with scenarios {
 }
 
 test "a session's name can't lead out of its rank" with scenarios {
-  with_takes(() => {
+  with_usual_takes(() => {
     expect run_command(filing(each("..", "../x", "a/b", ".hidden"))).exit_code == 2
   })
 }
 
 // Two small takes, since the tests that use them run the command many times.
 fn with_few_takes(scene: fn()) {
-  scenarios.run(main, autostart: false, files: [("in/1.raw", pipe(0)), ("in/2.raw", "")], scene)
+  on_machine(() => {
+    write_takes([pipe("A3"), []])
+    scene()
+  })
 }
 
 test "whatever fails, a session is filed whole or not at all" with scenarios {
@@ -191,7 +170,7 @@ test "whatever fails, a session is filed whole or not at all" with scenarios {
 
 test "if a take changes between measuring and filing, nothing is filed" with scenarios {
   with_few_takes(() => {
-    (original, rewritten) = (pipe(300), pipe(310))
+    (original, rewritten) = (pipe("C4"), pipe("C4", 10.0))
     var refusals = 0, operation = 0
 
     // The take is rewritten just before each of the command's file operations in turn.
@@ -235,7 +214,7 @@ test "two commands at once act as if one ran after the other" with scenarios {
 }
 
 test "two filed sessions are compared" with scenarios {
-  with_takes(() => {
+  with_usual_takes(() => {
     expect run_command(filing("before", "{row} --reject 9.raw")).exit_code == 0
     expect run_command(filing("after", "{row} --a4 441")).exit_code == 0
     expect run_command("compare organ Flute before after") == CommandResult {
@@ -265,32 +244,10 @@ test "a session that's absent or damaged isn't compared" with scenarios {
   })
 }
 
-const sine_format = "--rate 2000 --encoding u8"
-
-// The peak is in steps of an 8-bit sample.
-fn sine(hz: F64, peak: F64) -> List<u8> {
-  samples = List.filled_by(1200, at => 128.0 + peak * (tau * hz * F64(at) / 2000.0).sin())
-  samples.map(value => u8(value.round().to_int_clamped(0, 255)))
-}
-
-fn write_sines(tones: [(F64, F64)]) {
-  for i, (hz, peak) in tones { write_file("in/{i + 1}.raw", sine(hz, peak)) }
-}
-
-fn expect_preview(walk: Str, tones: [(F64, F64)], expected: Str) {
-  scenarios.run(main, autostart: false, () => {
-    write_sines(tones)
-    expect run_command("preview in --walk {walk} {sine_format}")
-      == CommandResult { stdout: expected }
-  })
-}
-
-fn loud(hz: F64) -> (F64, F64) { (hz, 44.0) }
-
 test "a take that overblew on the way down is a retake of its own pipe" with scenarios {
   expect_preview(
     "A4,G#4,D#3..C#3",
-    [440.0, 415.785, 155.294, 442.026, 146.917, 138.752].map(loud),
+    sines([440.0, 415.785, 155.294, 442.026, 146.917, 138.752]),
     """
       Take   Key      Hz  Cents  Filed as              Remarks
       1.raw  A4   440.00    0.0  069-A4.raw
@@ -310,7 +267,7 @@ test "a take that overblew on the way down is a retake of its own pipe" with sce
 test "so are several that follow the good take, on the second side of a chest" with scenarios {
   expect_preview(
     "G4,A4,D#3,C#3,D3,C3",
-    [392.449, 440.0, 155.294, 138.752, 146.917, 442.026, 441.516, 130.662].map(loud),
+    sines([392.449, 440.0, 155.294, 138.752, 146.917, 442.026, 441.516, 130.662]),
     """
       Take   Key      Hz  Cents  Filed as              Remarks
       1.raw  G4   392.45   +2.0  067-G4.raw
@@ -330,27 +287,23 @@ test "so are several that follow the good take, on the second side of a chest" w
 }
 
 test "so is one that flew up two octaves" with scenarios {
-  expect_preview(
-    "C5,B4,C#3..B2",
-    [522.949, 494.169, 138.752, 524.765, 130.662, 123.68].map(loud),
-    """
-      Take   Key      Hz  Cents  Filed as              Remarks
-      1.raw  C5   522.95   -1.0  072-C5.raw
-      2.raw  B4   494.17   +1.0  071-B4.raw
-      3.raw  C#3  138.75   +2.0  049-C#3.raw
-      4.raw  C3   131.19   +5.0  retakes/048-C3/4.raw  heard two octaves high
-      5.raw  C3   130.66   -2.0  048-C3.raw
-      6.raw  B2   123.68   +2.9  047-B2.raw
+  expect_preview("C5,B4,C#3..B2", sines([522.949, 494.169, 138.752, 524.765, 130.662, 123.68]), """
+    Take   Key      Hz  Cents  Filed as              Remarks
+    1.raw  C5   522.95   -1.0  072-C5.raw
+    2.raw  B4   494.17   +1.0  071-B4.raw
+    3.raw  C#3  138.75   +2.0  049-C#3.raw
+    4.raw  C3   131.19   +5.0  retakes/048-C3/4.raw  heard two octaves high
+    5.raw  C3   130.66   -2.0  048-C3.raw
+    6.raw  B2   123.68   +2.9  047-B2.raw
 
-      6 takes: 5 chosen, 1 retake, 0 unnamed
-      Missing pipes: none
+    6 takes: 5 chosen, 1 retake, 0 unnamed
+    Missing pipes: none
 
-      """,
-  )
+    """)
 }
 
 test "a take that overblew after a gap leaves the gap open" with scenarios {
-  expect_preview("E2..D#3", [82.41, 87.31, 92.5, 293.66, 146.83, 155.56].map(loud), """
+  expect_preview("E2..D#3", sines([82.41, 87.31, 92.5, 293.66, 146.83, 155.56]), """
     Take   Key      Hz  Cents  Filed as              Remarks
     1.raw  E2    82.41   +0.1  040-E2.raw
     2.raw  F2    87.31   +0.1  041-F2.raw
@@ -366,31 +319,27 @@ test "a take that overblew after a gap leaves the gap open" with scenarios {
 }
 
 test "any other take of an earlier pipe is out of turn" with scenarios {
-  expect_preview(
-    "A4,F4,D#3..C#3",
-    [440.0, 350.238, 155.294, 146.917, 349.228, 138.752].map(loud),
-    """
-      Take   Key      Hz  Cents  Filed as              Remarks
-      1.raw  A4   440.00    0.0  069-A4.raw
-      2.raw  F4   350.24   +5.0  retakes/065-F4/2.raw
-      3.raw  D#3  155.29   -3.0  051-D#3.raw
-      4.raw  D3   146.92   +1.0  050-D3.raw
-      5.raw  F4   349.23    0.0  065-F4.raw            out of turn
-      6.raw  C#3  138.75   +2.0  049-C#3.raw
+  expect_preview("A4,F4,D#3..C#3", sines([440.0, 350.238, 155.294, 146.917, 349.228, 138.752]), """
+    Take   Key      Hz  Cents  Filed as              Remarks
+    1.raw  A4   440.00    0.0  069-A4.raw
+    2.raw  F4   350.24   +5.0  retakes/065-F4/2.raw
+    3.raw  D#3  155.29   -3.0  051-D#3.raw
+    4.raw  D3   146.92   +1.0  050-D3.raw
+    5.raw  F4   349.23    0.0  065-F4.raw            out of turn
+    6.raw  C#3  138.75   +2.0  049-C#3.raw
 
-      6 takes: 5 chosen, 1 retake, 0 unnamed
-      Missing pipes: none
+    6 takes: 5 chosen, 1 retake, 0 unnamed
+    Missing pipes: none
 
-      """,
-  )
+    """)
 }
 
-const hum = (100.0, 1.0)
+fn hum() -> List<u8> { sine(100.0, peak: 1.0) }
 
 test "a dead pipe is missing, however often it was tried" with scenarios {
   expect_preview(
     "F2..A2",
-    [loud(87.408), loud(92.392), hum, hum, hum, hum, loud(103.89), loud(110.0)],
+    [sine(87.408), sine(92.392), hum(), hum(), hum(), hum(), sine(103.89), sine(110.0)],
     """
       Take   Key      Hz  Cents  Filed as       Remarks
       1.raw  F2    87.41   +2.0  041-F2.raw
@@ -410,7 +359,7 @@ test "a dead pipe is missing, however often it was tried" with scenarios {
 }
 
 test "a folder may begin with hum" with scenarios {
-  expect_preview("F#2..B2", [hum, hum, hum, hum, hum, loud(116.272), loud(123.68)], """
+  expect_preview("F#2..B2", [hum(), hum(), hum(), hum(), hum(), sine(116.272), sine(123.68)], """
     Take   Key      Hz  Cents  Filed as       Remarks
     1.raw  -         -      -  unnamed/1.raw  silent
     2.raw  -         -      -  unnamed/2.raw  silent
@@ -427,7 +376,7 @@ test "a folder may begin with hum" with scenarios {
 }
 
 test "hum displaces no pipe, even where it outnumbers them" with scenarios {
-  expect_preview("G2..A#2", [loud(97.942), hum, hum, loud(110.0), hum, hum, hum], """
+  expect_preview("G2..A#2", [sine(97.942), hum(), hum(), sine(110.0), hum(), hum(), hum()], """
     Take   Key      Hz  Cents  Filed as       Remarks
     1.raw  G2    97.94   -1.0  043-G2.raw
     2.raw  -         -      -  unnamed/2.raw  silent
@@ -447,14 +396,14 @@ test "a rank that grows gradually quieter keeps its names" with scenarios {
   expect_preview(
     "C4..G4",
     [
-      (261.626, 44.0),
-      (277.183, 29.0),
-      (293.665, 19.0),
-      (311.127, 12.0),
-      (329.628, 8.0),
-      (349.228, 5.0),
-      (369.994, 4.0),
-      (391.995, 2.0),
+      sine(261.626, peak: 44.0),
+      sine(277.183, peak: 29.0),
+      sine(293.665, peak: 19.0),
+      sine(311.127, peak: 12.0),
+      sine(329.628, peak: 8.0),
+      sine(349.228, peak: 5.0),
+      sine(369.994, peak: 4.0),
+      sine(391.995, peak: 2.0),
     ],
     """
       Take   Key      Hz  Cents  Filed as     Remarks
@@ -475,8 +424,8 @@ test "a rank that grows gradually quieter keeps its names" with scenarios {
 }
 
 test "a row at 415 Hz that lacks its top pipe is filed only on request" with scenarios {
-  scenarios.run(main, autostart: false, () => {
-    write_sines([246.76, 261.434, 276.979, 293.449, 310.899].map(loud))
+  on_machine(() => {
+    write_takes(sines([246.76, 261.434, 276.979, 293.449, 310.899]))
     command = filing("before", "--walk C4..F4 {sine_format}")
     expect run_command(command) == CommandResult {
       exit_code: 1,
@@ -503,7 +452,7 @@ test "a row at 415 Hz that lacks its top pipe is filed only on request" with sce
 }
 
 test "the furthest stray take says how far the row may have shifted" with scenarios {
-  expect_preview("G4..C4", [440.0, 415.3, 392.0, 369.99, 349.23, 329.63, 311.13].map(loud), """
+  expect_preview("G4..C4", sines([440.0, 415.3, 392.0, 369.99, 349.23, 329.63, 311.13]), """
     Take   Key      Hz  Cents  Filed as       Remarks
     1.raw  -    440.00      -  unnamed/1.raw  fits no key here
     2.raw  -    415.30      -  unnamed/2.raw  fits no key here
@@ -522,8 +471,8 @@ test "the furthest stray take says how far the row may have shifted" with scenar
 }
 
 test "a row with one pipe too many is filed" with scenarios {
-  scenarios.run(main, autostart: false, () => {
-    write_sines([261.63, 277.18, 311.13, 329.63, 349.23].map(loud))
+  on_machine(() => {
+    write_takes(sines([261.63, 277.18, 311.13, 329.63, 349.23]))
     expect run_command(filing("before", "--walk C4..E4 {sine_format}")) == CommandResult {
       stdout: """
         Take   Key      Hz  Cents  Filed as       Remarks
@@ -542,62 +491,34 @@ test "a row with one pipe too many is filed" with scenarios {
   })
 }
 
-const c4 = 261.626
-const c_sharp_4 = 277.183
-
-fn held(hz: F64, seconds: F64) -> List<F64> { synth.tone(hz, [1.0], seconds) }
-
-fn pause() -> List<F64> { synth.noise(0.0, 0.4) }
-
-// The takes are a good C4, the flawed take of it, and a C#4 that must still be named.
-fn expect_unsteady(flawed: [F64], good: [F64], flaw: Str) {
-  scenarios.run(main, autostart: false, () => {
-    write_file("in/1.raw", synth.raw(held(c4, 0.6)))
-    write_file("in/2.raw", synth.raw(flawed))
-    write_file("in/3.raw", synth.raw(good))
-    expect run_command("preview in --walk C4..C#4 --rate 8000") == CommandResult {
-      stdout: """
-        Take   Key      Hz  Cents  Filed as       Remarks
-        1.raw  C4   261.63    0.0  060-C4.raw
-        2.raw  -         -      -  unnamed/2.raw  unsteady: {flaw}
-        3.raw  C#4  277.18    0.0  061-C#4.raw
-
-        3 takes: 2 chosen, 0 retakes, 1 unnamed
-        Missing pipes: none
-
-        """,
-    }
-  })
-}
-
 test "a slow, deep throb displaces no good take, and a key may be pressed twice" with scenarios {
-  throb =
-    synth.varying(4.8, [1.0], _ => c4, t => synth.from_db(-12.5 - 12.5 * (tau * t / 1.2).cos()))
-  twice = held(c_sharp_4, 0.6) + pause() + held(c_sharp_4, 1.0)
+  throb = varying(4.8, [1.0], _ => c4, t => from_db(-12.5 - 12.5 * (tau * t / 1.2).cos()))
+  twice = tone(c_sharp_4, [1.0], 0.6) + silence(0.4) + tone(c_sharp_4, [1.0], 1.0)
   expect_unsteady(throb, twice, "the tone fades or beats")
 }
 
 test "a steady scrap after a long waver displaces no good take" with scenarios {
-  scrap = synth.wavering(c4, [1.0], 2.0, cents: 40.0, pace: 5.3) + pause() + held(260.42, 0.5)
-  settled =
-    synth.wavering(c_sharp_4, [1.0], 0.5, cents: 40.0, pace: 5.3) + pause() + held(c_sharp_4, 1.0)
+  scrap = wavering(c4, [1.0], 2.0, cents: 40.0, pace: 5.3) + silence(0.4) + tone(260.42, [1.0], 0.5)
+  settled = wavering(c_sharp_4, [1.0], 0.5, cents: 40.0, pace: 5.3)
+    + silence(0.4)
+    + tone(c_sharp_4, [1.0], 1.0)
   expect_unsteady(scrap, settled, "the pitch wavers")
 }
 
 test "a pipe that flies to its octave or its twelfth displaces no good take" with scenarios {
   (low, high): (List<F64>, List<F64>) =
     each(([1.0, 0.6, 0.3], [0.0, 1.33, 0.0, 0.4]), ([1.33, 0.0, 0.5], [0.0, 0.0, 1.42, 0.0]))
-  flies = synth.tone(c4, low, 0.8) + synth.tone(c4, high, 1.2)
-  touches = synth.tone(c_sharp_4, high, 0.2) + synth.tone(c_sharp_4, low, 1.8)
+  flies = tone(c4, low, 0.8) + tone(c4, high, 1.2)
+  touches = tone(c_sharp_4, high, 0.2) + tone(c_sharp_4, low, 1.8)
   expect_unsteady(flies, touches, "more than one pitch")
 }
 
 test "a steady pipe with one weak overtone is named, and two pipes at once aren't" with scenarios {
-  scenarios.run(main, autostart: false, () => {
+  on_machine(() => {
     notched = [20, 25, 25, 30, 1, 20, 15, 10].map(amplitude => F64(amplitude) / 30.0)
-    write_file("in/1.raw", synth.raw(synth.tone(261.55, notched, 0.8)))
-    write_file("in/2.raw", synth.raw(synth.tone(277.07, notched, 0.8)))
-    write_file("in/3.raw", synth.raw(synth.mixed(held(293.66, 0.8), held(415.3, 0.8))))
+    write_file("in/1.raw", raw(tone(261.55, notched, 0.8)))
+    write_file("in/2.raw", raw(tone(277.07, notched, 0.8)))
+    write_file("in/3.raw", raw(mixed(tone(293.66, [1.0], 0.8), tone(415.3, [1.0], 0.8))))
     expect run_command("preview in --walk C4..D4 --rate 8000") == CommandResult {
       stdout: """
         Take   Key      Hz  Cents  Filed as       Remarks
@@ -618,12 +539,12 @@ test "a steady pipe with one weak overtone is named, and two pipes at once aren'
 
 test "a quick waver displaces no good take" with scenarios {
   (hz, cents, pace) = each((c4, 30.0, 12.0), (c_sharp_4, 20.0, 11.0))
-  quick = synth.wavering(hz, [1.0, 0.6, 0.3], 2.0, cents, pace)
-  expect_unsteady(quick, held(c_sharp_4, 0.6), "the pitch wavers")
+  quick = wavering(hz, [1.0, 0.6, 0.3], 2.0, cents, pace)
+  expect_unsteady(quick, tone(c_sharp_4, [1.0], 0.6), "the pitch wavers")
 }
 
 test "takes go in the order that they were recorded, which decides the last one" with scenarios {
-  scenarios.run(main, autostart: false, () => {
+  on_machine(() => {
     for (name, hz) in [
       ("take1", 260.42),
       ("take1-again", 261.02),
@@ -649,44 +570,25 @@ test "takes go in the order that they were recorded, which decides the last one"
   })
 }
 
-// A key's pipe, with its level and its brightness in decibels from a usual pipe's.
-fn voiced(key: Str, cents: F64 = 0.0, louder: F64 = 0.0, brighter: F64 = 0.0) -> List<u8> {
-  semitones = F64((keys.parse(key) else panic("not a key")) - 69) + cents / 100.0
-  octave = synth.from_db(brighter - 6.0)
-  gain = synth.from_db(louder) / octave.hypot(1.0)
-  synth.raw(synth.tone(440.0 * (semitones / 12.0).exp2(), [gain, gain * octave], 0.5))
-}
-
-fn file_takes(session: Str, walk: Str, takes: [List<u8>], options: Str = "") {
-  for i, contents in takes { write_file("{session}/{i + 1}.raw", contents) }
-  destination = "--into organ --rank Flute --session {session}"
-  expect run_command("file {session} --walk {walk} --rate 8000 {destination} {options}").exit_code
-    == 0
-}
-
-fn expect_survey(arguments: Str, expected: Str) {
-  expect run_command("survey organ Flute {arguments}") == CommandResult { stdout: expected }
-}
-
 fn file_before() {
   file_takes("before", "C3..B3", [
-    voiced("C3", -3.0),
-    voiced("C#3", 4.1),
-    voiced("D#3", -20.0, louder: 6.0, brighter: 9.0),
-    voiced("D#3", -4.0),
-    voiced("E3", -5.0, louder: 5.0),
-    voiced("F3", -4.0),
-    voiced("F#4", -4.0),
-    voiced("G3", -2.0),
-    voiced("G#3", -9.0, louder: -4.0, brighter: -6.0),
-    voiced("A3", -4.0),
-    voiced("A#3", -11.0),
-    voiced("B3", -4.0),
+    pipe("C3", -3.0),
+    pipe("C#3", 4.1),
+    pipe("D#3", -20.0, louder: 6.0, brighter: 9.0),
+    pipe("D#3", -4.0),
+    pipe("E3", -5.0, louder: 5.0),
+    pipe("F3", -4.0),
+    pipe("F#4", -4.0),
+    pipe("G3", -2.0),
+    pipe("G#3", -9.0, louder: -4.0, brighter: -6.0),
+    pipe("A3", -4.0),
+    pipe("A#3", -11.0),
+    pipe("B3", -4.0),
   ])
 }
 
 test "a survey lists the pipes that stand out, by the limits given" with scenarios {
-  scenarios.run(main, autostart: false, () => {
+  on_machine(() => {
     file_before()
     expect_survey(
       "before",
@@ -738,9 +640,9 @@ test "a survey lists the pipes that stand out, by the limits given" with scenari
 }
 
 test "on one side of a chest, a pipe may have too few neighbors" with scenarios {
-  scenarios.run(main, autostart: false, () => {
+  on_machine(() => {
     takes = ["C2", "D2", "E2", "F#2", "G#2", "D3", "E3", "F#3", "A#3"].map(key => {
-      voiced(key, brighter: if key == "G#2" { -4.0 } else { -90.0 })
+      pipe(key, brighter: if key == "G#2" { -4.0 } else { -90.0 })
     })
 
     file_takes("sides", "C2..A#3/2", takes)
@@ -773,19 +675,12 @@ test "on one side of a chest, a pipe may have too few neighbors" with scenarios 
 // The errors of these pipes are filed as exactly 7.2, 10.35, 7.4 and 4.25 cents.
 fn file_halves() {
   errors = [("C3", 7.2), ("C#3", 10.35), ("D3", 7.4), ("D#3", 4.25)]
-  file_takes("halves", "C3..D#3", errors.map(((key, cents)) => voiced(key, cents)))
+  file_takes("halves", "C3..D#3", errors.map(((key, cents)) => pipe(key, cents)))
   for i, (_, cents) in errors { set_filed_error("halves", i, cents) }
 }
 
-fn set_filed_error(name: Str, place: Int, cents: F64) {
-  record = "organ/Flute/{name}/session.json"
-  var filed = json.decode<Session>(read_file_bytes(record) else panic("not filed"))
-  if edit filed.pipes[place].reading is some(reading) { reading.cents = cents }
-  write_file(record, filed.encode())
-}
-
 test "a survey rounds halves away from zero" with scenarios {
-  scenarios.run(main, autostart: false, () => {
+  on_machine(() => {
     file_halves()
     expect_survey(
       "halves",
@@ -806,9 +701,8 @@ test "a survey rounds halves away from zero" with scenarios {
 }
 
 test "a take that's changed or unreadable costs its pipe only its brightness" with scenarios {
-  replacement: List<u8> =
-    each(voiced("C#3", 12.0), synth.raw(synth.noise(0.1)), [], copy "fLaC".bytes)
-  scenarios.run(main, autostart: false, () => {
+  replacement: List<u8> = each(pipe("C#3", 12.0), raw(noise(0.1)), [], copy "fLaC".bytes)
+  on_machine(() => {
     file_halves()
     write_file("organ/Flute/halves/049-C#3.raw", replacement)
     expect run_command("survey organ Flute halves").stdout.lines()[1..3] == [
@@ -820,7 +714,7 @@ test "a take that's changed or unreadable costs its pipe only its brightness" wi
 
 test "a limit is a number above 0 and at most 100" with scenarios {
   option = each("--cents", "--db")
-  scenarios.run(main, autostart: false, () => {
+  on_machine(() => {
     file_halves()
     expect run_command("survey organ Flute halves {option} 100").exit_code == 0
     for value in ["0", "-1", "100.1", "NaN", "inf", "loud"] {
@@ -831,10 +725,10 @@ test "a limit is a number above 0 and at most 100" with scenarios {
 }
 
 test "a session that's unfiled, too small or damaged isn't surveyed" with scenarios {
-  scenarios.run(main, autostart: false, () => {
+  on_machine(() => {
     expect run_command("survey organ Flute few")
       == refused(1, "no session few is filed for the rank Flute")
-    file_takes("few", "C3..D#3", [voiced("C3"), voiced("C#4"), voiced("D3")])
+    file_takes("few", "C3..D#3", [pipe("C3"), pipe("C#4"), pipe("D3")])
     expect run_command("survey organ Flute few")
       == refused(1, "the session few has too few pipes to survey")
     set_filed_error("few", 0, 1e300)
@@ -847,20 +741,20 @@ test "a session that's unfiled, too small or damaged isn't surveyed" with scenar
 
 test "a survey says what's new and what's mended, on a warmer day and at another gain"
     with scenarios {
-  scenarios.run(main, autostart: false, () => {
+  on_machine(() => {
     file_before()
     file_takes("after", "B3..C3", [
-      voiced("B3", 9.0, 4.0),
-      voiced("A3", 10.0, 4.0),
-      voiced("G#3", 9.0, 4.0, brighter: -6.0),
-      voiced("G3", 9.0, 4.0),
-      voiced("F#3", 9.0, 4.0),
-      voiced("F3", 8.0, 4.0),
-      voiced("E3", 9.0, 5.0),
-      voiced("D#3", 9.0, 4.0),
-      voiced("D3", 9.0, 4.0),
-      voiced("C#3", 9.0, 4.0),
-      voiced("C3", 9.0, 4.0, brighter: 5.0),
+      pipe("B3", 9.0, 4.0),
+      pipe("A3", 10.0, 4.0),
+      pipe("G#3", 9.0, 4.0, brighter: -6.0),
+      pipe("G3", 9.0, 4.0),
+      pipe("F#3", 9.0, 4.0),
+      pipe("F3", 8.0, 4.0),
+      pipe("E3", 9.0, 5.0),
+      pipe("D#3", 9.0, 4.0),
+      pipe("D3", 9.0, 4.0),
+      pipe("C#3", 9.0, 4.0),
+      pipe("C3", 9.0, 4.0, brighter: 5.0),
     ])
     expect_survey(
       "after --since before",
@@ -892,16 +786,16 @@ test "a survey says what's new and what's mended, on a warmer day and at another
 }
 
 test "a pipe whose fault wasn't measured again is not checked" with scenarios {
-  scenarios.run(main, autostart: false, () => {
+  on_machine(() => {
     file_takes("old", "C3..G3", [
-      voiced("C3"),
-      voiced("C#3"),
-      voiced("D3", brighter: -6.0),
-      voiced("D#3"),
-      voiced("E3"),
-      voiced("F3", 6.0),
-      voiced("F#3"),
-      voiced("G3", louder: 5.0),
+      pipe("C3"),
+      pipe("C#3"),
+      pipe("D3", brighter: -6.0),
+      pipe("D#3"),
+      pipe("E3"),
+      pipe("F3", 6.0),
+      pipe("F#3"),
+      pipe("G3", louder: 5.0),
     ])
 
     // The scatter is then exactly 0.75.
@@ -909,11 +803,11 @@ test "a pipe whose fault wasn't measured again is not checked" with scenarios {
       set_filed_error("old", place, if place == 5 { 6.0 } else { 0.0 })
     }
 
-    at_442_hz = ["C3", "C#3", "D3", "D#3", "E3", "F3", "F#3"].map(key => voiced(key, 7.85))
+    at_442_hz = ["C3", "C#3", "D3", "D#3", "E3", "F3", "F#3"].map(key => pipe(key, 7.85))
     file_takes("new", "C3..F#3", at_442_hz, "--a4 442")
     scenarios.main_host()
       .edit_disk(disk => { _ = disk.files.swap_remove("organ/Flute/new/050-D3.raw") })
-    write_file("organ/Flute/new/053-F3.raw", voiced("F3"))
+    write_file("organ/Flute/new/053-F3.raw", pipe("F3"))
     expect_survey(
       "new --since old",
       """
@@ -941,15 +835,15 @@ test "a pipe whose fault wasn't measured again is not checked" with scenarios {
 
 test "flat pipes that are recorded again by themselves, still flat, are not checked"
     with scenarios {
-  scenarios.run(main, autostart: false, () => {
+  on_machine(() => {
     flat = ["C#4", "D#4", "F#4"]
     rank = ["C4", "C#4", "D4", "D#4", "E4", "F4", "F#4", "G4"]
     file_takes(
       "before",
       "C4..G4",
-      rank.map(key => voiced(key, if flat.has(key) { -10.01 } else { 0.0 })),
+      rank.map(key => pipe(key, if flat.has(key) { -10.01 } else { 0.0 })),
     )
-    file_takes("untouched", "C4..G4", flat.map(key => voiced(key, -10.01)))
+    file_takes("untouched", "C4..G4", flat.map(key => pipe(key, -10.01)))
     expect_survey(
       "untouched --since before",
       """
@@ -977,7 +871,7 @@ test "flat pipes that are recorded again by themselves, still flat, are not chec
     file_takes(
       "part",
       "C4..G4",
-      rank[..5].map(key => voiced(key, if key == "D#4" { -4.0 } else { 6.0 })),
+      rank[..5].map(key => pipe(key, if key == "D#4" { -4.0 } else { 6.0 })),
     )
     expect_survey(
       "part --since before",
@@ -1005,12 +899,11 @@ test "flat pipes that are recorded again by themselves, still flat, are not chec
 }
 
 test "a key that's pressed twice quickly is filed and surveyed as if pressed once" with scenarios {
-  scenarios.run(main, autostart: false, () => {
-    once =
-      [65.38, 69.34, 73.45, 77.84, 82.35, 87.24, 92.52].map(hz => synth.tone(hz, [1.0, 0.63, 0.32]))
+  on_machine(() => {
+    once = [65.38, 69.34, 73.45, 77.84, 82.35, 87.24, 92.52].map(hz => tone(hz, [1.0, 0.63, 0.32]))
     var twice = copy once
-    for (at, gap) in [(2, 0.152), (3, 0.12)] { twice[at] += synth.noise(0.0, gap) + once[at] }
-    for i, samples in twice { write_file("in/{i + 1}.raw", synth.raw(samples)) }
+    for (at, gap) in [(2, 0.152), (3, 0.12)] { twice[at] += silence(gap) + once[at] }
+    write_takes(twice.map(samples => raw(samples)))
     expect run_command(filing("twice", "--walk C2..F#2 --rate 8000")) == CommandResult {
       stdout: """
         Take   Key     Hz  Cents  Filed as     Remarks
@@ -1051,9 +944,9 @@ test "a key that's pressed twice quickly is filed and surveyed as if pressed onc
 }
 
 test "the earlier session's failure comes first" with scenarios {
-  scenarios.run(main, autostart: false, () => {
+  on_machine(() => {
     file_halves()
-    file_takes("few", "C3..D#3", [voiced("C3"), voiced("C#4"), voiced("D3")])
+    file_takes("few", "C3..D#3", [pipe("C3"), pipe("C#4"), pipe("D3")])
     for sessions in ["halves --since few", "few --since halves", "unfiled --since few"] {
       expect run_command("survey organ Flute {sessions}")
         == refused(1, "the session few has too few pipes to survey")
@@ -1066,13 +959,11 @@ test "the earlier session's failure comes first" with scenarios {
 
 test "a late retake that's named by hand is previewed, filed, surveyed and compared"
     with scenarios {
-  scenarios.run(main, autostart: false, () => {
-    write_sines(
-      [
-        130.73, 146.07, 164.81, 185.0, 207.65, 233.08, 261.63, 295.02, 329.63, 369.99, 146.96,
-        293.33,
-      ].map(loud)
-    )
+  on_machine(() => {
+    write_takes(sines([
+      130.73, 146.07, 164.81, 185.0, 207.65, 233.08, 261.63, 295.02, 329.63, 369.99, 146.96,
+      293.33,
+    ]))
     options = "--walk C3..F#4/2 {sine_format}"
     shown = """
       Take    Key      Hz  Cents  Filed as              Remarks
@@ -1125,7 +1016,7 @@ test "a late retake that's named by hand is previewed, filed, surveyed and compa
 }
 
 test "a slip is taken out of a take that's named by hand" with scenarios {
-  expect_preview("A4..C#3 --name 2.raw=D3", [440.0, 440.88, 146.832, 138.591].map(loud), """
+  expect_preview("A4..C#3 --name 2.raw=D3", sines([440.0, 440.88, 146.832, 138.591]), """
     Take   Key      Hz  Cents  Filed as              Remarks
     1.raw  A4   440.00    0.0  069-A4.raw
     2.raw  D3   146.96   +1.5  retakes/050-D3/2.raw  heard a twelfth high; named by hand
@@ -1141,9 +1032,7 @@ test "a slip is taken out of a take that's named by hand" with scenarios {
 test "takes of pipes far ahead are named by hand, and get no preference" with scenarios {
   expect_preview(
     "C4..A#4 --name 6.raw=A4 --name 2.raw=A#4",
-    [261.63, 467.24, 277.18, 293.66, 311.13, 438.48, 329.63, 349.23, 369.99, 392.0, 440.0].map(
-      loud
-    ),
+    sines([261.63, 467.24, 277.18, 293.66, 311.13, 438.48, 329.63, 349.23, 369.99, 392.0, 440.0]),
     """
       Take    Key      Hz  Cents  Filed as              Remarks
       1.raw   C4   261.63    0.0  060-C4.raw
@@ -1166,12 +1055,10 @@ test "takes of pipes far ahead are named by hand, and get no preference" with sc
 }
 
 test "the record keeps a named take's remarks, and a survey finds its slip" with scenarios {
-  scenarios.run(main, autostart: false, () => {
-    takes = ["C#3", "D3", "D#3", "C4"].map(key => voiced(key))
+  on_machine(() => {
+    takes = ["C#3", "D3", "D#3", "C4"].map(key => pipe(key))
     file_takes("late", "C3..D#3", takes, "--name 4.raw=C3")
-    filed =
-      json.decode<Session>(read_file_bytes("organ/Flute/late/session.json") else panic("not filed"))
-    expect filed.chosen_take(48)?.remarks == "heard an octave high; named by hand"
+    expect filed_record("late").chosen_take(48)?.remarks == "heard an octave high; named by hand"
     expect run_command("survey organ Flute late").stdout.lines()[1]
       == "C3       -      -           -  heard an octave high"
   })
@@ -1179,8 +1066,8 @@ test "the record keeps a named take's remarks, and a survey finds its slip" with
 
 test "the key follows the last =, and is spelled as in a walk" with scenarios {
   key = each("A#3", "Bb3", "bb3")
-  with_takes(() => {
-    write_file("in/a=13.raw", pipe(100))
+  with_usual_takes(() => {
+    write_file("in/a=13.raw", pipe("A#3"))
     expect run_command("preview in {row} --name a=13.raw={key}").stdout.lines()[6]
       == "a=13.raw  A#3  233.08    0.0  058-A#3.raw             named by hand"
   })
@@ -1188,11 +1075,11 @@ test "the key follows the last =, and is spelled as in a walk" with scenarios {
 
 test "a name that's mistaken or can't be given prints only an error, and files nothing"
     with scenarios {
-  with_takes(() => {
+  with_usual_takes(() => {
     write_file("in/1.jpg", "a photo")
-    write_file("in/13.raw", synth.raw(synth.wavering(c4, [1.0], cents: 40.0, pace: 5.3)))
+    write_file("in/13.raw", raw(wavering(c4, [1.0], cents: 40.0, pace: 5.3)))
     write_file("in/14.flac", "fLaC")
-    write_file("in/9-hum.raw", pipe(0, [0.02]))
+    write_file("in/9-hum.raw", pipe("A3", louder: -34.0, brighter: -90.0))
     for (value, message) in [
       ("8.raw", "--name 8.raw isn't FILE=KEY, with a key such as D4"),
       ("8.raw=", `--name "8.raw=" isn't FILE=KEY, with a key such as D4`),

@@ -55,6 +55,8 @@ pub fn noise(level: F64, seconds: F64 = 1.0, seed: Int = 1) -> List<F64> {
   List.filled_by(count(seconds), _ => level * rng.normal())
 }
 
+pub fn silence(seconds: F64) -> List<F64> { List.filled(count(seconds), 0.0) }
+
 pub fn mixed(a: [F64], b: [F64]) -> List<F64> { List.filled_by(a.size, i => a[i] + b[i]) }
 
 // A file of raw samples in s16le.
