@@ -51,6 +51,19 @@ pub fn with_usual_takes(scene: fn()) {
   })
 }
 
+pub const usual_preview = """
+  Take    Key      Hz  Cents  Filed as              Remarks
+  8.raw   A3   217.47  -20.0  retakes/057-A3/8.raw
+  9.raw   A3   220.25   +2.0  057-A3.raw
+  10.raw  A#3  233.76   +5.0  058-A#3.raw           heard an octave high
+  11.raw  -         -      -  unnamed/11.raw        silent
+  12.raw  C4   261.02   -4.0  060-C4.raw
+
+  5 takes: 3 chosen, 1 retake, 1 unnamed
+  Missing pipes: B3
+
+  """
+
 pub fn refused(exit_code: u8, message: Str) -> CommandResult {
   CommandResult { exit_code, stderr: "pipes: {message}\n" }
 }

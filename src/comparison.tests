@@ -1,4 +1,6 @@
 import json
+import server/scenarios { CommandResult, run_command, write_file }
+import ./commands { filing, on_machine, refused, row, with_usual_takes }
 import ./hearing
 import ./sample_plans { at, plan_of }
 
@@ -53,4 +55,35 @@ test "a comparison of saved sessions shows each key's last good take" (
     if was is some(from) and now is some(to) { cells += [signed(F64(to - from)), "0.0"] }
     expect lines[place + 1].words().list().join(" ") == cells.join(" ")
   }
+}
+
+test "two filed sessions are compared" with scenarios {
+  with_usual_takes(() => {
+    expect run_command(filing("before", "{row} --reject 9.raw")).exit_code == 0
+    expect run_command(filing("after", "{row} --a4 441")).exit_code == 0
+    expect run_command("compare organ Flute before after") == CommandResult {
+      stdout: """
+        Key   before    after  Change  Level dB
+        A3     -20.0     -1.9   +22.0       0.0
+        A#3     +5.0     +1.1     0.0       0.0
+        B3   missing  missing
+        C4      -4.0     -7.9     0.0       0.0
+
+        Mean error of the 3 pipes in both: 9.7 cents, then 3.6
+        The tunings differ, and each error is from its own: 8' equal at 440 Hz, then 8' equal at 441 Hz.
+
+        """,
+    }
+  })
+}
+
+test "a session that's absent or damaged isn't compared" with scenarios {
+  on_machine(() => {
+    expect run_command("compare organ Flute a b")
+      == refused(1, "no session a is filed for the rank Flute")
+    write_file("organ/Flute/a/session.json", "[]")
+    result = run_command("compare organ Flute a a")
+    expect result.exit_code == 1
+      and result.stderr.starts_with("pipes: the record of the session a is damaged: ")
+  })
 }

@@ -1,3 +1,5 @@
+import server/scenarios { CommandResult, run_command, write_file }
+import ./commands { c4, c_sharp_4, on_machine, sine, sine_format }
 import ./sample_plans { at, plan_of }
 
 test "a take has a number, and isn't hidden" {
@@ -85,4 +87,31 @@ test "a key's chosen take is known by its filed name, with any extension or none
   for name in ["061-C#4.raw", "retakes/060-C4/060-C4.raw", "unnamed/060-C4.raw", "../060-C4.raw"] {
     expect not is_chosen_for(60, name)
   }
+}
+
+test "takes go in the order that they were recorded, which decides the last one" with scenarios {
+  on_machine(() => {
+    for (name, hz) in [
+      ("take1", 260.42),
+      ("take1-again", 261.02),
+      ("take2", c4),
+      ("take3", c_sharp_4),
+    ] {
+      write_file("in/{name}.raw", sine(hz, 44.0))
+    }
+
+    expect run_command("preview in --walk C4..C#4 {sine_format}") == CommandResult {
+      stdout: """
+        Take             Key      Hz  Cents  Filed as                        Remarks
+        take1.raw        C4   260.42   -8.0  retakes/060-C4/take1.raw
+        take1-again.raw  C4   261.02   -4.0  retakes/060-C4/take1-again.raw
+        take2.raw        C4   261.63    0.0  060-C4.raw
+        take3.raw        C#4  277.18    0.0  061-C#4.raw
+
+        4 takes: 2 chosen, 2 retakes, 0 unnamed
+        Missing pipes: none
+
+        """,
+    }
+  })
 }

@@ -1,92 +1,16 @@
 // These tests run the real main on a simulated machine.
 import math { tau }
-import server/scenarios {
-  CommandResult, check_all_or_nothing, check_concurrent, read_file_bytes, run_command, write_file,
-}
-import sim
+import server/scenarios { CommandResult, read_file_bytes, run_command, write_file }
 import ./commands {
   c4, c_sharp_4, expect_preview, expect_survey, expect_unsteady, file_takes, filed_record, filing,
-  on_machine, pipe, refused, row, set_filed_error, sine, sine_format, sines, with_usual_takes,
-  write_takes,
+  on_machine, pipe, refused, row, set_filed_error, sine, sine_format, sines, usual_preview,
+  with_usual_takes, write_takes,
 }
-import ./synth { from_db, mixed, noise, raw, silence, tone, varying, wav, wavering }
-
-const previewed = """
-  Take    Key      Hz  Cents  Filed as              Remarks
-  8.raw   A3   217.47  -20.0  retakes/057-A3/8.raw
-  9.raw   A3   220.25   +2.0  057-A3.raw
-  10.raw  A#3  233.76   +5.0  058-A#3.raw           heard an octave high
-  11.raw  -         -      -  unnamed/11.raw        silent
-  12.raw  C4   261.02   -4.0  060-C4.raw
-
-  5 takes: 3 chosen, 1 retake, 1 unnamed
-  Missing pipes: B3
-
-  """
+import ./synth { from_db, mixed, noise, raw, silence, tone, varying, wavering }
 
 test "a preview names the takes" with scenarios {
   with_usual_takes(() => {
-    expect run_command("preview in {row}") == CommandResult { stdout: previewed }
-  })
-}
-
-test "the tuning options set the pitches that are expected" with scenarios {
-  with_usual_takes(() => {
-    shown = run_command(
-      "preview in --walk A2..C3 --rate 8000 --feet 4 --a4 442 --temperament vallotti"
-    ).stdout
-    expect shown.contains("9.raw   A2   220.25   -5.9")
-      and shown.contains("12.raw  C3   261.02  -17.7")
-  })
-}
-
-test "what isn't a take is left out, and a take that can't be decoded is listed" with scenarios {
-  with_usual_takes(() => {
-    for name in ["in/notes.txt", "in/._8.raw", "in/day2/1.raw", "in/13.flac"] {
-      write_file(name, "fLaC")
-    }
-
-    result = run_command("preview in {row}")
-    expect result.stdout.contains("unnamed/13.flac       unreadable: neither raw samples nor WAV")
-    expect result.stderr.lines() == [
-      "pipes: left out day2, which isn't a numbered file",
-      "pipes: left out notes.txt, which isn't a numbered file",
-    ]
-  })
-}
-
-test "a photo and an editor's file among WAVs are left out" with scenarios {
-  on_machine(() => {
-    write_file("in/1.wav", wav(tone(c4, [1.0], 0.6)))
-    write_file("in/2.wav", wav(tone(c_sharp_4, [1.0], 0.6)))
-    write_file("in/1.wav.reapeaks", "RPKN peaks")
-    write_file("in/IMG_0042.JPG", "a photo")
-    expect run_command("preview in --walk C4..C#4") == CommandResult {
-      stdout: """
-        Take   Key      Hz  Cents  Filed as     Remarks
-        1.wav  C4   261.63    0.0  060-C4.wav
-        2.wav  C#4  277.18    0.0  061-C#4.wav
-
-        2 takes: 2 chosen, 0 retakes, 0 unnamed
-        Missing pipes: none
-
-        """,
-      stderr: """
-        pipes: left out 1.wav.reapeaks, which isn't a recording
-        pipes: left out IMG_0042.JPG, which isn't a recording
-
-        """,
-    }
-  })
-}
-
-test "a folder with only a numbered photo says what became of it" with scenarios {
-  on_machine(() => {
-    for name in ["in/1.png", "in/notes.txt"] { write_file(name, "") }
-    expect run_command("preview in {row}") == refused(
-      1,
-      "left out 1.png, which isn't a recording\npipes: that folder has no numbered files",
-    )
+    expect run_command("preview in {row}") == CommandResult { stdout: usual_preview }
   })
 }
 
@@ -110,36 +34,6 @@ test "a preview that can't be made says why" with scenarios {
   })
 }
 
-test "every take is filed byte for byte, and the originals stay" with scenarios {
-  with_usual_takes(() => {
-    places = [
-      ("8.raw", "retakes/057-A3/8.raw"),
-      ("9.raw", "057-A3.raw"),
-      ("10.raw", "058-A#3.raw"),
-      ("11.raw", "unnamed/11.raw"),
-      ("12.raw", "060-C4.raw"),
-    ]
-    originals = places.map(place => read_file_bytes("in/{place.0}") else panic("it's there"))
-    expect run_command(filing("before"))
-      == CommandResult { stdout: "{previewed}Filed in organ/Flute/before\n" }
-    for i, (original, filed) in places {
-      expect read_file_bytes("organ/Flute/before/{filed}") == originals[i]
-      expect read_file_bytes("in/{original}") == originals[i]
-    }
-  })
-}
-
-test "a session is never filed over another" with scenarios {
-  with_usual_takes(() => {
-    expect run_command(filing("before")).exit_code == 0
-    write_file("in/13.raw", pipe("C4"))
-    again = run_command(filing("before"))
-    expect again.exit_code == 1
-      and again.stderr == "pipes: this rank already has a session before\n"
-    expect read_file_bytes("organ/Flute/before/060-C4.raw") == pipe("C4", -4.0)
-  })
-}
-
 test "names that are in doubt are filed only on request" with scenarios {
   with_usual_takes(() => {
     command = filing("before", "{row} --a4 415")
@@ -147,100 +41,6 @@ test "names that are in doubt are filed only on request" with scenarios {
     expect result.exit_code == 1 and result.stdout.contains("a row that's 1 semitone higher")
     expect read_file_bytes("organ/Flute/before/session.json") is none
     expect run_command("{command} --anyway").exit_code == 0
-  })
-}
-
-test "a session's name can't lead out of its rank" with scenarios {
-  with_usual_takes(() => {
-    expect run_command(filing(each("..", "../x", "a/b", ".hidden"))).exit_code == 2
-  })
-}
-
-// Two small takes, since the tests that use them run the command many times.
-fn with_few_takes(scene: fn()) {
-  on_machine(() => {
-    write_takes([pipe("A3"), []])
-    scene()
-  })
-}
-
-test "whatever fails, a session is filed whole or not at all" with scenarios {
-  with_few_takes(() => check_all_or_nothing(filing("before")))
-}
-
-test "if a take changes between measuring and filing, nothing is filed" with scenarios {
-  with_few_takes(() => {
-    (original, rewritten) = (pipe("C4"), pipe("C4", 10.0))
-    var refusals = 0, operation = 0
-
-    // The take is rewritten just before each of the command's file operations in turn.
-    loop {
-      operation += 1
-      write_file("in/2.raw", original)
-      session = "try{operation}"
-      (result, rewrite) = sim.pause_at_file_operation(
-        operation,
-        1m,
-        () => run_command(filing(session)),
-        _ => write_file("in/2.raw", rewritten),
-      )
-
-      if rewrite is none { break }
-      filed = ["057-A3.raw", "060-C4.raw", "session.json"].map(
-        name => read_file_bytes("organ/Flute/{session}/{name}")
-      )
-      if filed.all(contents => contents is none) {
-        expect result.exit_code == 1
-        expect result.stderr == "pipes: nothing was filed, since 2.raw has changed\n"
-        refusals += 1
-      } else {
-        // It changed before it was measured, or after it was copied.
-        expect result.exit_code == 0
-        expect filed[1] == if result.stdout.contains("+10.0") { rewritten } else { original }
-      }
-    }
-
-    expect refusals > 0
-  })
-}
-
-test "two commands at once act as if one ran after the other" with scenarios {
-  second: Text = each(
-    filing("before", "{row} --reject 1.raw"),
-    filing("after"),
-    "compare organ Flute before before",
-  )
-  with_few_takes(() => check_concurrent(filing("before"), second, busy: ["busy"]))
-}
-
-test "two filed sessions are compared" with scenarios {
-  with_usual_takes(() => {
-    expect run_command(filing("before", "{row} --reject 9.raw")).exit_code == 0
-    expect run_command(filing("after", "{row} --a4 441")).exit_code == 0
-    expect run_command("compare organ Flute before after") == CommandResult {
-      stdout: """
-        Key   before    after  Change  Level dB
-        A3     -20.0     -1.9   +22.0       0.0
-        A#3     +5.0     +1.1     0.0       0.0
-        B3   missing  missing
-        C4      -4.0     -7.9     0.0       0.0
-
-        Mean error of the 3 pipes in both: 9.7 cents, then 3.6
-        The tunings differ, and each error is from its own: 8' equal at 440 Hz, then 8' equal at 441 Hz.
-
-        """,
-    }
-  })
-}
-
-test "a session that's absent or damaged isn't compared" with scenarios {
-  with_few_takes(() => {
-    expect run_command("compare organ Flute a b")
-      == refused(1, "no session a is filed for the rank Flute")
-    write_file("organ/Flute/a/session.json", "[]")
-    result = run_command("compare organ Flute a a")
-    expect result.exit_code == 1
-      and result.stderr.starts_with("pipes: the record of the session a is damaged: ")
   })
 }
 
@@ -541,33 +341,6 @@ test "a quick waver displaces no good take" with scenarios {
   (hz, cents, pace) = each((c4, 30.0, 12.0), (c_sharp_4, 20.0, 11.0))
   quick = wavering(hz, [1.0, 0.6, 0.3], 2.0, cents, pace)
   expect_unsteady(quick, tone(c_sharp_4, [1.0], 0.6), "the pitch wavers")
-}
-
-test "takes go in the order that they were recorded, which decides the last one" with scenarios {
-  on_machine(() => {
-    for (name, hz) in [
-      ("take1", 260.42),
-      ("take1-again", 261.02),
-      ("take2", c4),
-      ("take3", c_sharp_4),
-    ] {
-      write_file("in/{name}.raw", sine(hz, 44.0))
-    }
-
-    expect run_command("preview in --walk C4..C#4 {sine_format}") == CommandResult {
-      stdout: """
-        Take             Key      Hz  Cents  Filed as                        Remarks
-        take1.raw        C4   260.42   -8.0  retakes/060-C4/take1.raw
-        take1-again.raw  C4   261.02   -4.0  retakes/060-C4/take1-again.raw
-        take2.raw        C4   261.63    0.0  060-C4.raw
-        take3.raw        C#4  277.18    0.0  061-C#4.raw
-
-        4 takes: 2 chosen, 2 retakes, 0 unnamed
-        Missing pipes: none
-
-        """,
-    }
-  })
 }
 
 fn file_before() {

@@ -1,3 +1,6 @@
+import server/scenarios { run_command }
+import ./commands { with_usual_takes }
+
 fn tuned(temperament: Str, feet: Str = "8", a4_hz: ConcertPitch = 440.0) -> Tuning {
   Tuning {
     a4_hz,
@@ -62,4 +65,14 @@ test "nonsense is refused" {
   expect Temperament.read(
     each("", "just", "0,0", "0,0,0,0,0,0,0,0,0,0,0,51", "nan,0,0,0,0,0,0,0,0,0,0,0")
   ) is none
+}
+
+test "the tuning options set the pitches that are expected" with scenarios {
+  with_usual_takes(() => {
+    shown = run_command(
+      "preview in --walk A2..C3 --rate 8000 --feet 4 --a4 442 --temperament vallotti"
+    ).stdout
+    expect shown.contains("9.raw   A2   220.25   -5.9")
+      and shown.contains("12.raw  C3   261.02  -17.7")
+  })
 }
