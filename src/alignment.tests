@@ -1,23 +1,7 @@
-const rising: List<Int> = List.filled_by(37, place => 100 * place)
-
-fn heard(cents: Int) -> Heard? { Heard { cents, may_be_octave_up: true } }
-
-// A take with a strong fundamental, which can't be a pipe an octave up.
-fn strong(cents: Int) -> Heard? { Heard { cents, may_be_octave_up: false } }
-
-// Shows each take's place, with * for a slip and < if it's out of turn, or - if it has no name.
-fn shown(alignment: Alignment) -> Text {
-  alignment.names
-    .map(name => match name {
-      some(named) if named.is_out_of_turn => "{named.place}<"
-      some(named) if named.slip is not :exact => "{named.place}*"
-      some(named) => "{named.place}"
-      none => "-"
-    })
-    .join(" ")
+import ./sample_walks {
+  Drift, Error, Gap, Layout, SmallError, heard, is_overtone, named, rising, shown, strong,
+  strongly_named,
 }
-
-fn named(cents: [Int], pipes: [Int] = rising) -> Text { shown(align(cents.map(heard), pipes)) }
 
 expect named([]) == ""
 expect named([0], []) == "-"
@@ -162,36 +146,7 @@ test "a short row isn't bent to take in a pipe beyond its end" {
   expect named([81, 103, 206, 397], rising[..4]) == "1 1 2 -"
 }
 
-fn transposition(cents: [Int]) -> Int? {
-  takes = cents.map(heard)
-  better_transposition(takes, rising, align(takes, rising))
-}
-
-test "a row that sounds higher or lower than it was said to is noticed" {
-  semitones = each(-12, -2, -1, 1, 12, 19, 24)
-  expect transposition(rising.map(pipe => pipe + 100 * semitones)) == semitones
-}
-
-test "gaps, slips and a stray take aren't taken for a wrong row" {
-  expect transposition([]) is none
-  expect transposition(rising[1..]) is none
-  expect transposition([1000, 1100, 1200, 3800]) is none
-  expect transposition(rising.map(pipe => if pipe < 1500 { pipe + 1200 } else { pipe })) is none
-}
-
 type Deed = skip | record | record_twice | record_nothing | fail_then_record | overblow
-type Error = Int where -20 <= it <= 20
-type Drift = Int where -25 <= it <= 25
-type Layout = up | down | sides
-
-fn Layout.pipes(self) -> List<Int> {
-  match self {
-    :up => rising
-    :down => rising.reversed()
-    :sides =>
-      rising.filter(pipe => pipe % 200 == 0) + rising.reversed().filter(pipe => pipe % 200 != 0)
-  }
-}
 
 // Acts out a session, and so knows which pipe each take is of.
 test "every take of a generated session is named for its own pipe" (
@@ -326,13 +281,6 @@ test "a pipe that overblows, however often, displaces no other pipe's take" (
   }
 }
 
-fn is_overtone(cents_above: Int) -> Bool {
-  [1200, 1902, 2400].any(interval => (cents_above - interval).abs() <= 70)
-}
-
-type Gap = Int where 0 <= it <= 3
-type SmallError = Int where -12 <= it <= 12
-
 // `back` picks any earlier pipe to go back for afterward, whether it was recorded or skipped.
 data Visit { skipped: Gap, is_retaken: Bool, back: u8? }
 
@@ -417,8 +365,6 @@ test "among skipped pipes, a take that overblew to any overtone is named for its
 
   expect shown(align(takes, pipes)) == truth.join(" ")
 }
-
-fn strongly_named(cents: [Int], pipes: [Int]) -> Text { shown(align(cents.map(strong), pipes)) }
 
 test "after a gap, overblown takes that sound like an earlier pipe stay with their own" {
   expect strongly_named([3100, 2900, 2500, 2900, 2900, 4100, 1700], Layout.sides.pipes())

@@ -34,16 +34,6 @@ test "a preview that can't be made says why" with scenarios {
   })
 }
 
-test "names that are in doubt are filed only on request" with scenarios {
-  with_usual_takes(() => {
-    command = filing("before", "{row} --a4 415")
-    result = run_command(command)
-    expect result.exit_code == 1 and result.stdout.contains("a row that's 1 semitone higher")
-    expect read_file_bytes("organ/Flute/before/session.json") is none
-    expect run_command("{command} --anyway").exit_code == 0
-  })
-}
-
 test "a take that overblew on the way down is a retake of its own pipe" with scenarios {
   expect_preview(
     "A4,G#4,D#3..C#3",
@@ -221,74 +211,6 @@ test "a rank that grows gradually quieter keeps its names" with scenarios {
 
       """,
   )
-}
-
-test "a row at 415 Hz that lacks its top pipe is filed only on request" with scenarios {
-  on_machine(() => {
-    write_takes(sines([246.76, 261.434, 276.979, 293.449, 310.899]))
-    command = filing("before", "--walk C4..F4 {sine_format}")
-    expect run_command(command) == CommandResult {
-      exit_code: 1,
-      stdout: """
-        Take   Key      Hz  Cents  Filed as       Remarks
-        1.raw  -    246.76      -  unnamed/1.raw  fits no key here
-        2.raw  C4   261.43   -1.3  060-C4.raw
-        3.raw  C#4  276.98   -1.3  061-C#4.raw
-        4.raw  D4   293.45   -1.3  062-D4.raw
-        5.raw  D#4  310.90   -1.3  063-D#4.raw
-
-        5 takes: 4 chosen, 0 retakes, 1 unnamed
-        Missing pipes: E4..F4
-        These names are in doubt: the takes better fit a row that's 1 semitone lower.
-        Check --a4, --feet, --walk and --rate.
-
-        """,
-      stderr: "pipes: nothing was filed. If the names are right, add --anyway\n",
-    }
-
-    expect read_file_bytes("organ/Flute/before/session.json") is none
-    expect run_command("{command} --anyway").exit_code == 0
-  })
-}
-
-test "the furthest stray take says how far the row may have shifted" with scenarios {
-  expect_preview("G4..C4", sines([440.0, 415.3, 392.0, 369.99, 349.23, 329.63, 311.13]), """
-    Take   Key      Hz  Cents  Filed as       Remarks
-    1.raw  -    440.00      -  unnamed/1.raw  fits no key here
-    2.raw  -    415.30      -  unnamed/2.raw  fits no key here
-    3.raw  G4   392.00    0.0  067-G4.raw
-    4.raw  F#4  369.99    0.0  066-F#4.raw
-    5.raw  F4   349.23    0.0  065-F4.raw
-    6.raw  E4   329.63    0.0  064-E4.raw
-    7.raw  D#4  311.13    0.0  063-D#4.raw
-
-    7 takes: 5 chosen, 0 retakes, 2 unnamed
-    Missing pipes: C4..D4
-    These names are in doubt: the takes better fit a row that's 2 semitones higher.
-    Check --a4, --feet, --walk and --rate.
-
-    """)
-}
-
-test "a row with one pipe too many is filed" with scenarios {
-  on_machine(() => {
-    write_takes(sines([261.63, 277.18, 311.13, 329.63, 349.23]))
-    expect run_command(filing("before", "--walk C4..E4 {sine_format}")) == CommandResult {
-      stdout: """
-        Take   Key      Hz  Cents  Filed as       Remarks
-        1.raw  C4   261.63    0.0  060-C4.raw
-        2.raw  C#4  277.18    0.0  061-C#4.raw
-        3.raw  D#4  311.13    0.0  063-D#4.raw
-        4.raw  E4   329.63    0.0  064-E4.raw
-        5.raw  -    349.23      -  unnamed/5.raw  fits no key here
-
-        5 takes: 4 chosen, 0 retakes, 1 unnamed
-        Missing pipes: D4
-        Filed in organ/Flute/before
-
-        """,
-    }
-  })
 }
 
 test "a slow, deep throb displaces no good take, and a key may be pressed twice" with scenarios {

@@ -109,39 +109,6 @@ test "in any temperament, two pipes that are recorded in the wrong order keep th
     == notes.map(((key, _)) => some(key))
 }
 
-// The row is C4..A4, and has good takes of E4 and F4 between these others.
-fn shift_with(first: [Int], last: [Int], drift: Int = 0) -> Int? {
-  plan_of("C4..A4", (first + [400, 500] + last).map(cents => at(cents + drift))).suspected_shift()
-}
-
-test "a stray take counts if it's nearest to one or two semitones out, after drift" {
-  (cents, semitones) = each((100, 1), (140, 1), (160, 2), (240, 2))
-  drift = each(-30, 0, 30)
-  expect shift_with([-cents, 0, 100], [], drift) == -semitones
-  expect shift_with([], [800, 900, 900 + cents], drift) == semitones
-  expect shift_with([-260, 0, 100], [], drift) is none
-  expect shift_with([], [800, 900, 1160], drift) is none
-}
-
-test "the furthest stray counts, and the lower in a tie" {
-  expect shift_with([-100, -200], []) == -2
-  expect shift_with([-100], [1100]) == 2
-  expect shift_with([-100], [1000]) == -1
-  expect shift_with([1100], [-200]) == -2
-}
-
-test "a stray counts only if the other end is missing, and it wasn't named or rejected" {
-  expect shift_with([-100], [900]) is none
-  expect shift_with([0], [1000]) is none
-  expect shift_with([-200], [900, 1000]) == 1
-  expect shift_with([-60], []) is none
-  expect plan_of("C4..A4", [at(-100), at(0), at(100)], rejected: [1]).suspected_shift() is none
-}
-
-test "a row that fits better elsewhere says where, whatever its strays say" {
-  expect plan_of("C4..A4", List.filled_by(10, i => at(100 * i - 300))).suspected_shift() == -3
-}
-
 test "a take that's named by hand is chosen by the usual rule" {
   made = plan_of("C4..D4", [at(0), at(5), at(1200), at(100)])
   expect shown(made.named_by_hand(by_hand([(each(1, 2, 3), "C4")]))) == "(C4) C4 (C4) C#4"

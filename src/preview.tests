@@ -40,43 +40,8 @@ test "a rank that has drifted says so" {
   expect text(plan_of("C4..D4", [at(20), at(120), at(220)])).ends_with("about 20 cents sharp.\n")
 }
 
-test "a row that sounds lower than it was said to says so" {
-  expect text(plan_of("C4..D4", [at(-100), at(0), at(100)]))
-    .contains("a row that's 1 semitone lower")
-}
-
-type Shift = Int where -2 <= it <= 2
 type Drift = Int where -30 <= it <= 30
 type Error = Int where -10 <= it <= 10
-
-// Each pipe is skipped, or has its error. The one at the end that the row has shifted toward is
-// always recorded, since nothing else need show the shift.
-test "whichever pipes were skipped, a row is in doubt just if it has shifted" (
-  errors: [Error?; 9],
-  shift: Shift,
-  drift: Drift,
-) {
-  walk = each("C4..G#4", "G#4..C4", "C4..G#4/2,G4..C#4/2")
-  end = if shift < 0 { 60 } else { 68 }
-  hearings = sample_plans.row_of(walk).walk.keys.filter_map(key => {
-    error = if key == end { 0 } else { try errors[key - 60] }
-    at(100 * (key - 60 + shift) + drift + error)
-  })
-
-  planned = plan_of(walk, hearings)
-  shown = text(planned)
-
-  // A lone take that's up to 70 cents past the end is named, and so is no stray. And a few takes
-  // may span the walk at some other distance, which is said before any stray's.
-  has_stray = shift != 0 and shown.contains("fits no key here")
-  beyond = (F64(100 * shift + drift - planned.drift) / 100.0).round().to_int() else panic("finite")
-  said = planned.better_transposition else if has_stray { beyond } else { 0 }
-  expect shown.contains("These names are in doubt") == (shift != 0 and said != 0)
-  if said != 0 {
-    side = if said < 0 { "lower" } else { "higher" }
-    expect shown.contains("{said.abs().with_noun("semitone", "semitones")} {side}")
-  }
-}
 
 test "a take that was heard an octave low says so" {
   var low = at(100 - 1200)
