@@ -1,6 +1,8 @@
 import json
 import server/scenarios { CommandResult, run_command, write_file }
-import ./commands { filing, on_machine, refused, row, with_usual_takes }
+import ./commands {
+  filing, on_machine, refused, row, sine, sine_format, sines, with_usual_takes, write_takes,
+}
 import ./hearing
 import ./sample_plans { at, plan_of }
 
@@ -85,5 +87,67 @@ test "a session that's absent or damaged isn't compared" with scenarios {
     result = run_command("compare organ Flute a a")
     expect result.exit_code == 1
       and result.stderr.starts_with("pipes: the record of the session a is damaged: ")
+  })
+}
+
+test "sessions of two walks and tunings are compared, and neither is filed over the other"
+    with scenarios {
+  on_machine(() => {
+    write_takes(
+      sines([260.45, 263.02, 278.16]) + [sine(310.57, peak: 22.0), sine(329.97)],
+      folder: "monday",
+    )
+    write_takes(sines([312.74, 295.0, 278.25, 262.83]), folder: "friday")
+    first = "--walk C4..E4 {sine_format} --reject 2.raw"
+    expect run_command(filing("before", first, folder: "monday")) == CommandResult {
+      stdout: """
+        Take   Key      Hz  Cents  Filed as       Remarks
+        1.raw  C4   260.45   -7.8  060-C4.raw
+        2.raw  -    263.02      -  unnamed/2.raw  rejected
+        3.raw  C#4  278.16   +6.1  061-C#4.raw
+        4.raw  D#4  310.57   -3.1  063-D#4.raw
+        5.raw  E4   329.97   +1.8  064-E4.raw
+
+        5 takes: 4 chosen, 0 retakes, 1 unnamed
+        Missing pipes: D4
+        Filed in organ/Flute/before
+
+        """,
+    }
+
+    second = "--walk D#4..C4 {sine_format} --a4 442"
+    shown = """
+      Take   Key      Hz  Cents  Filed as     Remarks
+      1.raw  D#4  312.74   +1.1  063-D#4.raw
+      2.raw  D4   295.00    0.0  062-D4.raw
+      3.raw  C#4  278.25   -1.2  061-C#4.raw
+      4.raw  C4   262.83   +0.1  060-C4.raw
+
+      4 takes: 4 chosen, 0 retakes, 0 unnamed
+      Missing pipes: none
+
+      """
+    expect run_command(filing("after", second, folder: "friday"))
+      == CommandResult { stdout: "{shown}Filed in organ/Flute/after\n" }
+    expect run_command(filing("before", second, folder: "friday")) == CommandResult {
+      exit_code: 1,
+      stdout: shown,
+      stderr: "pipes: this rank already has a session before\n",
+    }
+
+    expect run_command("compare organ Flute before after") == CommandResult {
+      stdout: """
+        Key   before       after  Change  Level dB
+        C4      -7.8        +0.1   +15.7       0.0
+        C#4     +6.1        -1.2    +0.6       0.0
+        D4   missing         0.0
+        D#4     -3.1        +1.1   +12.1      +6.0
+        E4      +1.8  not walked
+
+        Mean error of the 3 pipes in both: 5.7 cents, then 0.8
+        The tunings differ, and each error is from its own: 8' equal at 440 Hz, then 8' equal at 442 Hz.
+
+        """,
+    }
   })
 }

@@ -153,6 +153,29 @@ test "a row at 415 Hz that lacks its top pipe is filed only on request" with sce
   })
 }
 
+test "a row that's filed anyway still shows its doubt" with scenarios {
+  on_machine(() => {
+    write_takes(sines([246.97, 261.61, 277.15, 293.63, 311.11]))
+    expect run_command(filing("before", "--walk C4..F4 {sine_format} --anyway")) == CommandResult {
+      stdout: """
+        Take   Key      Hz  Cents  Filed as       Remarks
+        1.raw  -    246.97      -  unnamed/1.raw  fits no key here
+        2.raw  C4   261.61   -0.1  060-C4.raw
+        3.raw  C#4  277.15   -0.2  061-C#4.raw
+        4.raw  D4   293.63   -0.2  062-D4.raw
+        5.raw  D#4  311.11   -0.1  063-D#4.raw
+
+        5 takes: 4 chosen, 0 retakes, 1 unnamed
+        Missing pipes: E4..F4
+        These names are in doubt: the takes better fit a row that's 1 semitone lower.
+        Check --a4, --feet, --walk and --rate.
+        Filed in organ/Flute/before
+
+        """,
+    }
+  })
+}
+
 test "a row with one pipe too many is filed" with scenarios {
   on_machine(() => {
     write_takes(sines([261.63, 277.18, 311.13, 329.63, 349.23]))

@@ -1,7 +1,7 @@
 import codec
 import system { FakeDisk }
 import server/scenarios { CommandResult, run_command, write_file }
-import ./commands { c4, c_sharp_4, on_machine, refused, row, with_usual_takes }
+import ./commands { c4, c_sharp_4, on_machine, refused, row, sine, sine_format, with_usual_takes }
 import ./synth { tone, wav }
 
 test "a take that changed after it was measured isn't handed over"
@@ -109,5 +109,32 @@ test "a folder with only a numbered photo says what became of it" with scenarios
       1,
       "left out 1.png, which isn't a recording\npipes: that folder has no numbered files",
     )
+  })
+}
+
+test "takes that are too short, unreadable or silent are listed, each with its reason"
+    with scenarios {
+  on_machine(() => {
+    write_file("in/1.raw", sine(261.61))
+    write_file("in/2.raw", sine(277.18)[..400])
+    write_file("in/3.flac", "fLaC and so on")
+    write_file("in/4.wav", "RIFF0000WAVE")
+    write_file("in/5.raw", "P".repeat(1200))
+    write_file("in/6.raw", sine(329.59))
+    expect run_command("preview in --walk C4..E4 {sine_format}") == CommandResult {
+      stdout: """
+        Take    Key      Hz  Cents  Filed as        Remarks
+        1.raw   C4   261.61   -0.1  060-C4.raw
+        2.raw   -         -      -  unnamed/2.raw   unsteady: too short
+        3.flac  -         -      -  unnamed/3.flac  unreadable: neither raw samples nor WAV
+        4.wav   -         -      -  unnamed/4.wav   unreadable: damaged WAV header
+        5.raw   -         -      -  unnamed/5.raw   silent
+        6.raw   E4   329.59   -0.2  064-E4.raw
+
+        6 takes: 2 chosen, 0 retakes, 4 unnamed
+        Missing pipes: C#4..D#4
+
+        """,
+    }
   })
 }

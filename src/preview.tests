@@ -1,3 +1,5 @@
+import server/scenarios
+import ./commands { expect_preview, sines }
 import ./sample_plans { at, by_hand, plan_of }
 
 test "a preview has names, tuning errors and missing pipes" {
@@ -38,6 +40,24 @@ test "a rank that has drifted says so" {
   expect text(plan_of("C4..E4", [at(-20), at(80), at(180), at(280), at(380)]))
     .ends_with("Missing pipes: none\nThe row as a whole is about 20 cents flat.\n")
   expect text(plan_of("C4..D4", [at(20), at(120), at(220)])).ends_with("about 20 cents sharp.\n")
+}
+
+test "in a flat rank, only a pipe that's far from the rest is marked" with scenarios {
+  expect_preview("C4..F#4", sines([258.65, 274.19, 290.09, 300.2, 325.86, 345.18, 366.21]), """
+    Take   Key      Hz  Cents  Filed as     Remarks
+    1.raw  C4   258.65  -19.8  060-C4.raw
+    2.raw  C#4  274.19  -18.8  061-C#4.raw
+    3.raw  D4   290.09  -21.2  062-D4.raw
+    4.raw  D#4  300.20  -61.9  063-D#4.raw  far out of tune, so check its name
+    5.raw  E4   325.86  -19.9  064-E4.raw
+    6.raw  F4   345.18  -20.2  065-F4.raw
+    7.raw  F#4  366.21  -17.8  066-F#4.raw
+
+    7 takes: 7 chosen, 0 retakes, 0 unnamed
+    Missing pipes: none
+    The row as a whole is about 20 cents flat.
+
+    """)
 }
 
 type Drift = Int where -30 <= it <= 30

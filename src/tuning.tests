@@ -1,5 +1,5 @@
 import server/scenarios { run_command }
-import ./commands { with_usual_takes }
+import ./commands { expect_preview, sines, with_usual_takes }
 
 fn tuned(temperament: Str, feet: Str = "8", a4_hz: ConcertPitch = 440.0) -> Tuning {
   Tuning {
@@ -75,4 +75,24 @@ test "the tuning options set the pitches that are expected" with scenarios {
     expect shown.contains("9.raw   A2   220.25   -5.9")
       and shown.contains("12.raw  C3   261.02  -17.7")
   })
+}
+
+test "a mutation is named in a historic tuning" with scenarios {
+  expect_preview(
+    "C3..F#3/2,F3..C#3/2 --feet 2-2/3 --a4 415 --temperament meantone",
+    sines([372.32, 416.99, 464.89, 520.33, 499.18, 387.94]),
+    """
+      Take   Key      Hz  Cents  Filed as     Remarks
+      1.raw  C3   372.32   -0.1  048-C3.raw
+      2.raw  D3   416.99   +2.9  050-D3.raw
+      3.raw  E3   464.89   -2.0  052-E3.raw
+      4.raw  F#3  520.33   -0.1  054-F#3.raw
+      5.raw  F3   499.18   +4.1  053-F3.raw
+      6.raw  C#3  387.94   -5.0  049-C#3.raw
+
+      6 takes: 6 chosen, 0 retakes, 0 unnamed
+      Missing pipes: D#3
+
+      """,
+  )
 }
