@@ -420,165 +420,6 @@ test "any samples can be heard without a panic" (pattern: List<i8>, size: u16) {
   if hear(Recording { rate: 1000, samples }) is :steady(tone) { expect 0.0 < tone.hz < 1000.0 }
 }
 
-fn at_level(level_db: F64) -> Hearing {
-  :steady(Tone { hz: 100.0, level_db, may_be_octave_up: false })
-}
-
-test "hum among pipes is silence, but a rank may grow much quieter toward the top" {
-  expect without_background([
-    at_level(-20.0),
-    :silent,
-    at_level(-55.0),
-    at_level(-52.0),
-    at_level(-22.0),
-    at_level(-21.0),
-  ]) == [at_level(-20.0), :silent, :silent, :silent, at_level(-22.0), at_level(-21.0)]
-  fading = List.filled_by(25, i => at_level(-2.0 * F64(i)))
-  expect without_background(fading) == fading
-}
-
-fn sounding(hz: F64, level_db: Int) -> Hearing {
-  :steady(Tone { hz, level_db: F64(level_db), may_be_octave_up: false })
-}
-
-// The pipes rise by semitones from G2, which is within a quarter tone of a 100 Hz hum.
-fn pipe_at(place: Int, level_db: Int) -> Hearing {
-  sounding(98.0 * (F64(place) / 12.0).exp2(), level_db)
-}
-
-table Mains | hz: F64 {
-  at_50     | 50.0
-  at_60     | 60.0
-  at_100    | 100.0
-  at_120    | 120.0
-  at_150    | 150.0
-}
-
-type Decibels = Int where 0 <= it <= 8
-type Tries = Int where 1 <= it <= 12
-type Dud = hum(Mains, Decibels, Tries) | noise
-type Duds = List<Dud> where it.size <= 5
-type Rank = List<(Decibels, Duds)> where 1 <= it.size <= 12
-
-// Each pipe is up to 8 dB quieter than the last, and any duds may come before or after any pipe.
-test "hum that's 25 dB below the pipes is silent, however much there is and wherever it comes" (
-  first_duds: Duds,
-  rank: Rank,
-) {
-  quietest = -rank.sum(((drop, _)) => drop)
-  var takes = List<(Hearing, Hearing)>(), level = 0
-  for dud in first_duds { takes += dud.takes(quietest) }
-  for place, (drop, duds) in rank {
-    level -= drop
-    takes.push((pipe_at(place, level), pipe_at(place, level)))
-    for dud in duds { takes += dud.takes(quietest) }
-  }
-
-  if each(true, false) { takes.reverse() }
-  expect without_background(takes.map(pair => pair.0)) == takes.map(pair => pair.1)
-}
-
-// Each take as it's heard alone, and as it should be judged.
-fn Dud.takes(self, pipe_db: Int) -> List<(Hearing, Hearing)> {
-  match self {
-    :hum(mains, below, tries) =>
-      List.filled(tries, (sounding(mains.hz, pipe_db - 25 - below), Hearing.silent))
-    :noise => [(Hearing.unsteady(:noise, none), Hearing.unsteady(:noise, none))]
-  }
-}
-
-fn rank_at(levels: [Int]) -> List<Hearing> {
-  List.filled_by(levels.size, place => pipe_at(place, levels[place]))
-}
-
-test "pipes keep their names beside an odd loud take, a change of gain or the end of a fade" {
-  levels: List<Int> = each(
-    [-40, -40, -10, -40, -40],
-    [-10, -40, -40, -40, -40],
-    [-40, -40, -40, -10, -40, -40, -40, -40, -10, -40, -40, -40],
-    [-10, -10, -10, -10, -40, -40, -40, -40],
-    [-10, -18, -26, -34, -42, -50, -58, -10],
-    [-10, -16, -22, -28, -34, -40, -46, -10, -16, -22],
-  )
-  expect without_background(rank_at(levels)) == rank_at(levels)
-}
-
-test "faint tones between loud pipes are silent, whatever their pitches" {
-  takes = rank_at([-10, -40, -40, -40, -40, -40, -10])
-  expect without_background(takes) == [takes[0]] + List.filled(5, Hearing.silent) + [takes[6]]
-}
-
-test "hum beside one soft pipe is silent after many tries, as it is after one" {
-  tries = each(1, 4, 50)
-  (before, after) = (rank_at([-10, -10, -10]), [pipe_at(4, -22), pipe_at(5, -10), pipe_at(6, -10)])
-  expect without_background(before + List.filled(tries, sounding(120.0, -42)) + after)
-    == before + List.filled(tries, Hearing.silent) + after
-}
-
-test "a folder of nothing but hum can't be told from a quiet pipe" {
-  hum = List.filled(each(0, 1, 5), sounding(100.0, -55))
-  expect without_background(hum) == hum
-}
-
-test "a dead pipe's tries are hum that the proof covers" {
-  takes = rank_at([-10, -14, -45, -42, -45, -12])
-  tones = takes.filter_map(hearing => hearing.tone())
-  claim is_hum_between_pipes(tones) and is_hum(takes[2], tones)
-}
-
-test "a dead pipe's hum is silent under a hiss of wind, or the thump of its key" {
-  over = each(noise(0.0022, 2.0), silence(0.42) + noise(0.08, 0.03) + silence(1.55))
-  dead = hear(Recording { rate, samples: mixed(tone(100.0, [0.05], 2.0), over) })
-  (before, after) = (heard(tone(103.83, [1.0])), heard(tone(116.54, [1.0])))
-  expect without_background([before, dead, after]) == [before, :silent, after]
-}
-
-test "hum is silent among pipes that waver" {
-  (before, after) = (heard(wavering(92.5, principal)), heard(wavering(103.83, principal)))
-  expect before is :unsteady(_, _) and after is :unsteady(_, _)
-  expect without_background([before, heard(tone(100.0, [0.04])), after]) == [before, :silent, after]
-}
-
-// How a pipe that does sound may turn out.
-type Speech = clear | tremulant(Strength) | throb | with_neighbor
-
-fn Speech.samples(self, hz: F64) -> List<F64> {
-  match self {
-    :clear => tone(hz, principal)
-    :tremulant(depth) => wavering(hz, principal, cents: 4.0 * F64(depth))
-    :throb => varying(1.0, principal, _ => hz, t => 1.0 + 0.95 * (tau * 4.0 * t).sin())
-    :with_neighbor => mixed(tone(hz, principal), tone(hz * 1.0595, [0.9, 0.5]))
-  }
-}
-
-type Speeches = List<Speech> where 1 <= it.size <= 3
-
-test "however the pipes around it sound, hum that's 25 dB below them is silent" (
-  speeches: Speeches,
-  hums: [(Mains, Decibels)?; 4],
-) {
-  var takes = List<(Hearing, Hearing)>()
-  for place in 0..=speeches.size {
-    if hums[place] is some((mains, below)) {
-      takes.push((sounding(mains.hz, -48 - below), Hearing.silent))
-    }
-
-    pipe = heard((speeches.get(place) else break).samples(196.0 * (F64(place) / 12.0).exp2()))
-    takes.push((pipe, pipe))
-  }
-
-  expect without_background(takes.map(pair => pair.0)) == takes.map(pair => pair.1)
-}
-
-test "soft pipes keep their names beside loud talk, and a scale does beside a loud unsteady pipe" {
-  talk = heard(word())
-  takes = each(
-    [talk] + rank_at([-50]),
-    [heard(wavering(92.5, principal))] + rank_at([-50, -50, -50, -50]),
-  )
-  expect without_background(takes) == takes
-}
-
 fn brightness_of(sound: [F64], filed_hz: F64) -> F64? { brightness_db(in_room(sound), filed_hz) }
 
 fn expect_brightness(sound: [F64], hz: F64, expected_db: F64, tolerance_db: F64 = 0.1) {

@@ -5,6 +5,7 @@ import xxh
 import ./audio
 import ./file_names
 import ./hearing { Hearing }
+import ./hum
 import ./plan { Take }
 
 pub type Inbox {
@@ -56,7 +57,7 @@ pub fn read(folder: Path, raw: audio.Format?, rejected: [Text], named: [Text] = 
     (hear(file, contents, raw), xxh.xxh64(contents))
   })
 
-  hearings = hearing.without_background(measured.map(pair => pair.0))
+  hearings = hum.without_background(measured.map(pair => pair.0))
   takes = List.filled_by(files.size, i => Take {
     file: files[i],
     hearing: hearings[i],

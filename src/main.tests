@@ -3,7 +3,7 @@ import math { tau }
 import server/scenarios { CommandResult, read_file_bytes, run_command, write_file }
 import ./commands {
   c4, c_sharp_4, expect_preview, expect_survey, expect_unsteady, file_takes, filed_record, filing,
-  on_machine, pipe, refused, row, set_filed_error, sine, sine_format, sines, usual_preview,
+  on_machine, pipe, refused, row, set_filed_error, sine_format, sines, usual_preview,
   with_usual_takes, write_takes,
 }
 import ./synth { from_db, mixed, noise, raw, silence, tone, varying, wavering }
@@ -122,95 +122,6 @@ test "any other take of an earlier pipe is out of turn" with scenarios {
     Missing pipes: none
 
     """)
-}
-
-fn hum() -> List<u8> { sine(100.0, peak: 1.0) }
-
-test "a dead pipe is missing, however often it was tried" with scenarios {
-  expect_preview(
-    "F2..A2",
-    [sine(87.408), sine(92.392), hum(), hum(), hum(), hum(), sine(103.89), sine(110.0)],
-    """
-      Take   Key      Hz  Cents  Filed as       Remarks
-      1.raw  F2    87.41   +2.0  041-F2.raw
-      2.raw  F#2   92.39   -2.0  042-F#2.raw
-      3.raw  -         -      -  unnamed/3.raw  silent
-      4.raw  -         -      -  unnamed/4.raw  silent
-      5.raw  -         -      -  unnamed/5.raw  silent
-      6.raw  -         -      -  unnamed/6.raw  silent
-      7.raw  G#2  103.89   +1.1  044-G#2.raw
-      8.raw  A2   110.00    0.0  045-A2.raw
-
-      8 takes: 4 chosen, 0 retakes, 4 unnamed
-      Missing pipes: G2
-
-      """,
-  )
-}
-
-test "a folder may begin with hum" with scenarios {
-  expect_preview("F#2..B2", [hum(), hum(), hum(), hum(), hum(), sine(116.272), sine(123.68)], """
-    Take   Key      Hz  Cents  Filed as       Remarks
-    1.raw  -         -      -  unnamed/1.raw  silent
-    2.raw  -         -      -  unnamed/2.raw  silent
-    3.raw  -         -      -  unnamed/3.raw  silent
-    4.raw  -         -      -  unnamed/4.raw  silent
-    5.raw  -         -      -  unnamed/5.raw  silent
-    6.raw  A#2  116.27   -4.0  046-A#2.raw
-    7.raw  B2   123.68   +2.9  047-B2.raw
-
-    7 takes: 2 chosen, 0 retakes, 5 unnamed
-    Missing pipes: F#2..A2
-
-    """)
-}
-
-test "hum displaces no pipe, even where it outnumbers them" with scenarios {
-  expect_preview("G2..A#2", [sine(97.942), hum(), hum(), sine(110.0), hum(), hum(), hum()], """
-    Take   Key      Hz  Cents  Filed as       Remarks
-    1.raw  G2    97.94   -1.0  043-G2.raw
-    2.raw  -         -      -  unnamed/2.raw  silent
-    3.raw  -         -      -  unnamed/3.raw  silent
-    4.raw  A2   110.00    0.0  045-A2.raw
-    5.raw  -         -      -  unnamed/5.raw  silent
-    6.raw  -         -      -  unnamed/6.raw  silent
-    7.raw  -         -      -  unnamed/7.raw  silent
-
-    7 takes: 2 chosen, 0 retakes, 5 unnamed
-    Missing pipes: G#2, A#2
-
-    """)
-}
-
-test "a rank that grows gradually quieter keeps its names" with scenarios {
-  expect_preview(
-    "C4..G4",
-    [
-      sine(261.626, peak: 44.0),
-      sine(277.183, peak: 29.0),
-      sine(293.665, peak: 19.0),
-      sine(311.127, peak: 12.0),
-      sine(329.628, peak: 8.0),
-      sine(349.228, peak: 5.0),
-      sine(369.994, peak: 4.0),
-      sine(391.995, peak: 2.0),
-    ],
-    """
-      Take   Key      Hz  Cents  Filed as     Remarks
-      1.raw  C4   261.63    0.0  060-C4.raw
-      2.raw  C#4  277.18    0.0  061-C#4.raw
-      3.raw  D4   293.66    0.0  062-D4.raw
-      4.raw  D#4  311.13    0.0  063-D#4.raw
-      5.raw  E4   329.63    0.0  064-E4.raw
-      6.raw  F4   349.23    0.0  065-F4.raw
-      7.raw  F#4  369.99    0.0  066-F#4.raw
-      8.raw  G4   392.00    0.0  067-G4.raw
-
-      8 takes: 8 chosen, 0 retakes, 0 unnamed
-      Missing pipes: none
-
-      """,
-  )
 }
 
 test "a slow, deep throb displaces no good take, and a key may be pressed twice" with scenarios {

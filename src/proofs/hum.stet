@@ -1,4 +1,4 @@
-part of hearing
+part of hum
 
 spec fn marks_hum(flags: [Bool], tones: [Tone]) -> Bool {
   flags.size == tones.size and every i, flag in flags { flag != is_pipe(tones[i], tones) }
