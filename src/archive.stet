@@ -6,8 +6,8 @@ import io
 import json
 import system
 import ./audio
+import ./brightness
 import ./file_names
-import ./hearing
 import ./inbox { Inbox }
 import ./keys { Key }
 import ./plan { Entry, Plan }
@@ -109,23 +109,23 @@ pub fn load_survey(
 
 fn status_of(folder: Path, name: Label, filed: Session, key: Key) -> survey.Status {
   reading = filed.pipe(key)?.reading else return :missing
-  var brightness: survey.Millionths? = none
+  var measured: survey.Millionths? = none
   if filed.chosen_take(key) is some(chosen) {
     if preview.slip_among(chosen.remarks) is some(how) { return :off_pitch(how) }
-    brightness = brightness_of("{folder}/{chosen.filed_as}", filed.raw_format, reading.hz)
+    measured = brightness_of("{folder}/{chosen.filed_as}", filed.raw_format, reading.hz)
   }
 
   (some(cents), some(level)) = (
     survey.millionths(reading.cents),
     survey.millionths(reading.level_db),
   ) else fail Problem.damaged(name, "the reading of {keys.name(key)} is out of range")
-  :counts(survey.Values { cents, level, brightness })
+  :counts(survey.Values { cents, level, brightness: measured })
 }
 
 // Returns none if the take is gone, can't be read for any reason, or has changed.
 fn brightness_of(take_file: Path, raw: audio.Format?, filed_hz: F64) -> survey.Millionths? {
   recording = audio.decode(io.read(take_file), raw) catch _ { return none }
-  survey.millionths(try hearing.brightness_db(recording, filed_hz))
+  survey.millionths(try brightness.of(recording, filed_hz))
 }
 
 pub proof fn no_take_is_filed_as_the_record(entry: Entry) {

@@ -89,7 +89,7 @@ pub fn hear(recording: Recording) -> Hearing { hear_with_stretch(recording).0 }
 // A recording may have several sounds, such as a spoken word and then the pipe. The longest steady
 // one is the take, unless another steady one disagrees with it, or it's part of an unsteady note.
 // This also returns the stretch of it that was measured.
-fn hear_with_stretch(recording: Recording) -> (Hearing, [F64]) {
+pub fn hear_with_stretch(recording: Recording) -> (Hearing, [F64]) {
   rate = recording.rate
   block = rate / blocks_per_second
   levels = recording.samples.chunks(block).map(level_db)
@@ -113,21 +113,6 @@ fn hear_with_stretch(recording: Recording) -> (Hearing, [F64]) {
   if throbs(note, sounds, levels) { return (:unsteady(:fades, pipe_db), note.samples) }
   if is_scrap(note, sounds) { return (:unsteady(:wavers, pipe_db), note.samples) }
   (note.hearing, note.samples)
-}
-
-const brightness_harmonics = 16
-const max_brightness_db = 30.0
-const same_take_cents = 1.0
-
-// The power of a tone's overtones against its fundamental's. It's none unless the recording is
-// steady at the pitch that it was filed with.
-pub fn brightness_db(recording: Recording, filed_hz: F64) -> F64? {
-  (:steady(tone), stretch) = hear_with_stretch(recording) else return none
-  if cents_above(tone.hz, filed_hz).abs() > same_take_cents { return none }
-
-  powers = spectrum.harmonic_powers(stretch, recording.rate, tone.hz, brightness_harmonics)
-  if powers[0] == 0.0 { return max_brightness_db }
-  (10.0 * (powers[1..].sum() / powers[0]).log10()).clamp(-max_brightness_db, max_brightness_db)
 }
 
 pub fn Hearing.tone(self) -> Tone? {
