@@ -1,7 +1,8 @@
 // Decides what a recording holds. It knows nothing of the row, so it can't hear what it expects.
 import ./audio { Rate, Recording }
+import ./envelope { Envelope, Span, level_db, min_blocks }
 import ./flight
-import ./harmonics
+import ./harmonics { Series }
 import ./spectrum { Spectrum }
 import ./steadiness
 import ./tuning { cents_above }
@@ -23,14 +24,16 @@ pub table Flaw    | text: Str {
   several_pitches | "more than one pitch"
 }
 
-// Levels are in decibels from full scale, and are measured in blocks of 50 ms.
-const blocks_per_second = 20
-const min_blocks = 6
-const max_dip_blocks = 3
-const silence_db = -70.0
+pub fn Hearing.tone(self) -> Tone? {
+  if self is :steady(tone) { tone } else { none }
+}
 
-// A sound lasts while it's within this much of the loudest level that the recording holds.
-const release_db = 9.0
+fn Hearing.pipe_db(self) -> F64? {
+  if self is :unsteady(_, pipe_db) { pipe_db } else { @tone()?.level_db }
+}
+
+// In decibels from full scale.
+const silence_db = -70.0
 
 const max_pitch_spread_cents = 15.0
 const min_harmonic_share = 0.2
@@ -62,140 +65,116 @@ const sure_silence_db = 25.0
 // In so short a time, a bass tone's pitch shows only roughly.
 const dip_cents = 400.0
 
-// One of a recording's separate sounds, from one block up to another. The samples are its middle.
-data Sound { from: Int, to: Int, samples: [F64], rate: Rate, spectrum: Spectrum, hearing: Hearing }
-
-fn Sound.new(recording: Recording, levels: [F64], from: Int, to: Int) -> Sound {
-  from recording
-
-  rate = recording.rate
-  block = rate / blocks_per_second
-
-  // A pipe's speech and its echo are out of tune, so they're left out.
-  edge = min((to - from) / 5, blocks_per_second / 2)
-  samples = recording.samples[(from + edge) * block..].first_items((to - from - 2 * edge) * block)
-  partials = spectrum.of(samples, rate)
-  hearing: Hearing = if only_dies_away(levels[from..], to - from) {
-    :unsteady(:fades, none)
-  } else {
-    hear_sound(samples, rate, partials)
-  }
-
-  Sound { from, to, samples, rate, spectrum: partials, hearing }
+// One of a recording's separate sounds, as it's heard by itself. The samples are its middle.
+data Sound {
+  span: Span,
+  samples: [F64],
+  rate: Rate,
+  spectrum: Spectrum,
+  series: Series?,
+  hearing: Hearing,
 }
 
-pub fn hear(recording: Recording) -> Hearing { hear_with_stretch(recording).0 }
+fn Sound.new(whole: Envelope, span: Span) -> Sound {
+  samples = whole.samples_in(span.middle())
+  partials = spectrum.of(samples, whole.rate)
+  series = harmonics.find(partials)
+  hearing: Hearing = if only_dies_away(whole.levels[span.from..], span.blocks()) {
+    :unsteady(:fades, none)
+  } else if series is some(found) and found.share >= min_harmonic_share {
+    hear_tone(samples, whole.rate, found)
+  } else {
+    :unsteady(:noise, none)
+  }
+
+  Sound { span, samples, rate: whole.rate, spectrum: partials, series, hearing }
+}
+
+pub fn hear(recording: Recording) -> Hearing { hear_with_stretch(Envelope(recording)).0 }
 
 // A recording may have several sounds, such as a spoken word and then the pipe. The longest steady
 // one is the take, unless another steady one disagrees with it, or it's part of an unsteady note.
 // This also returns the stretch of it that was measured.
-pub fn hear_with_stretch(recording: Recording) -> (Hearing, [F64]) {
-  rate = recording.rate
-  block = rate / blocks_per_second
-  levels = recording.samples.chunks(block).map(level_db)
-  if levels.all(level => level < silence_db) { return (:silent, []) }
-  if levels.size < min_blocks { return (:unsteady(:too_short, none), []) }
+pub fn hear_with_stretch(whole: Envelope) -> (Hearing, [F64]) {
+  if whole.levels.all(level => level < silence_db) { return (:silent, []) }
+  if whole.levels.size < min_blocks { return (:unsteady(:too_short, none), []) }
+  if whole.held_db < silence_db { return (:silent, []) }
 
-  held_db = loudest_held(levels)
-  if held_db < silence_db { return (:silent, []) }
-
-  runs =
-    long_runs(levels, held_db - release_db).map(((from, to)) => Sound(recording, levels, from, to))
-  sounds = with_presses_apart(runs, recording, levels, held_db)
+  sounds = held_sounds(whole)
   tones = sounds.filter_map(sound => sound.hearing.tone())
   note = sounds.first_where(sound => sound.hearing is :steady(_)) else sounds[0]
   pipe_db = note.hearing.pipe_db()
   agree = tones.all(tone => cents_above(tone.hz, tones[0].hz).abs() <= max_pitch_spread_cents)
-  if not agree or flies(note, sounds, recording, levels, held_db) {
+  if not agree or flies(note, sounds, whole) {
     return (:unsteady(:several_pitches, pipe_db), note.samples)
   }
 
-  if throbs(note, sounds, levels) { return (:unsteady(:fades, pipe_db), note.samples) }
+  if throbs(note, sounds, whole.levels) { return (:unsteady(:fades, pipe_db), note.samples) }
   if is_scrap(note, sounds) { return (:unsteady(:wavers, pipe_db), note.samples) }
   (note.hearing, note.samples)
 }
 
-pub fn Hearing.tone(self) -> Tone? {
-  if self is :steady(tone) { tone } else { none }
+// The longest comes first, since that has the best claim to be the note.
+fn held_sounds(whole: Envelope) -> List<Sound> {
+  runs = whole.loud_runs().filter(Span.is_held).map(span => Sound(whole, span))
+  longest_first(with_presses_apart(longest_first(runs), whole))
 }
 
-fn Hearing.pipe_db(self) -> F64? {
-  if self is :unsteady(_, pipe_db) { pipe_db } else { @tone()?.level_db }
+fn longest_first(take sounds: List<Sound>) -> List<Sound> {
+  sounds.sort_by(sound => -sound.span.blocks())
+  sounds
 }
-
-// A pitch that's only just within `release_db` strays in and out of its sound, so the sound is
-// taken to reach this much further down.
-const stray_db = 1.0
 
 // Whether any sound holds the note's pitch and, in turn, one that's an overtone away.
-fn flies(note: Sound, sounds: [Sound], recording: Recording, levels: [F64], held_db: F64) -> Bool {
-  series = harmonics.find(note.spectrum) else return false
-  block = recording.rate / blocks_per_second
-  quiet_db = held_db - release_db - stray_db
-  sounds.any(sound => {
-    var from = sound.from, to = sound.to
-    while levels.get(from - 1) is some(level) and level >= quiet_db { from -= 1 }
-    while levels.get(to) is some(level) and level >= quiet_db { to += 1 }
-    whole = recording.samples[from * block..].first_items((to - from) * block)
-    flight.is_in(whole, recording.rate, series.hz)
-  })
+fn flies(note: Sound, sounds: [Sound], whole: Envelope) -> Bool {
+  series = note.series else return false
+  sounds.any(
+    sound => flight.is_in(whole.samples_in(whole.widened(sound.span)), whole.rate, series.hz)
+  )
 }
 
 // A run goes on through the silence between two quick presses of a key. The pipe starts again out
 // of step with itself, which spoils every measure, so the two are parted.
-fn with_presses_apart(
-  take runs: List<Sound>,
-  recording: Recording,
-  levels: [F64],
-  held_db: F64,
-) -> List<Sound> {
-  from runs, recording
+fn with_presses_apart(take runs: List<Sound>, whole: Envelope) -> List<Sound> {
+  from runs, whole
 
   for at, run in runs {
-    pieces = between_silences(run, recording, levels, held_db)
+    pieces = between_silences(run, whole)
     if pieces.size < 2 { continue }
 
-    parts = pieces.map(((from, to)) => Sound(recording, levels, from, to))
-    held = parts.filter(part => part.to - part.from >= min_blocks)
+    parts = pieces.map(span => Sound(whole, span))
+    held = parts.filter(part => part.span.is_held())
     note = held.first_where(part => part.hearing is :steady(_)) else continue
     presses = parts.filter(part => part.spectrum.resembles(note.spectrum, same_note_cents))
     if presses.size != 2 or not presses.all(press => press.is_press_of(note)) { continue }
 
     // A third press counts even if it's only a tap.
     others = runs[..at] + runs[at + 1..]
-    has_third = others.any(other => other.is_swell_of(note))
-      or loud_runs(levels, held_db - release_db).any(((from, to)) => {
-        1 < to - from < min_blocks and Sound(recording, levels, from, to).is_swell_of(note)
-      })
+    has_third = others.any(other => other.is_swell_of(note)) or whole.loud_runs().any(span => {
+      1 < span.blocks() < min_blocks and Sound(whole, span).is_swell_of(note)
+    })
 
-    if not has_third {
-      return (others + held).sorted_by(sound => sound.from - sound.to)
-    }
+    if not has_third { return others + held }
   }
 
   runs
 }
 
-// The start and end of each piece of a run that silence parts from the next.
-fn between_silences(
-  run: Sound,
-  recording: Recording,
-  levels: [F64],
-  held_db: F64,
-) -> List<(Int, Int)> {
-  block = recording.rate / blocks_per_second
-  var pieces = List<(Int, Int)>(), from = run.from, to = run.from
-  for at in run.from..min(run.to, recording.samples.size / block) {
-    if levels[at] < held_db - release_db { continue }
-    if at > to and run.stops_in(recording.samples[(to - 1) * block..(at + 1) * block], held_db) {
-      pieces.push((from, to))
+// Each piece of a run that silence parts from the next.
+fn between_silences(run: Sound, whole: Envelope) -> List<Span> {
+  var pieces = List<Span>(), from = run.span.from, to = run.span.from
+  for at in run.span.from..min(run.span.to, whole.whole_blocks()) {
+    if not whole.is_loud(at) { continue }
+    if at > to
+        and run.stops_in(whole.samples_in(Span { from: to - 1, to: at + 1 }), whole.held_db) {
+      pieces.push(Span { from, to })
       from = at
     }
 
     to = at + 1
   }
 
-  pieces + [(from, run.to)]
+  pieces + [Span { from, to: run.span.to }]
 }
 
 // Whether a dip has a silence in it, with nothing left but the room's hiss or hum. In a throb's
@@ -216,14 +195,13 @@ fn Sound.stops_in(self, dip: [F64], held_db: F64) -> Bool {
 
 // Of two presses that are only just long enough, one may fall short as it lies across the blocks.
 fn Sound.is_press_of(self, note: Sound) -> Bool {
-  (some(series), some(held)) =
-    (harmonics.find(note.spectrum), note.hearing.tone()) else return false
+  (some(series), some(held)) = (note.series, note.hearing.tone()) else return false
   is_alike = match @hearing {
     :steady(tone) => cents_above(tone.hz, held.hz).abs() <= max_pitch_spread_cents
     else => @hearing is :unsteady(:too_short, _)
   }
 
-  if not is_alike or @to - @from < min_blocks - 1 { return false }
+  if not is_alike or @span.blocks() < min_blocks - 1 { return false }
 
   // It may be two presses itself, with a gap that's too brief to be a silence.
   amplitudes = steadiness.amplitudes(@samples, @rate, series.hz, series.strongest, @rate / 100)
@@ -240,9 +218,9 @@ fn Sound.is_swell_of(self, note: Sound) -> Bool {
 fn throbs(note: Sound, sounds: [Sound], levels: [F64]) -> Bool {
   if sounds.size <= max_swells { return false }
 
-  parts = sounds.filter(sound => sound.is_swell_of(note))
+  parts = sounds.filter(sound => sound.is_swell_of(note)).map(sound => sound.span)
   var swells = 0, crest_db = -F64.infinity(), end = 0
-  for part in parts.sorted_by(sound => sound.from) {
+  for part in parts.sorted_by(span => span.from) {
     has_sunk = levels[end..part.from].any(level => level < crest_db - max_level_spread_db)
     if swells == 0 or has_sunk { (swells, crest_db) = (swells + 1, -F64.infinity()) }
     for level in levels[part.from..part.to] { crest_db = max(crest_db, level) }
@@ -255,9 +233,9 @@ fn throbs(note: Sound, sounds: [Sound], levels: [F64]) -> Bool {
 // Whether the note wavers for longer than it's steady. Talk ranges over more than a semitone each
 // way.
 fn is_scrap(note: Sound, sounds: [Sound]) -> Bool {
-  series = harmonics.find(note.spectrum) else return false
+  series = note.series else return false
   note.hearing is :steady(_) and sounds.any(sound => {
-    sound.to - sound.from > note.to - note.from
+    sound.span.blocks() > note.span.blocks()
       and sound.waver_around(note) is some(cents)
       and cents <= 2.0 * same_note_cents
       and (cents > max_pitch_spread_cents or wavers_quickly(sound.samples, sound.rate, series))
@@ -270,14 +248,11 @@ fn Sound.waver_around(self, note: Sound) -> F64? {
   if not @spectrum.resembles(note.spectrum, same_note_cents) { return none }
 
   // With too few cycles to follow, no movement shows.
-  course = steadiness.follow(@samples, @rate, try harmonics.find(note.spectrum)) else return 0.0
+  course = steadiness.follow(@samples, @rate, try note.series) else return 0.0
   course.pitch_spread_cents
 }
 
-fn hear_sound(samples: [F64], rate: Rate, partials: Spectrum) -> Hearing {
-  series = harmonics.find(partials) else return :unsteady(:noise, none)
-  if series.share < min_harmonic_share { return :unsteady(:noise, none) }
-
+fn hear_tone(samples: [F64], rate: Rate, series: Series) -> Hearing {
   course = steadiness.follow(samples, rate, series) else return :unsteady(:too_short, none)
   pipe_db: F64? = if course.pitch_spread_cents <= max_waver_cents {
     level_db(samples)
@@ -301,7 +276,7 @@ fn hear_sound(samples: [F64], rate: Rate, partials: Spectrum) -> Hearing {
   })
 }
 
-fn wavers_quickly(samples: [F64], rate: Rate, series: harmonics.Series) -> Bool {
+fn wavers_quickly(samples: [F64], rate: Rate, series: Series) -> Bool {
   is_split = may_be_split(series)
   if series.hz < min_quick_waver_hz and not is_split { return false }
 
@@ -318,31 +293,15 @@ const min_reed_share = 0.85
 // The partials that a waver splits off may suggest a false fundamental, far below them all. The
 // lowest reeds can sound like that too, and their harmonics beat nearly as slowly as a waver, but
 // they have nothing between them.
-fn may_be_split(series: harmonics.Series) -> Bool {
+fn may_be_split(series: Series) -> Bool {
   is_lowest_reed = series.hz < lowest_reeds_hz and series.share >= min_reed_share
   not is_lowest_reed and series.numbers.all(number => number > 3)
-}
-
-fn level_db(samples: [F64]) -> F64 {
-  10.0 * (samples.sum(value => value * value) / F64(samples.size)).log10()
-}
-
-// The highest level that lasts for `min_blocks`, which a click or a dropped tool doesn't.
-fn loudest_held(levels: [F64]) -> F64 {
-  var loudest = -F64.infinity()
-  for end in min_blocks..=levels.size {
-    var held = F64.infinity()
-    for level in levels[end - min_blocks..end] { held = min(held, level) }
-    loudest = max(loudest, held)
-  }
-
-  loudest
 }
 
 // An echo falls from its start, where a pipe is held first. The run at the start of `levels` is too
 // little of it to tell by, so this follows it down as far as a steady tone's level may move.
 fn only_dies_away(levels: [F64], run_blocks: Int) -> Bool {
-  faded_db = loudest_held(levels[..run_blocks]) - max_level_spread_db
+  faded_db = envelope.loudest_held(levels[..run_blocks]) - max_level_spread_db
   end = run_blocks + (levels[run_blocks..].find_where(level => level < faded_db) else return false)
   fading = levels[1..end]  // The sound fills only a part of its first block.
   quarters = List.filled_by(4, i => {
@@ -351,27 +310,4 @@ fn only_dies_away(levels: [F64], run_blocks: Int) -> Bool {
   })
 
   [1, 2, 3].all(i => quarters[i] <= quarters[i - 1] - min_fall_db)
-}
-
-// The runs of at least `min_blocks`, longest first.
-fn long_runs(levels: [F64], loud_db: F64) -> List<(Int, Int)> {
-  loud_runs(levels, loud_db)
-    .filter(((from, to)) => to - from >= min_blocks)
-    .sorted_by(((from, to)) => from - to)
-}
-
-// The start and end of each run of loud blocks. A run goes on through a short dip, or else each
-// crest of a throbbing tone would pass for a steady one.
-fn loud_runs(levels: [F64], loud_db: F64) -> List<(Int, Int)> {
-  var runs = List<(Int, Int)>()
-  for at, level in levels {
-    if level < loud_db { continue }
-    if runs.last() is some((from, to)) and at - to <= max_dip_blocks {
-      runs[runs.size - 1] = (from, at + 1)
-    } else {
-      runs.push((at, at + 1))
-    }
-  }
-
-  runs
 }
