@@ -1,4 +1,6 @@
 // Decides what a recording holds. It knows nothing of the row, so it can't hear what it expects.
+part presses
+
 import ./audio { Rate, Recording }
 import ./envelope { Envelope, Span, level_db, min_blocks }
 import ./flight
@@ -56,15 +58,6 @@ const min_fall_db = 3.0
 const max_swells = 2
 const same_note_cents = 100.0
 
-// This fits inside a silence of 0.1 s, wherever that starts.
-const min_silence_ms = 90
-
-// A dip that goes this far down is a silence, whatever is left in it.
-const sure_silence_db = 25.0
-
-// In so short a time, a bass tone's pitch shows only roughly.
-const dip_cents = 400.0
-
 // One of a recording's separate sounds, as it's heard by itself. The samples are its middle.
 data Sound {
   span: Span,
@@ -117,7 +110,7 @@ pub fn hear_with_stretch(whole: Envelope) -> (Hearing, [F64]) {
 // The longest comes first, since that has the best claim to be the note.
 fn held_sounds(whole: Envelope) -> List<Sound> {
   runs = whole.loud_runs().filter(Span.is_held).map(span => Sound(whole, span))
-  longest_first(with_presses_apart(longest_first(runs), whole))
+  longest_first(with_presses_apart(runs, whole))
 }
 
 fn longest_first(take sounds: List<Sound>) -> List<Sound> {
@@ -131,83 +124,6 @@ fn flies(note: Sound, sounds: [Sound], whole: Envelope) -> Bool {
   sounds.any(
     sound => flight.is_in(whole.samples_in(whole.widened(sound.span)), whole.rate, series.hz)
   )
-}
-
-// A run goes on through the silence between two quick presses of a key. The pipe starts again out
-// of step with itself, which spoils every measure, so the two are parted.
-fn with_presses_apart(take runs: List<Sound>, whole: Envelope) -> List<Sound> {
-  from runs, whole
-
-  for at, run in runs {
-    pieces = between_silences(run, whole)
-    if pieces.size < 2 { continue }
-
-    parts = pieces.map(span => Sound(whole, span))
-    held = parts.filter(part => part.span.is_held())
-    note = held.first_where(part => part.hearing is :steady(_)) else continue
-    presses = parts.filter(part => part.spectrum.resembles(note.spectrum, same_note_cents))
-    if presses.size != 2 or not presses.all(press => press.is_press_of(note)) { continue }
-
-    // A third press counts even if it's only a tap.
-    others = runs[..at] + runs[at + 1..]
-    has_third = others.any(other => other.is_swell_of(note)) or whole.loud_runs().any(span => {
-      1 < span.blocks() < min_blocks and Sound(whole, span).is_swell_of(note)
-    })
-
-    if not has_third { return others + held }
-  }
-
-  runs
-}
-
-// Each piece of a run that silence parts from the next.
-fn between_silences(run: Sound, whole: Envelope) -> List<Span> {
-  var pieces = List<Span>(), from = run.span.from, to = run.span.from
-  for at in run.span.from..min(run.span.to, whole.whole_blocks()) {
-    if not whole.is_loud(at) { continue }
-    if at > to
-        and run.stops_in(whole.samples_in(Span { from: to - 1, to: at + 1 }), whole.held_db) {
-      pieces.push(Span { from, to })
-      from = at
-    }
-
-    to = at + 1
-  }
-
-  pieces + [Span { from, to: run.span.to }]
-}
-
-// Whether a dip has a silence in it, with nothing left but the room's hiss or hum. In a throb's
-// dip, the tone goes on.
-fn Sound.stops_in(self, dip: [F64], held_db: F64) -> Bool {
-  (size, step) = (@rate * min_silence_ms / 1000, @rate / 200)
-  starts = List.filled_by((dip.size - size) / step + 1, i => i * step)
-  start = starts.min_by(it => level_db(dip[it..][..size])) else panic("a dip spans three blocks")
-  quietest = dip[start..][..size]
-  left_db = level_db(quietest)
-  if left_db >= held_db - max_level_spread_db { return false }
-  if left_db <= held_db - sure_silence_db { return true }
-
-  left = spectrum.of(quietest, @rate)
-  left.partials.sum(partial => partial.share) < min_harmonic_share
-    or not left.resembles(@spectrum, dip_cents)
-}
-
-// Of two presses that are only just long enough, one may fall short as it lies across the blocks.
-fn Sound.is_press_of(self, note: Sound) -> Bool {
-  (some(series), some(held)) = (note.series, note.hearing.tone()) else return false
-  is_alike = match @hearing {
-    :steady(tone) => cents_above(tone.hz, held.hz).abs() <= max_pitch_spread_cents
-    else => @hearing is :unsteady(:too_short, _)
-  }
-
-  if not is_alike or @span.blocks() < min_blocks - 1 { return false }
-
-  // It may be two presses itself, with a gap that's too brief to be a silence.
-  amplitudes = steadiness.amplitudes(@samples, @rate, series.hz, series.strongest, @rate / 100)
-  (some(least), some(most)) =
-    (amplitudes.min_by(it => it), amplitudes.max_by(it => it)) else return false
-  20.0 * (most / least).log10() <= max_level_spread_db
 }
 
 fn Sound.is_swell_of(self, note: Sound) -> Bool {

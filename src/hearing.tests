@@ -1,5 +1,4 @@
 import math { tau }
-import ./brightness { brightness_of, expect_brightness }
 import ./sample_sounds {
   Semitones, Strength, Tenths, Timbre, above_c2, heard, is_at, principal, quiet, synth_db, word,
 }
@@ -145,32 +144,6 @@ test "a throb of any shape and pace is unsteady if it's deep, and steady if it's
 ) {
   expect hear(Recording { rate, samples: throb.samples(deep) }) is :unsteady(:fades, _)
   expect is_at(hear(Recording { rate, samples: throb.samples(shallow) }), above_c2(throb.key))
-}
-
-type Aside = nothing | word | knock | rustle
-type Presses = List<(Tenths, Aside)> where 1 <= it.size <= 4
-
-// The word glides through the pitch of the pipe that it's tried with.
-fn Aside.samples(self) -> List<F64> {
-  match self {
-    :nothing => []
-    :word => word()
-    :knock => noise(0.5, 0.1)
-    :rustle => noise(0.08, 0.5)
-  }
-}
-
-test "a key may be pressed twice and no more, whatever else the take holds" (presses: Presses) {
-  gap = quiet(0.3)
-  hearing = heard(presses.flat_map(((longer, aside)) => {
-    tone(123.47, principal, 0.6 + 0.05 * F64(longer)) + gap + aside.samples() + gap
-  }))
-
-  expect if presses.size <= 2 {
-    is_at(hearing, 123.47)
-  } else {
-    hearing is :unsteady(:fades, some(_))
-  }
 }
 
 test "brief dips, and another note's waver, aren't swells" {
@@ -418,39 +391,4 @@ test "any samples can be heard without a panic" (pattern: List<i8>, size: u16) {
   if pattern.is_empty() { return }
   samples = List.filled_by(Int(size) / 32, i => F64(pattern[i % pattern.size]) / 128.0)
   if hear(Recording { rate: 1000, samples }) is :steady(tone) { expect 0.0 < tone.hz < 1000.0 }
-}
-
-type Gap = Int where 100 <= it <= 300  // In milliseconds.
-
-test "two presses with any silence between have the pitch, level and brightness of one" (
-  key: Semitones,
-  timbre: Timbre,
-  longer: Strength,
-  gap: Gap,
-) {
-  press = tone(above_c2(key % 49), timbre.at(0.0), 0.6 + 0.07 * F64(longer))
-  twice = press + noise(each(0.0, 0.007), F64(gap) / 1000.0) + press
-  one = heard(press).tone() else panic("one press is steady")
-  expect heard(twice) is :steady(two)
-    and cents_above(two.hz, one.hz).abs() < 0.02
-    and two.level_db.is_near(one.level_db, 0.02)
-  expect_brightness(twice, one.hz, brightness_of(press, one.hz) else panic("one press is steady"))
-}
-
-test "two quick presses are parted beside a word or a knock, and if each touches its octave" {
-  press = tone(246.94, [1.0], 0.15) + tone(123.47, principal, 0.9)
-  aside = each(Aside.all).samples() + quiet(0.3)
-  expect is_at(heard(aside + press + quiet(0.152) + press), 123.47)
-}
-
-test "three quick presses, two unlike ones and two quick swells are unsteady" {
-  (press, gap) = (tone(220.0, principal, 0.6), quiet(0.152))
-  flawed = each(
-    press + gap + press + gap + press,
-    press + gap + press + quiet(0.07) + press,
-    press + gap + wavering(220.0, principal),
-    press + gap + tone(225.0, principal, 0.8),
-    varying(1.0, principal, _ => 220.0, t => (1.0 - 0.95 * (tau * 2.0 * t).cos()) / 2.0),
-  )
-  expect heard(flawed) is :unsteady(_, _)
 }

@@ -504,51 +504,6 @@ test "flat pipes that are recorded again by themselves, still flat, are not chec
   })
 }
 
-test "a key that's pressed twice quickly is filed and surveyed as if pressed once" with scenarios {
-  on_machine(() => {
-    once = [65.38, 69.34, 73.45, 77.84, 82.35, 87.24, 92.52].map(hz => tone(hz, [1.0, 0.63, 0.32]))
-    var twice = copy once
-    for (at, gap) in [(2, 0.152), (3, 0.12)] { twice[at] += silence(gap) + once[at] }
-    write_takes(twice.map(samples => raw(samples)))
-    expect run_command(filing("twice", "--walk C2..F#2 --rate 8000")) == CommandResult {
-      stdout: """
-        Take   Key     Hz  Cents  Filed as     Remarks
-        1.raw  C2   65.38   -0.7  036-C2.raw
-        2.raw  C#2  69.34   +1.1  037-C#2.raw
-        3.raw  D2   73.45   +0.8  038-D2.raw
-        4.raw  D#2  77.84   +1.3  039-D#2.raw
-        5.raw  E2   82.35   -1.2  040-E2.raw
-        6.raw  F2   87.24   -1.3  041-F2.raw
-        7.raw  F#2  92.52   +0.4  042-F#2.raw
-
-        7 takes: 7 chosen, 0 retakes, 0 unnamed
-        Missing pipes: none
-        Filed in organ/Flute/twice
-
-        """,
-    }
-
-    expect_survey(
-      "twice",
-      """
-        Key  Cents  Level  Brightness  Remarks
-        C2    -1.1    0.0           0
-        C#2   +0.7    0.0           0
-        D2    +0.4    0.0           0
-        D#2   +0.9    0.0           0
-        E2    -1.6    0.0           0
-        F2    -1.7    0.0           0
-        F#2    0.0    0.0           0
-
-        Rank's pitch: +0.4 cents
-        Scatter: 0.9 cents
-        To look at: none
-
-        """,
-    )
-  })
-}
-
 test "the earlier session's failure comes first" with scenarios {
   on_machine(() => {
     file_halves()
