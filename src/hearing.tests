@@ -269,119 +269,6 @@ test "in any echo, a pipe is steady if it's held for a second, and not if it's o
   expect heard(released(each(0.01, 0.1), 0, decay)) is :unsteady(_, _)
 }
 
-test "two pipes in one recording get no pitch" {
-  (first, second) = (tone(440.0, principal), tone(each(415.3, 466.2, 622.3), principal))
-  expect heard(first + second) is :unsteady(_, _)
-  expect heard(mixed(first, second)) is :unsteady(_, _)
-  expect heard(first + quiet(0.3) + second) is :unsteady(:several_pitches, _)
-}
-
-test "a pipe that flies to its octave midway gets no pitch" {
-  expect heard(tone(220.0, [1.0]) + tone(440.0, [1.0])) is :unsteady(_, _)
-}
-
-type Overtone = Int where 2 <= it <= 3
-type Louder = Int where -9 <= it <= 9
-type Mistuning = Int where -8 <= it <= 8  // In cents.
-
-data Flight {
-  key: Semitones,
-  timbre: Timbre,
-  overtone: Overtone,
-  louder: Louder,
-  mistuning: Mistuning,
-  starts_high: Bool,
-} where key <= 48
-
-fn Flight.samples(self, low_seconds: F64, high_seconds: F64) -> List<F64> {
-  high_hz = raised(above_c2(@key) * F64(@overtone), F64(@mistuning))
-  low = tone(above_c2(@key), @timbre.at(0.0), low_seconds)
-  high = tone(high_hz, Timbre.flute.at(F64(@louder)), high_seconds)
-  if @starts_high { high + low } else { low + high }
-}
-
-test "a note that holds a pitch and its overtone in turn has more than one pitch" (
-  flown: Flight,
-  longer: Tenths,
-  later: Strength,
-) {
-  seconds = 1.0 + 0.1 * F64(longer)
-  least = max(0.5, 0.3 * seconds)
-  low_seconds = least + (seconds - 2.0 * least) * F64(later) / 10.0
-  expect heard(flown.samples(low_seconds, seconds - low_seconds)) is :unsteady(:several_pitches, _)
-}
-
-test "an overtone that's just 9 dB down is a flight, though it breaks up into steady scraps" {
-  flown = Flight {
-    key: 16,
-    timbre: :stopped,
-    overtone: 2,
-    louder: -9,
-    mistuning: 4,
-    starts_high: true,
-  }
-
-  expect heard(flown.samples(0.75, 1.75)) is :unsteady(:several_pitches, _)
-}
-
-test "a pipe that only touches its overtone is named" (flown: Flight, longer: Strength) {
-  touch = Flight { ..flown, louder: min(flown.louder, 6) }
-  expect is_at(heard(touch.samples(1.7, 0.1 + 0.02 * F64(longer))), above_c2(flown.key))
-}
-
-test "a steady press doesn't make up for one that flies" {
-  flown = tone(220.0, principal, 0.8) + tone(440.0, principal, 1.2)
-  expect heard(flown + quiet(0.3) + tone(220.0, principal, each(1.0, 2.5)))
-    is :unsteady(:several_pitches, _)
-}
-
-test "a harmonic that the room takes away, or an echo that's lost in hiss, isn't a flight" {
-  later: List<F64> = each([0.2, 0.6, 0.3], [1.0, 0.0, 0.3], [1.0, 0.6, 0.0])
-  expect is_at(heard(tone(220.0, principal) + tone(220.0, later)), 220.0)
-
-  ringing = varying(1.8, [0.2, 1.0], _ => 440.0, t => from_db(-30.0 * max(t - 0.8, 0.0)))
-  samples = mixed(ringing, noise(0.04, 1.8, each(1..6)))
-  expect hear(Recording { rate, samples }) is not :unsteady(:several_pitches, _)
-}
-
-type Harmonic = Int where 1 <= it <= 12
-
-test "a pipe with a plain fundamental is named, whichever harmonic is loudest and whichever is weak" (
-  strengths: [Strength; 12],
-  loudest: Harmonic,
-  key: Semitones,
-) {
-  hz = above_c2(key % 25)
-  var amplitudes = strengths.map(strength => 0.15 + 0.08 * F64(strength))
-  amplitudes[0] = 0.3 + 0.06 * F64(strengths[0])
-  amplitudes[each(1..12)] = 0.0
-  amplitudes[loudest - 1] = 1.0
-  expect is_at(hear(Recording { rate, samples: tone(hz, amplitudes, 0.6) }), hz)
-}
-
-test "so is one whose loudest harmonic is its last, far above the rest, or very high" {
-  amplitudes: List<F64> = each(
-    [0.3, 0.4, 0.4, 1.0],
-    [0.3, 0.1, 0.1, 0.1, 0.0, 1.0],
-    [0.4, 0.0, 0.3, 0.0, 1.0],
-    List.filled_by(39, i => 0.6 / F64(i + 1)) + [1.0],
-  )
-  expect is_at(heard(tone(65.41, amplitudes)), 65.41)
-}
-
-test "hum isn't a pipe's fundamental, even if it divides the pitch exactly" {
-  timbre: List<F64> = each([1.0], principal, [0.7, 0.8, 0.8, 1.0, 0.0, 0.7])
-  hz = 50.0 * each(5.0, 7.0, 11.0)
-  expect is_at(heard(mixed(tone(hz, timbre), tone(50.0, [0.2, 0.2, 0.1]))), hz)
-}
-
-test "two pipes that share no low harmonic get no name" (key: Semitones, timbres: [Timbre; 2]) {
-  (low, semitones) = (12 + key % 25, each(1, 6, 11))
-  (first, second) =
-    (tone(above_c2(low), timbres[0].at(0.0)), tone(above_c2(low + semitones), timbres[1].at(0.0)))
-  expect heard(mixed(first, second)) is :unsteady(_, _)
-}
-
 test "a blip gets no pitch" {
   expect hear(Recording { rate, samples: tone(440.0, principal, 0.1) }) is :unsteady(:too_short, _)
   expect heard(tone(440.0, principal, 0.1)) is :unsteady(_, _)

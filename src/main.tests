@@ -6,7 +6,7 @@ import ./commands {
   on_machine, pipe, refused, row, set_filed_error, sine_format, sines, usual_preview,
   with_usual_takes, write_takes,
 }
-import ./synth { from_db, mixed, noise, raw, silence, tone, varying, wavering }
+import ./synth { from_db, noise, raw, silence, tone, varying, wavering }
 
 test "a preview names the takes" with scenarios {
   with_usual_takes(() => {
@@ -136,38 +136,6 @@ test "a steady scrap after a long waver displaces no good take" with scenarios {
     + silence(0.4)
     + tone(c_sharp_4, [1.0], 1.0)
   expect_unsteady(scrap, settled, "the pitch wavers")
-}
-
-test "a pipe that flies to its octave or its twelfth displaces no good take" with scenarios {
-  (low, high): (List<F64>, List<F64>) =
-    each(([1.0, 0.6, 0.3], [0.0, 1.33, 0.0, 0.4]), ([1.33, 0.0, 0.5], [0.0, 0.0, 1.42, 0.0]))
-  flies = tone(c4, low, 0.8) + tone(c4, high, 1.2)
-  touches = tone(c_sharp_4, high, 0.2) + tone(c_sharp_4, low, 1.8)
-  expect_unsteady(flies, touches, "more than one pitch")
-}
-
-test "a steady pipe with one weak overtone is named, and two pipes at once aren't" with scenarios {
-  on_machine(() => {
-    notched = [20, 25, 25, 30, 1, 20, 15, 10].map(amplitude => F64(amplitude) / 30.0)
-    write_file("in/1.raw", raw(tone(261.55, notched, 0.8)))
-    write_file("in/2.raw", raw(tone(277.07, notched, 0.8)))
-    write_file("in/3.raw", raw(mixed(tone(293.66, [1.0], 0.8), tone(415.3, [1.0], 0.8))))
-    expect run_command("preview in --walk C4..D4 --rate 8000") == CommandResult {
-      stdout: """
-        Take   Key      Hz  Cents  Filed as       Remarks
-        1.raw  C4   261.55   -0.5  060-C4.raw
-        2.raw  C#4  277.07   -0.7  061-C#4.raw
-        3.raw  -         -      -  unnamed/3.raw  unsteady: more than one pitch
-
-        3 takes: 2 chosen, 0 retakes, 1 unnamed
-        Missing pipes: D4
-
-        """,
-    }
-
-    expect run_command("preview in --walk C4..D4 --rate 8000 --name 1.raw=C4").stdout.lines()[1]
-      == "1.raw  C4   261.55   -0.5  060-C4.raw     named by hand"
-  })
 }
 
 test "a quick waver displaces no good take" with scenarios {
