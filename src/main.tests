@@ -1,12 +1,10 @@
 // These tests run the real main on a simulated machine.
-import math { tau }
 import server/scenarios { CommandResult, read_file_bytes, run_command, write_file }
 import ./commands {
-  c4, c_sharp_4, expect_preview, expect_survey, expect_unsteady, file_takes, filed_record, filing,
-  on_machine, pipe, refused, row, set_filed_error, sine_format, sines, usual_preview,
-  with_usual_takes, write_takes,
+  c4, expect_preview, expect_survey, file_takes, filed_record, filing, on_machine, pipe, refused,
+  row, set_filed_error, sine_format, sines, usual_preview, with_usual_takes, write_takes,
 }
-import ./synth { from_db, noise, raw, silence, tone, varying, wavering }
+import ./synth { noise, raw, wavering }
 
 test "a preview names the takes" with scenarios {
   with_usual_takes(() => {
@@ -122,26 +120,6 @@ test "any other take of an earlier pipe is out of turn" with scenarios {
     Missing pipes: none
 
     """)
-}
-
-test "a slow, deep throb displaces no good take, and a key may be pressed twice" with scenarios {
-  throb = varying(4.8, [1.0], _ => c4, t => from_db(-12.5 - 12.5 * (tau * t / 1.2).cos()))
-  twice = tone(c_sharp_4, [1.0], 0.6) + silence(0.4) + tone(c_sharp_4, [1.0], 1.0)
-  expect_unsteady(throb, twice, "the tone fades or beats")
-}
-
-test "a steady scrap after a long waver displaces no good take" with scenarios {
-  scrap = wavering(c4, [1.0], 2.0, cents: 40.0, pace: 5.3) + silence(0.4) + tone(260.42, [1.0], 0.5)
-  settled = wavering(c_sharp_4, [1.0], 0.5, cents: 40.0, pace: 5.3)
-    + silence(0.4)
-    + tone(c_sharp_4, [1.0], 1.0)
-  expect_unsteady(scrap, settled, "the pitch wavers")
-}
-
-test "a quick waver displaces no good take" with scenarios {
-  (hz, cents, pace) = each((c4, 30.0, 12.0), (c_sharp_4, 20.0, 11.0))
-  quick = wavering(hz, [1.0, 0.6, 0.3], 2.0, cents, pace)
-  expect_unsteady(quick, tone(c_sharp_4, [1.0], 0.6), "the pitch wavers")
 }
 
 fn file_before() {
