@@ -29,41 +29,22 @@ const exact_cents = 1.0
 
 pub fn Series.is_one_pitch(self) -> Bool { @purity >= min_purity }
 
+// Some low fundamental divides any two frequencies, such as a pipe's and the mains', so dividing
+// the peak isn't enough. A fundamental is believed on either of two grounds:
+// - It's witnessed by the harmonics beside the peak, even if it's missing itself.
+// - It's heard itself, and can't be hum under a pipe that was already found.
+// Each has to explain more of the sound than the best one before it.
 pub fn find(sound: Spectrum) -> Series? {
   peak = try sound.partials.first()
-  lowered(sound, peak, best_witnessed(sound, peak))
-}
-
-fn best_witnessed(sound: Spectrum, peak: Partial) -> Series? {
   var best: Series? = none
-  for strongest in 1..=max_strongest {
-    if peak.hz / F64(strongest) < lowest_hz { break }
-    if not has_witnesses(sound, peak, strongest) { continue }
-    series = series_under(sound, peak, strongest)
+  for series in witnessed_fundamentals(sound, peak) {
     if series.explains_more_than(best) { best = series }
   }
 
-  best
-}
-
-// A fundamental that's heard itself needs no witnesses beside the peak.
-fn lowered(sound: Spectrum, peak: Partial, witnessed: Series?) -> Series? {
-  var best = copy witnessed
-  for fundamental in sound.partials.sorted_by(partial => -partial.hz) {
-    strongest = exact_multiple(peak.hz, fundamental.hz) else continue
-    series = series_under(sound, peak, strongest)
-    if not series.is_one_pitch() or not series.has_own_overtone() { continue }
-
-    // If the sound is one pitch without it, it may be hum under that pipe.
-    if best is some(higher) and higher.is_one_pitch() {
-      top_hz = if witnessed?.is_one_pitch() == true { peak.hz } else { higher.hz }
-      is_faint = fundamental.share < plain_part * peak.share
-      if not series.leads_up_to(top_hz) or (is_faint and series.adds_only_hum_to(higher)) {
-        continue
-      }
-    }
-
-    if series.explains_more_than(best) { best = series }
+  is_pipe_witnessed = best?.is_one_pitch() == true
+  for heard in heard_fundamentals(sound, peak) {
+    if best is some(pipe) and heard.may_be_hum_under(pipe, is_pipe_witnessed) { continue }
+    if heard.series.explains_more_than(best) { best = heard.series }
   }
 
   best
@@ -74,8 +55,18 @@ fn Series.explains_more_than(self, other: Series?) -> Bool {
   @purity >= higher.purity + min_evidence
 }
 
-// Some low fundamental divides any two frequencies, such as a pipe's and the mains', so the
-// harmonics next to the peak have to bear it out.
+// These are from the highest down.
+fn witnessed_fundamentals(sound: Spectrum, peak: Partial) -> List<Series> {
+  var found = List<Series>()
+  for strongest in 1..=max_strongest {
+    if peak.hz / F64(strongest) < lowest_hz { break }
+    if has_witnesses(sound, peak, strongest) { found.push(series_under(sound, peak, strongest)) }
+  }
+
+  found
+}
+
+// A witness is a harmonic within two of the peak, that shares no higher fundamental with it.
 fn has_witnesses(sound: Spectrum, peak: Partial, strongest: Int) -> Bool {
   witnesses = sound.partials.filter(partial => {
     harmonic_number(partial.hz, peak.hz / F64(strongest), sound.resolution_hz) is some(number)
@@ -87,6 +78,19 @@ fn has_witnesses(sound: Spectrum, peak: Partial, strongest: Int) -> Bool {
     and (strongest <= 3 or witnesses.size >= 2)
 }
 
+// A fundamental that's one of the sound's partials.
+data Heard { series: Series, is_faint: Bool }
+
+// The partials that the peak is an exact multiple of, and that would make the sound one pipe's.
+// These are from the highest down too.
+fn heard_fundamentals(sound: Spectrum, peak: Partial) -> List<Heard> {
+  sound.partials.sorted_by(partial => -partial.hz).filter_map(partial => {
+    series = series_under(sound, peak, try exact_multiple(peak.hz, partial.hz))
+    if not series.is_one_pitch() or not series.has_own_overtone() { return none }
+    Heard { series, is_faint: partial.share < plain_part * peak.share }
+  })
+}
+
 fn exact_multiple(hz: F64, fundamental_hz: F64) -> Int? {
   number = try (hz / fundamental_hz).round().to_int(2)
   is_exact = cents_above(hz, F64(number) * fundamental_hz).abs() <= exact_cents
@@ -96,6 +100,18 @@ fn exact_multiple(hz: F64, fundamental_hz: F64) -> Int? {
 // Without an overtone that the peak wouldn't have as a pipe of its own, they may be two pipes.
 fn Series.has_own_overtone(self) -> Bool {
   @numbers.any(number => number > 1 and number % @strongest != 0)
+}
+
+// If the sound is one pitch without this fundamental, it takes more to believe it.
+fn Heard.may_be_hum_under(self, pipe: Series, is_pipe_witnessed: Bool) -> Bool {
+  if not pipe.is_one_pitch() { return false }
+  if @is_faint and @series.adds_only_hum_to(pipe) { return true }
+
+  // Hum's harmonics give out below the pipe, where a true fundamental's lead up to it. To overrule
+  // witnesses, they have to lead all the way to the peak. A pipe that had none may well lack the
+  // harmonics beside its peak, so it's enough that they lead to its fundamental.
+  top_hz = if is_pipe_witnessed { @series.hz * F64(@series.strongest) } else { pipe.hz }
+  not @series.leads_up_to(top_hz)
 }
 
 // At most one harmonic below this pitch is missing, besides the even ones if it's a stopped pipe.
