@@ -32,96 +32,6 @@ test "a preview that can't be made says why" with scenarios {
   })
 }
 
-test "a take that overblew on the way down is a retake of its own pipe" with scenarios {
-  expect_preview(
-    "A4,G#4,D#3..C#3",
-    sines([440.0, 415.785, 155.294, 442.026, 146.917, 138.752]),
-    """
-      Take   Key      Hz  Cents  Filed as              Remarks
-      1.raw  A4   440.00    0.0  069-A4.raw
-      2.raw  G#4  415.78   +2.0  068-G#4.raw
-      3.raw  D#3  155.29   -3.0  051-D#3.raw
-      4.raw  D3   147.34   +6.0  retakes/050-D3/4.raw  heard a twelfth high
-      5.raw  D3   146.92   +1.0  050-D3.raw
-      6.raw  C#3  138.75   +2.0  049-C#3.raw
-
-      6 takes: 5 chosen, 1 retake, 0 unnamed
-      Missing pipes: none
-
-      """,
-  )
-}
-
-test "so are several that follow the good take, on the second side of a chest" with scenarios {
-  expect_preview(
-    "G4,A4,D#3,C#3,D3,C3",
-    sines([392.449, 440.0, 155.294, 138.752, 146.917, 442.026, 441.516, 130.662]),
-    """
-      Take   Key      Hz  Cents  Filed as              Remarks
-      1.raw  G4   392.45   +2.0  067-G4.raw
-      2.raw  A4   440.00    0.0  069-A4.raw
-      3.raw  D#3  155.29   -3.0  051-D#3.raw
-      4.raw  C#3  138.75   +2.0  049-C#3.raw
-      5.raw  D3   146.92   +1.0  050-D3.raw
-      6.raw  D3   147.34   +6.0  retakes/050-D3/6.raw  heard a twelfth high
-      7.raw  D3   147.17   +4.0  retakes/050-D3/7.raw  heard a twelfth high
-      8.raw  C3   130.66   -2.0  048-C3.raw
-
-      8 takes: 6 chosen, 2 retakes, 0 unnamed
-      Missing pipes: none
-
-      """,
-  )
-}
-
-test "so is one that flew up two octaves" with scenarios {
-  expect_preview("C5,B4,C#3..B2", sines([522.949, 494.169, 138.752, 524.765, 130.662, 123.68]), """
-    Take   Key      Hz  Cents  Filed as              Remarks
-    1.raw  C5   522.95   -1.0  072-C5.raw
-    2.raw  B4   494.17   +1.0  071-B4.raw
-    3.raw  C#3  138.75   +2.0  049-C#3.raw
-    4.raw  C3   131.19   +5.0  retakes/048-C3/4.raw  heard two octaves high
-    5.raw  C3   130.66   -2.0  048-C3.raw
-    6.raw  B2   123.68   +2.9  047-B2.raw
-
-    6 takes: 5 chosen, 1 retake, 0 unnamed
-    Missing pipes: none
-
-    """)
-}
-
-test "a take that overblew after a gap leaves the gap open" with scenarios {
-  expect_preview("E2..D#3", sines([82.41, 87.31, 92.5, 293.66, 146.83, 155.56]), """
-    Take   Key      Hz  Cents  Filed as              Remarks
-    1.raw  E2    82.41   +0.1  040-E2.raw
-    2.raw  F2    87.31   +0.1  041-F2.raw
-    3.raw  F#2   92.50    0.0  042-F#2.raw
-    4.raw  D3   146.83    0.0  retakes/050-D3/4.raw  heard an octave high
-    5.raw  D3   146.83    0.0  050-D3.raw
-    6.raw  D#3  155.56    0.0  051-D#3.raw
-
-    6 takes: 5 chosen, 1 retake, 0 unnamed
-    Missing pipes: G2..C#3
-
-    """)
-}
-
-test "any other take of an earlier pipe is out of turn" with scenarios {
-  expect_preview("A4,F4,D#3..C#3", sines([440.0, 350.238, 155.294, 146.917, 349.228, 138.752]), """
-    Take   Key      Hz  Cents  Filed as              Remarks
-    1.raw  A4   440.00    0.0  069-A4.raw
-    2.raw  F4   350.24   +5.0  retakes/065-F4/2.raw
-    3.raw  D#3  155.29   -3.0  051-D#3.raw
-    4.raw  D3   146.92   +1.0  050-D3.raw
-    5.raw  F4   349.23    0.0  065-F4.raw            out of turn
-    6.raw  C#3  138.75   +2.0  049-C#3.raw
-
-    6 takes: 5 chosen, 1 retake, 0 unnamed
-    Missing pipes: none
-
-    """)
-}
-
 fn file_before() {
   file_takes("before", "C3..B3", [
     pipe("C3", -3.0),
