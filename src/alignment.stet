@@ -1,5 +1,10 @@
 // Lines the takes up with the pipes of the walk, by the cheapest story of what the voicer did.
-// Pitches are in whole cents, and a place is a position in the walk.
+// Pitches are in whole cents, and a place is a position in the walk. It goes in four stages:
+// 1. `likeliest_drift` finds how far the whole row is from its tuning (drift.stet).
+// 2. `vouched_names` tells the cheapest story in which a neighbor vouches for each slip
+//    (story.stet).
+// 3. `with_overtones` corrects overblown takes that it read as late retakes (overblows.stet).
+// 4. `with_gaps_open` corrects those that it read as a skipped pipe's overtone (overblows.stet).
 part drift, story, overblows, specs/alignment, proofs/alignment
 
 pub data Heard { cents: Int, may_be_octave_up: Bool }
@@ -29,9 +34,6 @@ pub table Slip     | ratio: F64 | cents: Int | cost: Int {
 // Takes vouch for each other if no more than two pipes were skipped between them.
 const max_neighbor_distance = 3
 
-// A rank of 1 foot that was left at the usual 8 is this many semitones off.
-const max_transposition = 36
-
 // `drift` is how far the row as a whole was taken to be from its tuning.
 pub data Alignment { names: List<Name?>, drift: Int }
 
@@ -56,7 +58,9 @@ pub fn align(takes: [Heard?], pipes: [Int]) -> Alignment {
 
   drift = likeliest_drift(takes, pipes)
   proof if is_in_tune(takes, pipes) { small_drift_moves_no_take(takes, pipes, drift) }
-  names = with_gaps_open(vouched_names(takes, pipes, drift), takes, pipes, drift)
+  cheapest = vouched_names(takes, pipes, drift)
+  corrected = with_overtones(cheapest, takes, pipes, drift)
+  names = with_gaps_open(corrected, takes, pipes, drift)
   Alignment { names, drift }
 }
 
@@ -64,14 +68,14 @@ fn vouched_names(takes: [Heard?], pipes: [Int], drift: Int) -> List<Name?> {
   claim result.size == takes.size
   claim every i in 0..takes.size { may_be_named(takes[i], pipes, drift, result[i]) }
   claim if is_walked_in_turn(takes, pipes, drift) { has_own_names(takes, pipes, drift, result) }
-  claim overblows_spare_earlier_pipes(takes, pipes, drift, result)
+  claim marks_going_back(result)
 
   // A slip that no neighbor vouches for is ruled out, and then the story is told again.
   var may_slip = List.filled(takes.size, true)
   loop {
     names = cheapest_names(takes, pipes, drift, may_slip)
     unvouched = unvouched_slips(names)
-    if unvouched.is_empty() { return with_overtones(names, takes, pipes, drift) }
+    if unvouched.is_empty() { return names }
     for i in unvouched { may_slip[i] = false }
   }
 }
@@ -109,38 +113,6 @@ fn cheapest_names(takes: [Heard?], pipes: [Int], drift: Int, may_slip: [Bool]) -
     fit = options[i][move.fit]
     Name { place: fit.place, slip: fit.slip, is_out_of_turn: move.is_out_of_turn }
   })
-}
-
-// If the row was described wrongly, as with the wrong concert pitch or length, nearly every take
-// still finds a name, but another pipe's. What shows it is that more pipes would be found if the
-// row were some semitones higher or lower. Returns how many.
-pub fn better_transposition(takes: [Heard?], pipes: [Int], aligned: Alignment) -> Int? {
-  found = places_found(takes, pipes, aligned.drift).size
-  var best: Int? = none, most = found
-  for distance in 1..=max_transposition {
-    for semitones in [distance, -distance] {
-      places = places_found(takes, pipes, aligned.drift + 100 * semitones)
-
-      // A stray take or two may fit by chance, so a small gain counts only if it spans the walk.
-      is_clear = places.size >= found + 3 or (places.has(0) and places.has(pipes.size - 1))
-      if is_clear and places.size > most { (best, most) = (semitones, places.size) }
-    }
-  }
-
-  best
-}
-
-// This counts a gap that an overblown take could fill, in the row as given and in every other.
-fn places_found(takes: [Heard?], pipes: [Int], drift: Int) -> Set<Size> {
-  Set.of(vouched_names(takes, pipes, drift).filter_map(name => name?.place))
-}
-
-// The name of a take whose place is known, or none if it doesn't sound like that pipe.
-pub fn name_at(place: Size, heard: Heard?, pipes: [Int], drift: Int) -> Name? {
-  claim may_be_named(heard, pipes, drift, result)
-
-  fit = try fits(heard, pipes, drift, may_slip: true).first_where(it => it.place == place)
-  Name { place, slip: fit.slip, is_out_of_turn: false }
 }
 
 // A pipe that a take could be, going by its sound alone.
@@ -190,4 +162,41 @@ fn is_in_reach(cents: Int, pipe: Int, pipes: [Int]) -> Bool {
   error = (cents - pipe).abs()
   error <= in_tune_cents
     or (error <= reach and not pipes.any(other => (cents - other).abs() <= in_tune_cents))
+}
+
+// The name of a take whose place is known, or none if it doesn't sound like that pipe.
+pub fn name_at(place: Size, heard: Heard?, pipes: [Int], drift: Int) -> Name? {
+  claim may_be_named(heard, pipes, drift, result)
+
+  fit = try fits(heard, pipes, drift, may_slip: true).first_where(it => it.place == place)
+  Name { place, slip: fit.slip, is_out_of_turn: false }
+}
+
+// A rank of 1 foot that was left at the usual 8 is this many semitones off.
+const max_transposition = 36
+
+// If the row was described wrongly, as with the wrong concert pitch or length, nearly every take
+// still finds a name, but another pipe's. What shows it is that more pipes would be found if the
+// row were some semitones higher or lower. Returns how many.
+pub fn better_transposition(takes: [Heard?], pipes: [Int], aligned: Alignment) -> Int? {
+  found = places_found(takes, pipes, aligned.drift).size
+  var best: Int? = none, most = found
+  for distance in 1..=max_transposition {
+    for semitones in [distance, -distance] {
+      places = places_found(takes, pipes, aligned.drift + 100 * semitones)
+
+      // A stray take or two may fit by chance, so a small gain counts only if it spans the walk.
+      is_clear = places.size >= found + 3 or (places.has(0) and places.has(pipes.size - 1))
+      if is_clear and places.size > most { (best, most) = (semitones, places.size) }
+    }
+  }
+
+  best
+}
+
+// This stops short of `with_gaps_open`, so it counts a gap that an overblown take could fill, in
+// the row as given and in every other.
+fn places_found(takes: [Heard?], pipes: [Int], drift: Int) -> Set<Size> {
+  names = with_overtones(vouched_names(takes, pipes, drift), takes, pipes, drift)
+  Set.of(names.filter_map(name => name?.place))
 }

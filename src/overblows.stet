@@ -5,8 +5,11 @@ part of alignment
 // before or after. It's taken to be the overtone, since that displaces no other pipe's take.
 fn with_overtones(names: [Name?], takes: [Heard?], pipes: [Int], drift: Int) -> List<Name?> {
   proved require names.size == takes.size
+  proved require every i in 0..takes.size { may_be_named(takes[i], pipes, drift, names[i]) }
   claim if is_in_turn(names) { result == names }
   claim only_adds_slips(names, result)
+  claim if marks_going_back(names) { overblows_spare_earlier_pipes(takes, pipes, drift, result) }
+  claim every i in 0..takes.size { may_be_named(takes[i], pipes, drift, result[i]) }
   claim every order in [pitched(takes), pitched(takes).reversed()] {
     is_settled(takes, pipes, drift, result, order)
   }
