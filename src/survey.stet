@@ -1,6 +1,6 @@
 // Judges each pipe of a session against the rest of its rank. The figures are worked out in whole
 // numbers, since with floats a half would round either way as the rank's pitch or gain moved.
-part proofs/survey
+part progress, specs/progress, proofs/survey, proofs/progress
 
 import ./keys { Key }
 
@@ -191,69 +191,16 @@ pub fn Finding.remark(self, measure: Measure) -> Str? {
   }
 }
 
-fn Finding.stands_out_by(self, measure: Measure) -> Bool {
-  @figure(measure) is some(figure) and figure.stands_out
-}
-
 fn Finding.stands_out(self) -> Bool {
   claim result == has_fault(self)
 
-  self is :off_pitch(_) or Measure.all.any(measure => @stands_out_by(measure))
+  self is :off_pitch(_) or Measure.all.any(measure => @remark(measure) is not none)
 }
 
 pub fn Survey.to_look_at(self) -> List<Key> {
   claim every key: Key { result.has(key) == is_listed(self, key) }
 
   @lines.filter(line => line.finding.stands_out()).map(line => line.key)
-}
-
-// Each list is from the lowest key up.
-pub data Progress { new: List<Key>, mended: List<Key>, not_checked: List<Key> }
-
-pub fn Survey.since(self, earlier: Survey) -> Progress {
-  claim every key: Key {
-    result.new.has(key) == (is_listed(self, key) and not is_listed(earlier, key))
-  }
-
-  // No pipe leaves the work list without a word, or with both words.
-  claim every key: Key {
-    (result.mended.has(key) or result.not_checked.has(key))
-      == (is_listed(earlier, key) and not is_listed(self, key))
-  }
-
-  claim every key in result.mended { not result.not_checked.has(key) }
-
-  // It's mended just if what was wrong was measured again, among pipes that would have shown it.
-  claim every key in result.mended { is_checked(key, earlier, self) }
-  claim every key in result.not_checked { not is_checked(key, earlier, self) }
-
-  (then, now) = (earlier.to_look_at(), @to_look_at())
-  gone = then.filter(key => not now.has(key))
-  Progress {
-    new: now.filter(key => not then.has(key)),
-    mended: gone.filter(key => @has_checked(key, earlier)),
-    not_checked: gone.filter(key => not @has_checked(key, earlier)),
-  }
-}
-
-// If every pipe that was recorded again reads just as it did, none is mended.
-pub proof fn untouched_pipes_are_not_mended(earlier: [Pipe], later: [Pipe], limits: Limits) {
-  require is_rising(earlier), is_rising(later)
-  require every pipe in later { pipe.status is :missing or earlier.has(pipe) }
-
-  claim if of(earlier, limits) is some(then) and of(later, limits) is some(now) {
-    now.since(then).mended.is_empty()
-  }
-
-  (some(then), some(now)) = (of(earlier, limits), of(later, limits)) else return
-  key = now.since(then).mended.first() else return
-  listed_pipe_stays_listed(then, now, key)
-}
-
-spec fn is_rising(pipes: [Pipe]) -> Bool {
-  every i in 0..pipes.size {
-    every j in 0..i { pipes[j].key < pipes[i].key }
-  }
 }
 
 spec fn is_listed(found: Survey, key: Key) -> Bool {
@@ -270,69 +217,3 @@ spec fn has_fault(finding: Finding) -> Bool {
 }
 
 spec fn is_fault(figure: Figure?) -> Bool { figure is some(shown) and shown.stands_out }
-
-spec fn is_checked(key: Key, earlier: Survey, later: Survey) -> Bool {
-  is_measured_again(earlier.finding(key), later.finding(key))
-    and keeps_its_remarks(earlier.finding(key), earlier.judged_again(key, later))
-}
-
-spec fn keeps_its_remarks(first: Finding?, again: Finding?) -> Bool {
-  some(:counts(was)) = first else return true
-  some(:counts(still)) = again else return false
-  keeps_remark(was.cents, still.cents)
-    and keeps_remark(was.level, still.level)
-    and keeps_remark(was.brightness, still.brightness)
-}
-
-spec fn keeps_remark(first: Figure?, again: Figure?) -> Bool {
-  some(was) = first else return true
-  not was.stands_out
-    or (again is some(still) and still.stands_out and (still.tenths > 0) == (was.tenths > 0))
-}
-
-spec fn is_measured_again(earlier: Finding?, later: Finding?) -> Bool {
-  some(:counts(now)) = later else return false
-  some(:counts(then)) = earlier else return earlier is not none
-  (now.level is not none or not is_fault(then.level))
-    and (now.brightness is not none or not is_fault(then.brightness))
-}
-
-fn Survey.has_checked(self, key: Key, earlier: Survey) -> Bool {
-  claim result == is_checked(key, earlier, self)
-
-  if not @has_measured_again(key, earlier) { return false }
-
-  // That a pipe was heard off its pitch doesn't depend on the others.
-  then = earlier.finding(key) else return false
-  if then is not :counts(_) { return true }
-
-  again = earlier.judged_again(key, self) else return false
-  Measure.all.all(
-    measure => then.remark(measure) is none or again.remark(measure) == then.remark(measure)
-  )
-}
-
-// What would have been found of a pipe, had only those that count in both sessions been recorded.
-fn Survey.judged_again(self, key: Key, later: Survey) -> Finding? {
-  in_both = counted(later.pipes).filter_map(pipe => at_key(counted(@pipes), pipe.key))
-  if in_both.size < min_pipes { return none }
-  finding_of(try at_key(in_both, key), in_both, @limits)
-}
-
-fn counted(pipes: [Pipe]) -> List<Pipe> { pipes.filter(pipe => pipe.status is :counts(_)) }
-
-fn at_key(pipes: [Pipe], key: Key) -> Pipe? { pipes.first_where(pipe => pipe.key == key) }
-
-fn Survey.has_measured_again(self, key: Key, earlier: Survey) -> Bool {
-  claim result == is_measured_again(earlier.finding(key), @finding(key))
-
-  (some(then), some(now)) = (earlier.finding(key), @finding(key)) else return false
-  now is :counts(_)
-    and Measure.all.all(
-      measure => not then.stands_out_by(measure) or now.figure(measure) is not none
-    )
-}
-
-fn Survey.finding(self, key: Key) -> Finding? {
-  @lines.first_where(line => line.key == key)?.finding
-}
