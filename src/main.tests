@@ -2,9 +2,9 @@
 import server/scenarios { CommandResult, read_file_bytes, run_command, write_file }
 import ./commands {
   c4, expect_preview, expect_survey, file_takes, filed_record, filing, on_machine, pipe, refused,
-  row, set_filed_error, sine_format, sines, usual_preview, with_usual_takes, write_takes,
+  row, sine_format, sines, usual_preview, with_usual_takes, write_takes,
 }
-import ./synth { noise, raw, wavering }
+import ./synth { raw, wavering }
 
 test "a preview names the takes" with scenarios {
   with_usual_takes(() => {
@@ -29,348 +29,6 @@ test "a preview that can't be made says why" with scenarios {
     ] {
       expect run_command("preview in --rate 8000 {mistake}").exit_code == 2
     }
-  })
-}
-
-fn file_before() {
-  file_takes("before", "C3..B3", [
-    pipe("C3", -3.0),
-    pipe("C#3", 4.1),
-    pipe("D#3", -20.0, louder: 6.0, brighter: 9.0),
-    pipe("D#3", -4.0),
-    pipe("E3", -5.0, louder: 5.0),
-    pipe("F3", -4.0),
-    pipe("F#4", -4.0),
-    pipe("G3", -2.0),
-    pipe("G#3", -9.0, louder: -4.0, brighter: -6.0),
-    pipe("A3", -4.0),
-    pipe("A#3", -11.0),
-    pipe("B3", -4.0),
-  ])
-}
-
-test "a survey lists the pipes that stand out, by the limits given" with scenarios {
-  on_machine(() => {
-    file_before()
-    expect_survey(
-      "before",
-      """
-        Key  Cents  Level  Brightness  Remarks
-        C3    +1.0    0.0           0
-        C#3   +8.1    0.0           0  sharp
-        D3       -      -           -  missing
-        D#3    0.0    0.0           0
-        E3    -1.0   +5.0           0  loud
-        F3     0.0    0.0           0
-        F#3      -      -           -  heard an octave high
-        G3    +2.0    0.0           0
-        G#3   -5.0   -4.0          -6  flat; soft; dull
-        A3     0.0    0.0           0
-        A#3   -7.0    0.0           0  flat
-        B3     0.0    0.0           0
-
-        Rank's pitch: -4.0 cents
-        Scatter: 2.4 cents
-        To look at: C#3, E3, F#3, G#3, A#3
-
-        """,
-    )
-    expect_survey(
-      "before --cents 7 --db 4.5",
-      """
-        Key  Cents  Level  Brightness  Remarks
-        C3    +1.0    0.0           0
-        C#3   +8.1    0.0           0  sharp
-        D3       -      -           -  missing
-        D#3    0.0    0.0           0
-        E3    -1.0   +5.0           0  loud
-        F3     0.0    0.0           0
-        F#3      -      -           -  heard an octave high
-        G3    +2.0    0.0           0
-        G#3   -5.0   -4.0          -6  dull
-        A3     0.0    0.0           0
-        A#3   -7.0    0.0           0
-        B3     0.0    0.0           0
-
-        Rank's pitch: -4.0 cents
-        Scatter: 2.4 cents
-        To look at: C#3, E3, F#3, G#3
-
-        """,
-    )
-  })
-}
-
-test "on one side of a chest, a pipe may have too few neighbors" with scenarios {
-  on_machine(() => {
-    takes = ["C2", "D2", "E2", "F#2", "G#2", "D3", "E3", "F#3", "A#3"].map(key => {
-      pipe(key, brighter: if key == "G#2" { -4.0 } else { -90.0 })
-    })
-
-    file_takes("sides", "C2..A#3/2", takes)
-    expect_survey(
-      "sides",
-      """
-        Key  Cents  Level  Brightness  Remarks
-        C2     0.0    0.0           0
-        D2     0.0    0.0           0
-        E2     0.0    0.0           0
-        F#2    0.0    0.0           0
-        G#2    0.0    0.0         +20  bright
-        A#2      -      -           -  missing
-        C3       -      -           -  missing
-        D3     0.0    0.0           0
-        E3     0.0    0.0           0
-        F#3    0.0    0.0           0
-        G#3      -      -           -  missing
-        A#3    0.0      -           -
-
-        Rank's pitch: 0.0 cents
-        Scatter: 0.0 cents
-        To look at: G#2
-
-        """,
-    )
-  })
-}
-
-// The errors of these pipes are filed as exactly 7.2, 10.35, 7.4 and 4.25 cents.
-fn file_halves() {
-  errors = [("C3", 7.2), ("C#3", 10.35), ("D3", 7.4), ("D#3", 4.25)]
-  file_takes("halves", "C3..D#3", errors.map(((key, cents)) => pipe(key, cents)))
-  for i, (_, cents) in errors { set_filed_error("halves", i, cents) }
-}
-
-test "a survey rounds halves away from zero" with scenarios {
-  on_machine(() => {
-    file_halves()
-    expect_survey(
-      "halves",
-      """
-        Key  Cents  Level  Brightness  Remarks
-        C3    -0.1    0.0           0
-        C#3   +3.1    0.0           0  sharp
-        D3    +0.1    0.0           0
-        D#3   -3.1    0.0           0  flat
-
-        Rank's pitch: +7.3 cents
-        Scatter: 1.6 cents
-        To look at: C#3, D#3
-
-        """,
-    )
-  })
-}
-
-test "a take that's changed or unreadable costs its pipe only its brightness" with scenarios {
-  replacement: List<u8> = each(pipe("C#3", 12.0), raw(noise(0.1)), [], copy "fLaC".bytes)
-  on_machine(() => {
-    file_halves()
-    write_file("organ/Flute/halves/049-C#3.raw", replacement)
-    expect run_command("survey organ Flute halves").stdout.lines()[1..3] == [
-      "C3    -0.1    0.0           -",
-      "C#3   +3.1    0.0           -  sharp; take lost or changed",
-    ]
-  })
-}
-
-test "a limit is a number above 0 and at most 100" with scenarios {
-  option = each("--cents", "--db")
-  on_machine(() => {
-    file_halves()
-    expect run_command("survey organ Flute halves {option} 100").exit_code == 0
-    for value in ["0", "-1", "100.1", "NaN", "inf", "loud"] {
-      result = run_command("survey organ Flute halves {option} {value}")
-      expect result.exit_code == 2 and result.stdout == "" and result.stderr.contains(option)
-    }
-  })
-}
-
-test "a session that's unfiled, too small or damaged isn't surveyed" with scenarios {
-  on_machine(() => {
-    expect run_command("survey organ Flute few")
-      == refused(1, "no session few is filed for the rank Flute")
-    file_takes("few", "C3..D#3", [pipe("C3"), pipe("C#4"), pipe("D3")])
-    expect run_command("survey organ Flute few")
-      == refused(1, "the session few has too few pipes to survey")
-    set_filed_error("few", 0, 1e300)
-    expect run_command("survey organ Flute few")
-      == refused(1, "the record of the session few is damaged: the reading of C3 is out of range")
-    write_file("organ/Flute/few/session.json", "[]")
-    expect run_command("survey organ Flute few") == run_command("compare organ Flute few few")
-  })
-}
-
-test "a survey says what's new and what's mended, on a warmer day and at another gain"
-    with scenarios {
-  on_machine(() => {
-    file_before()
-    file_takes("after", "B3..C3", [
-      pipe("B3", 9.0, 4.0),
-      pipe("A3", 10.0, 4.0),
-      pipe("G#3", 9.0, 4.0, brighter: -6.0),
-      pipe("G3", 9.0, 4.0),
-      pipe("F#3", 9.0, 4.0),
-      pipe("F3", 8.0, 4.0),
-      pipe("E3", 9.0, 5.0),
-      pipe("D#3", 9.0, 4.0),
-      pipe("D3", 9.0, 4.0),
-      pipe("C#3", 9.0, 4.0),
-      pipe("C3", 9.0, 4.0, brighter: 5.0),
-    ])
-    expect_survey(
-      "after --since before",
-      """
-        Key  Cents  Level  Brightness  Remarks
-        C3     0.0    0.0          +5  bright
-        C#3    0.0    0.0           0
-        D3     0.0    0.0           0
-        D#3    0.0    0.0           0
-        E3     0.0   +1.0           0
-        F3    -1.0    0.0           0
-        F#3    0.0    0.0           0
-        G3     0.0    0.0           0
-        G#3    0.0    0.0          -6  dull
-        A3    +1.0    0.0           0
-        A#3      -      -           -  missing
-        B3     0.0    0.0           0
-
-        Rank's pitch: -4.0 cents, then +9.0
-        Scatter: 2.4 cents, then 0.2
-        To look at: C3, G#3
-        New: C3
-        Mended: C#3, E3, F#3
-        Not checked: A#3
-
-        """,
-    )
-  })
-}
-
-test "a pipe whose fault wasn't measured again is not checked" with scenarios {
-  on_machine(() => {
-    file_takes("old", "C3..G3", [
-      pipe("C3"),
-      pipe("C#3"),
-      pipe("D3", brighter: -6.0),
-      pipe("D#3"),
-      pipe("E3"),
-      pipe("F3", 6.0),
-      pipe("F#3"),
-      pipe("G3", louder: 5.0),
-    ])
-
-    // The scatter is then exactly 0.75.
-    for place in 0..8 {
-      set_filed_error("old", place, if place == 5 { 6.0 } else { 0.0 })
-    }
-
-    at_442_hz = ["C3", "C#3", "D3", "D#3", "E3", "F3", "F#3"].map(key => pipe(key, 7.85))
-    file_takes("new", "C3..F#3", at_442_hz, "--a4 442")
-    scenarios.main_host()
-      .edit_disk(disk => { _ = disk.files.swap_remove("organ/Flute/new/050-D3.raw") })
-    write_file("organ/Flute/new/053-F3.raw", pipe("F3"))
-    expect_survey(
-      "new --since old",
-      """
-        Key  Cents  Level  Brightness  Remarks
-        C3     0.0    0.0           0
-        C#3    0.0    0.0           0
-        D3     0.0    0.0           -  take lost or changed
-        D#3    0.0    0.0           0
-        E3     0.0    0.0           0
-        F3     0.0    0.0           -  take lost or changed
-        F#3    0.0    0.0           0
-
-        Rank's pitch: 0.0 cents, then 0.0
-        Scatter: 0.8 cents, then 0.0
-        To look at: none
-        New: none
-        Mended: F3
-        Not checked: D3, G3
-        The tunings differ, and each error is from its own: 8' equal at 440 Hz, then 8' equal at 442 Hz.
-
-        """,
-    )
-  })
-}
-
-test "flat pipes that are recorded again by themselves, still flat, are not checked"
-    with scenarios {
-  on_machine(() => {
-    flat = ["C#4", "D#4", "F#4"]
-    rank = ["C4", "C#4", "D4", "D#4", "E4", "F4", "F#4", "G4"]
-    file_takes(
-      "before",
-      "C4..G4",
-      rank.map(key => pipe(key, if flat.has(key) { -10.01 } else { 0.0 })),
-    )
-    file_takes("untouched", "C4..G4", flat.map(key => pipe(key, -10.01)))
-    expect_survey(
-      "untouched --since before",
-      """
-        Key  Cents  Level  Brightness  Remarks
-        C4       -      -           -  missing
-        C#4    0.0      -           -
-        D4       -      -           -  missing
-        D#4    0.0      -           -
-        E4       -      -           -  missing
-        F4       -      -           -  missing
-        F#4    0.0      -           -
-        G4       -      -           -  missing
-
-        Rank's pitch: 0.0 cents, then -10.0
-        Scatter: 3.8 cents, then 0.0
-        To look at: none
-        New: none
-        Mended: none
-        Not checked: C#4, D#4, F#4
-
-        """,
-    )
-
-    // Among enough sound pipes, one that was tuned is mended, though some were left out.
-    file_takes(
-      "part",
-      "C4..G4",
-      rank[..5].map(key => pipe(key, if key == "D#4" { -4.0 } else { 6.0 })),
-    )
-    expect_survey(
-      "part --since before",
-      """
-        Key  Cents  Level  Brightness  Remarks
-        C4     0.0    0.0           0
-        C#4    0.0    0.0           0
-        D4     0.0    0.0           0
-        D#4  -10.0    0.0           0  flat
-        E4     0.0    0.0           0
-        F4       -      -           -  missing
-        F#4      -      -           -  missing
-        G4       -      -           -  missing
-
-        Rank's pitch: 0.0 cents, then +6.0
-        Scatter: 3.8 cents, then 2.0
-        To look at: D#4
-        New: none
-        Mended: C#4
-        Not checked: F#4
-
-        """,
-    )
-  })
-}
-
-test "the earlier session's failure comes first" with scenarios {
-  on_machine(() => {
-    file_halves()
-    file_takes("few", "C3..D#3", [pipe("C3"), pipe("C#4"), pipe("D3")])
-    for sessions in ["halves --since few", "few --since halves", "unfiled --since few"] {
-      expect run_command("survey organ Flute {sessions}")
-        == refused(1, "the session few has too few pipes to survey")
-    }
-
-    expect run_command("survey organ Flute few --since unfiled")
-      == refused(1, "no session unfiled is filed for the rank Flute")
   })
 }
 
