@@ -11,7 +11,7 @@ import ./file_names
 import ./inbox { Inbox }
 import ./keys { Key }
 import ./plan { Entry, Plan }
-import ./preview
+import ./remarks
 import ./session { Session }
 import ./survey { Survey }
 
@@ -111,7 +111,7 @@ fn status_of(folder: Path, name: Label, filed: Session, key: Key) -> survey.Stat
   reading = filed.pipe(key)?.reading else return :missing
   var measured: survey.Millionths? = none
   if filed.chosen_take(key) is some(chosen) {
-    if preview.slip_among(chosen.remarks) is some(how) { return :off_pitch(how) }
+    if remarks.slip_among(chosen.remarks) is some(how) { return :off_pitch(how) }
     measured = brightness_of("{folder}/{chosen.filed_as}", filed.raw_format, reading.hz)
   }
 

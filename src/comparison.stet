@@ -1,7 +1,7 @@
 // Sets two sessions of a rank side by side.
 import unicode
+import ./decimals { signed }
 import ./keys { Key }
-import ./preview { signed }
 import ./session { Reading, Session }
 import ./tuning { cents_above }
 

@@ -7,6 +7,20 @@ const note_names: List<Text> = ["C", "C#", "D", "D#", "E", "F", "F#", "G", "G#",
 
 pub fn name(key: Key) -> Text { "{note_names[key % 12]}{key / 12 - 1}" }
 
+// Shortens rising keys, as in "D2, F3..A3".
+pub fn ranges(rising: [Key]) -> Text {
+  if rising.is_empty() { return "none" }
+
+  var runs = List<Text>(), from = 0
+  for at, key in rising {
+    if at + 1 < rising.size and rising[at + 1] == key + 1 { continue }
+    runs.push(if at == from { name(key) } else { "{name(rising[from])}..{name(key)}" })
+    from = at + 1
+  }
+
+  runs.join(", ")
+}
+
 // Reads a name such as C4, F#2 or Bb3.
 pub fn parse(text: Str) -> Key? {
   (letter, accidental, octave) = match text.bytes {

@@ -1,5 +1,7 @@
 import server/scenarios
+import ./alignment { Slip }
 import ./commands { expect_preview, sines }
+import ./keys { Key }
 import ./sample_plans { at, by_hand, plan_of }
 
 test "a preview has names, tuning errors and missing pipes" {
@@ -63,25 +65,11 @@ test "in a flat rank, only a pipe that's far from the rest is marked" with scena
 type Drift = Int where -30 <= it <= 30
 type Error = Int where -10 <= it <= 10
 
-test "a take that was heard an octave low says so" {
-  var low = at(100 - 1200)
-  if edit low is :steady(tone) { tone.may_be_octave_up = true }
-  expect remarks(plan_of("C4..D4", [at(0), low, at(200)]).entries[1], 0) == "heard an octave low"
-}
-
-expect signed(-0.04) == "0.0"
-
-test "a slip is read back from among a take's remarks" {
-  how = each("an octave high", "a twelfth high", "two octaves high", "an octave low")
-  expect slip_among("heard {how}{each("", "; out of turn")}") == "heard {how}"
-  expect slip_among(each("", "out of turn; far out of tune, so check its name")) is none
-}
-
 test "a take that's named by hand says so last, and is never out of turn" {
   planned = plan_of("C4..G#4/2", [at(0), at(200), at(1645), at(600), at(800), at(0)])
-  expect remarks(planned.entries[5], planned.drift) == "out of turn"
+  expect remarks.of(planned.entries[5], planned.drift) == "out of turn"
   named = planned.named_by_hand(by_hand([(2, "D4"), (3, "E4"), (6, "C4")]))
-  expect named.entries.map(entry => remarks(entry, named.drift)) == [
+  expect named.entries.map(entry => remarks.of(entry, named.drift)) == [
     "",
     "named by hand",
     "heard an octave high; far out of tune, so check its name; named by hand",

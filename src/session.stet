@@ -4,7 +4,7 @@ import ./audio
 import ./file_names
 import ./keys { Key }
 import ./plan { Entry, Plan }
-import ./preview
+import ./remarks
 
 // `raw_format` is how the takes without a header were read, which they can't say themselves.
 pub data Session {
@@ -49,7 +49,7 @@ pub fn Session.new(planned: Plan, raw_format: audio.Format?) -> Session {
     takes: planned.entries.map(entry => FiledTake {
       original: entry.source.file,
       filed_as: file_names.filed_as(entry),
-      remarks: preview.remarks(entry, planned.drift),
+      remarks: remarks.of(entry, planned.drift),
     }),
   }
 }

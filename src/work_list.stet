@@ -1,7 +1,7 @@
 // Shows a survey to the voicer.
 import unicode
+import ./decimals { signed }
 import ./keys
-import ./preview { key_ranges, signed }
 import ./survey { Figure, Finding, Measure, Survey }
 
 pub fn text(found: Survey) -> Text {
@@ -9,7 +9,7 @@ pub fn text(found: Survey) -> Text {
     {pipe_table(found)}
     Rank's pitch: {pitch(found)} cents
     Scatter: {scatter(found)} cents
-    To look at: {key_ranges(found.to_look_at())}
+    To look at: {keys.ranges(found.to_look_at())}
 
     """
 }
@@ -20,10 +20,10 @@ pub fn text_since(earlier: Survey, found: Survey) -> Text {
     {pipe_table(found)}
     Rank's pitch: {pitch(earlier)} cents, then {pitch(found)}
     Scatter: {scatter(earlier)} cents, then {scatter(found)}
-    To look at: {key_ranges(found.to_look_at())}
-    New: {key_ranges(progress.new)}
-    Mended: {key_ranges(progress.mended)}
-    Not checked: {key_ranges(progress.not_checked)}
+    To look at: {keys.ranges(found.to_look_at())}
+    New: {keys.ranges(progress.new)}
+    Mended: {keys.ranges(progress.mended)}
+    Not checked: {keys.ranges(progress.not_checked)}
 
     """
 }
