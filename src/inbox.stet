@@ -22,12 +22,18 @@ pub data LeftOut { name: Text, is_numbered_file: Bool }
 pub type Problem =
   | no_takes(numbered: List<LeftOut>)
   | needs_rate(file: Text)
-  | no_such_take(file: Text)
-  | no_take_to_name(file: Text)
+  | no_take_to_reject(file: Text)
   | changed(file: Text)
 
-// Each file that's `rejected` or `named` has to be one of the takes.
-pub fn read(folder: Path, raw: audio.Format?, rejected: [Text], named: [Text] = []) -> Inbox {
+// A folder's takes in the order that they were recorded, before any has been read.
+pub type Listing {
+  pub readonly files: List<Text>,
+  left_out: List<LeftOut>,
+  rejected: List<Text>,
+  folder: Path,
+}
+
+pub fn list(folder: Path, rejected: [Text] = []) -> Listing {
   var found = List<Text>(), left_out = List<LeftOut>()
   for name in io.list_names(folder) {
     if file_names.is_hidden(name) { continue }
@@ -44,14 +50,14 @@ pub fn read(folder: Path, raw: audio.Format?, rejected: [Text], named: [Text] = 
   }
 
   if rejected.first_where(name => not found.has(name)) is some(name) {
-    fail Problem.no_such_take(name)
+    fail Problem.no_take_to_reject(name)
   }
 
-  if named.first_where(name => not found.has(name)) is some(name) {
-    fail Problem.no_take_to_name(name)
-  }
+  Listing { files: file_names.in_recorded_order(found), left_out, rejected, folder }
+}
 
-  files = file_names.in_recorded_order(found)
+pub fn Listing.read(self, raw: audio.Format?) -> Inbox {
+  Listing { files, left_out, rejected, folder } = self
   measured = cores.map(files, file => {
     contents = io.read("{folder}/{file}")
     (hear(file, contents, raw), xxh.xxh64(contents))

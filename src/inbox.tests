@@ -8,7 +8,7 @@ test "a take that changed after it was measured isn't handed over"
     with Fs, Disk, FileInfo, FileControl = FakeDisk.new() {
   io.make_folders("in")
   io.save("in/1.raw", "ab")
-  found = read("in", audio.Format { rate: 8000, encoding: :s16le, channels: 1 }, [])
+  found = list("in").read(audio.Format { rate: 8000, encoding: :s16le, channels: 1 })
   expect found.read_again("1.raw") == "ab".bytes
   io.save("in/1.raw", "abcd")
   expect found.read_again("1.raw") fails Problem.changed("1.raw")
@@ -17,7 +17,7 @@ test "a take that changed after it was measured isn't handed over"
 test "an empty WAV is kept as unreadable" with Fs, Disk, FileInfo, FileControl = FakeDisk.new() {
   io.make_folders("in")
   io.save("in/ZOOM0007.WAV", "")
-  expect read("in", none, []).takes.map(it => it.hearing) == [:unreadable(:damaged_wav)]
+  expect list("in").read(none).takes.map(it => it.hearing) == [:unreadable(:damaged_wav)]
 }
 
 const small_wav: List<u8> = codec.from_hex(
@@ -33,7 +33,7 @@ test "however a WAV is damaged, it's kept, and the other takes are read" (
   io.make_folders("in")
   io.save("in/1.wav", damaged.first_items(cut))
   io.save("in/2.wav", small_wav)
-  takes = read("in", none, []).takes
+  takes = list("in").read(none).takes
   expect takes.map(it => copy it.file) == ["1.wav", "2.wav"]
   expect takes[1].hearing is :unsteady(:too_short, _)
 }
@@ -58,7 +58,7 @@ test "in any letter case, the extension alone keeps a photo or an editor's file 
     none
   }
 
-  found = read("in", raw, [])
+  found = list("in").read(raw)
   expect found.takes.map(it => copy it.file) == takes and found.left_out.size == 2
 }
 

@@ -79,8 +79,10 @@ fn Recorded.row(self) -> Row {
 
 fn show_plan(takes: Path, recorded: Recorded) -> (Inbox, Plan) {
   given = hand_names.parse(recorded.name, recorded.walk, recorded.reject)
-  found = inbox.read(takes, recorded.raw_format(), recorded.reject, given.keys())
-  planned = Plan(found.takes, recorded.row()).named_by_hand(given)
+  listed = inbox.list(takes, recorded.reject)
+  hand_names.check_files(given, listed.files)
+  found = listed.read(recorded.raw_format())
+  planned = hand_names.apply(given, Plan(found.takes, recorded.row()))
   log_left_out(found.left_out)
   io.write_stdout(preview.text(planned))
   (found, planned)
@@ -144,22 +146,11 @@ pub fn main() -> u8 {
       }
       inbox.Problem(:needs_rate(file)) =>
         io.report(2, "pipes: {file} isn't a WAV file, so give its --rate")
-      inbox.Problem(:no_such_take(file)) => io.report(2, "pipes: there's no take {file} to reject")
-      inbox.Problem(:no_take_to_name(file)) => io.report(2, "pipes: there's no take {file} to name")
+      inbox.Problem(:no_take_to_reject(file)) =>
+        io.report(2, "pipes: there's no take {file} to reject")
       inbox.Problem(:changed(file)) =>
         io.report(1, "pipes: nothing was filed, since {file} has changed")
-      hand_names.Mistake(:malformed(value)) =>
-        io.report(2, "pipes: --name {value} isn't FILE=KEY, with a key such as D4")
-      hand_names.Mistake(:not_walked(value)) =>
-        io.report(2, "pipes: --name {value} gives a key that isn't in the walk")
-      hand_names.Mistake(:named_twice(file)) => io.report(2, "pipes: {file} is named twice")
-      hand_names.Mistake(:also_rejected(file)) =>
-        io.report(2, "pipes: {file} is both named and rejected")
-      plan.CannotName(refusal) => {
-        key = system.unquoted_line(keys.name(refusal.key))
-        why = system.unquoted_line(preview.why_not_named(refusal))
-        io.report(2, "pipes: {refusal.source.file} can't be named {key}, since {why}")
-      }
+      hand_names.Mistake(mistake) => mistake.report()
       archive.Problem(:already_filed(name)) =>
         io.report(1, "pipes: this rank already has a session {name}")
       archive.Problem(:not_filed(rank, name)) =>

@@ -185,3 +185,13 @@ test "a name that's mistaken or can't be given prints only an error, and files n
     expect read_file_bytes("organ/Flute/before/session.json") is none
   })
 }
+
+test "a take that isn't there is refused before any is read, and one to reject comes first"
+    with scenarios {
+  with_usual_takes(() => {
+    without_rate = "preview in --walk A3 --name 7.raw=A3"
+    expect run_command(without_rate) == refused(2, "there's no take 7.raw to name")
+    expect run_command("{without_rate} --reject 6.raw")
+      == refused(2, "there's no take 6.raw to reject")
+  })
+}

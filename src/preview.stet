@@ -27,11 +27,6 @@ pub fn text(planned: Plan) -> Text {
   "{unicode.format_table(rows, [:left, :left, :right, :right])}\n{summary(planned)}"
 }
 
-pub fn why_not_named(refusal: plan.CannotName) -> Text {
-  tone = refusal.source.hearing.tone() else return "it's {remarks.why_unnamed(refusal.source)}"
-  "at {tone.hz.to_fixed(2)} Hz it doesn't sound like that key"
-}
-
 fn summary(planned: Plan) -> Text {
   chosen = planned.entries.count(entry => entry.is_chosen)
   unnamed = planned.entries.count(entry => entry.naming is none)
