@@ -1,8 +1,6 @@
 import server/scenarios
-import ./alignment { Slip }
 import ./commands { expect_preview, sines }
-import ./keys { Key }
-import ./sample_plans { at, by_hand, plan_of }
+import ./sample_plans { at, plan_of }
 
 test "a preview has names, tuning errors and missing pipes" {
   hearings = [
@@ -60,65 +58,4 @@ test "in a flat rank, only a pipe that's far from the rest is marked" with scena
     The row as a whole is about 20 cents flat.
 
     """)
-}
-
-type Drift = Int where -30 <= it <= 30
-type Error = Int where -10 <= it <= 10
-
-test "a take that's named by hand says so last, and is never out of turn" {
-  planned = plan_of("C4..G#4/2", [at(0), at(200), at(1645), at(600), at(800), at(0)])
-  expect remarks.of(planned.entries[5], planned.drift) == "out of turn"
-  named = planned.named_by_hand(by_hand([(2, "D4"), (3, "E4"), (6, "C4")]))
-  expect named.entries.map(entry => remarks.of(entry, named.drift)) == [
-    "",
-    "named by hand",
-    "heard an octave high; far out of tune, so check its name; named by hand",
-    "",
-    "",
-    "named by hand",
-  ]
-}
-
-test "a slip keeps its name when the take that vouched for it is named for another key" {
-  named = plan_of("C3,C4..D4", [at(0), at(1300)]).named_by_hand(by_hand([(1, "C3")]))
-  expect text(named).lines()[1..3] == [
-    "1.raw  C3   130.81    0.0  048-C3.raw   heard an octave high; named by hand",
-    "2.raw  C#4  277.18    0.0  061-C#4.raw  heard an octave high",
-  ]
-}
-
-type WalkedKey = Int where 60 <= it <= 84
-
-// The words of a take's line, but for where it's filed.
-fn reading_of(shown: Str, index: Int) -> List<Text> {
-  words = shown.lines()[index + 1].words().map(word => "{word}")
-  words[..4] + words[5..]
-}
-
-// Each take is of a key, with an error and perhaps an overtone, and may be named for that key.
-test "naming takes by hand changes no other take's key, Hz, Cents or remarks" (
-  takes: [(WalkedKey, Error, Slip, Bool); 8],
-  drift: Drift,
-) {
-  pitches =
-    takes.map(((key, error, slip, _)) => 100 * (key - 60) + drift + error + max(slip.cents, 0))
-  planned = plan_of("C4..C6", pitches.map(at))
-  var given = Map<Text, Key>()
-  for i, (key, error, _, is_named) in takes {
-    if not is_named { continue }
-    if (drift + error - planned.drift).abs() <= 70 {
-      given["{i + 1}.raw"] = key
-    } else {
-      expect planned.named_by_hand(by_hand([(i + 1, keys.name(key))])) fails plan.CannotName { .. }
-    }
-  }
-
-  (before, after) = (text(planned), text(planned.named_by_hand(given)))
-  for i in 0..takes.size {
-    if given.get("{i + 1}.raw") is some(key) {
-      expect reading_of(after, i)[1] == keys.name(key)
-    } else {
-      expect reading_of(after, i) == reading_of(before, i)
-    }
-  }
 }

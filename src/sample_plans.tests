@@ -1,6 +1,6 @@
 // Plans made from pitches, for the tests that need no sound.
 import ./hearing { Hearing, Tone }
-import ./keys { Walk }
+import ./keys { Key, Walk }
 import ./plan { Plan, Row, Take }
 import ./tuning { Feet, Temperament, Tuning }
 
@@ -29,7 +29,26 @@ pub fn plan_of(walk: Str, hearings: [Hearing], rejected: [Int] = []) -> Plan {
   Plan(takes, row_of(walk))
 }
 
-// Keys for takes by their numbers, as in (2, "C4") for 2.raw.
-pub fn by_hand(names: [(Int, Str)]) -> Map<Text, keys.Key> {
-  Map.of(names, ((number, key)) => ("{number}.raw", keys.parse(key) else panic("not a key")))
+// Shows each take's key, in brackets unless it's the chosen one.
+pub fn keys_of(made: Plan) -> Text {
+  made.entries
+    .map(entry => match entry.naming {
+      some(naming) if entry.is_chosen => keys.name(naming.key)
+      some(naming) => "({keys.name(naming.key)})"
+      none => "-"
+    })
+    .join(" ")
+}
+
+// Each take is its key, and how many cents it is from that key's pitch.
+pub fn played(walk: Str, temperament: Str, notes: [(Key, Int)]) -> Plan {
+  var row = row_of(walk)
+  row.tuning.temperament = Temperament.read(temperament) else panic("it's a temperament")
+  takes = notes.map(((key, cents)) => {
+    hz = row.tuning.hz(key) * (F64(cents) / 1200.0).exp2()
+    hearing = Hearing.steady(Tone { hz, level_db: -20.0, may_be_octave_up: false })
+    Take { file: "1.raw", hearing, is_rejected: false }
+  })
+
+  Plan(takes, row)
 }
