@@ -1,37 +1,100 @@
 # pipes
 
-Names numbered recordings of organ pipes by their pitch, and files them by rank and key. It copes
-with retakes, skipped pipes and misleading overtones, compares a rank before and after voicing, and
-lists the pipes that stand out from their rank.
+`pipes` is a command for an organ voicer who records a row of pipes one at a time, and comes home with a
+folder of numbered files. It measures the pitch of each recording, or take, and works out which key it
+belongs to, in spite of retakes, skipped pipes and misleading overtones. It then files the takes by rank
+and key, compares a rank before and after voicing, and lists the pipes that still need work.
 
-Build it with `stet release -o out/pipes`, and put `out` on your PATH.
+It has been tried only on made-up sounds, and never on a recording of a real organ.
 
-## Using it
+## An example
 
-Record one pipe to a file, holding each for a second or two (two in a 16' octave, and three in a 32').
-Press the key at most twice in a take, and keep talk and a recorder's beep out of it. Put the files of
-one row in a folder. They may be WAV, or raw samples whose `--rate` you give. Photos, notes and an
-audio editor's peak files are left out.
+From the top of this project, build it and put it on your PATH. That takes a few minutes the first time,
+since it runs the proofs and the tests.
 
-    pipes preview monday --walk C2..F2 --rate 48000
+```sh
+stet release -o out/pipes
+export PATH="$PWD/out:$PATH"
+```
 
-    Take   Key     Hz  Cents  Filed as              Remarks
-    1.raw  C2   64.66  -20.0  retakes/036-C2/1.raw
-    2.raw  C2   65.48   +2.0  036-C2.raw
-    3.raw  C#2  69.50   +5.0  037-C#2.raw           heard an octave high
-    4.raw  -        -      -  unnamed/4.raw         silent
-    5.raw  D#2  77.60   -4.0  039-D#2.raw
-    6.raw  F2   87.66   +7.0  041-F2.raw
+Make two folders of made-up takes. `monday` was recorded before voicing, and `friday` after.
 
-    6 takes: 4 chosen, 1 retake, 1 unnamed
-    Missing pipes: D2, E2
+```console
+$ python3 example/make_takes.py tmp/example
+$ cd tmp/example
+```
 
-When that looks right, copy the takes into `organ/Principal 8/before/`. Do the same after voicing,
-and compare each pipe's tuning and loudness.
+**Preview** the names, which changes nothing. Give the keys in the order that you walked them.
 
-    pipes file monday --walk C2..F2 --rate 48000 --into organ --rank "Principal 8" --session before
-    pipes file friday --walk F2..C2 --rate 48000 --into organ --rank "Principal 8" --session after
-    pipes compare organ "Principal 8" before after
+```console
+$ pipes preview monday --walk C3..G3 --rate 48000
+Take   Key      Hz  Cents  Filed as              Remarks
+1.raw  C3   129.31  -20.0  retakes/048-C3/1.raw
+2.raw  C3   130.96   +2.0  048-C3.raw
+3.raw  C#3  138.99   +5.0  049-C#3.raw           heard an octave high
+4.raw  -         -      -  unnamed/4.raw         silent
+5.raw  D#3  155.03   -6.0  051-D#3.raw
+6.raw  F3   174.72   +1.0  053-F3.raw
+7.raw  F#3  185.21   +2.0  054-F#3.raw
+8.raw  G3   197.02   +9.0  055-G3.raw
+
+8 takes: 6 chosen, 1 retake, 1 unnamed
+Missing pipes: D3, E3
+```
+
+C3 was taken twice, and its last take is the chosen one. C#3 overblew, D3 didn't speak, and E3 was skipped.
+
+**File** the takes once the names look right. That prints the preview again, and copies every take into the
+archive, which here is the folder `organ`.
+
+```console
+$ pipes file monday --walk C3..G3 --rate 48000 --into organ --rank "Principal 8" --session before | tail -n 1
+Filed in organ/Principal 8/before
+$ pipes file friday --walk G3..C3 --rate 48000 --into organ --rank "Principal 8" --session after | tail -n 1
+Filed in organ/Principal 8/after
+```
+
+**Compare** the two sessions, to see each pipe's tuning error in cents, and how its pitch and loudness changed.
+
+```console
+$ pipes compare organ "Principal 8" before after
+Key   before    after  Change  Level dB
+C3      +2.0     +6.0    +4.0       0.0
+C#3     +5.0     +6.0    +1.0      +0.3
+D3   missing     +1.0
+D#3     -6.0     +6.0   +12.0       0.0
+E3   missing     +7.0
+F3      +1.0     +6.0    +5.0       0.0
+F#3     +2.0     +6.0    +4.0       0.0
+G3      +9.0  missing
+
+Mean error of the 5 pipes in both: 3.2 cents, then 6.0
+```
+
+Friday was warmer, so the whole rank is sharper. **Survey** a session to find the pipes that stand out from
+their rank, whatever the day's warmth or the recorder's gain.
+
+```console
+$ pipes survey organ "Principal 8" after --since before
+Key  Cents  Level  Brightness  Remarks
+C3     0.0    0.0          +5  bright
+C#3    0.0    0.0           0
+D3    -5.0    0.0           0  flat
+D#3    0.0    0.0           0
+E3    +1.0    0.0           0
+F3     0.0    0.0           0
+F#3    0.0    0.0           0
+G3       -      -           -  missing
+
+Rank's pitch: +2.0 cents, then +6.0
+Scatter: 3.2 cents, then 0.9
+To look at: C3, D3
+New: C3, D3
+Mended: C#3, D#3
+Not checked: G3
+```
+
+## Options for preview and file
 
 | Option | What it says |
 |-|-|
@@ -59,26 +122,7 @@ these prints only an error, files nothing, and exits with 2.
 A name is judged after the rank's drift. If most of a folder's takes overblew, that may be misjudged, and
 a right name refused until you reject some of them.
 
-## A work list
-
-`survey` lists the pipes of any filed session that stand out, whatever the day's warmth or the gain.
-
-    pipes survey organ "Principal 8" after --since before
-
-    Key  Cents  Level  Brightness  Remarks
-    C2     0.0    0.0          +5  bright
-    C#2    0.0    0.0           0
-    D2    -4.2   +1.0           0  flat
-    D#2    0.0    0.0           0
-    E2    +0.8    0.0           0
-    F2       -      -           -  missing
-
-    Rank's pitch: +2.0 cents, then +9.0
-    Scatter: 3.7 cents, then 1.0
-    To look at: C2, D2
-    New: C2, D2
-    Mended: C#2, D#2
-    Not checked: F2
+## Reading a survey
 
 A pipe counts unless it's missing or its chosen take was heard off its pitch, and a session needs three
 that count. The rank's pitch is their median error, and the scatter is their mean distance from it.
