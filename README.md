@@ -119,9 +119,6 @@ The key has to be in the walk, and a take can't be named twice, or both named an
 name one that's silent, unsteady or unreadable, or that doesn't sound like the key, slips aside. Each of
 these prints only an error, files nothing, and exits with 2.
 
-A name is judged after the rank's drift. If most of a folder's takes overblew, that may be misjudged, and
-a right name refused until you reject some of them.
-
 ## Reading a survey
 
 A pipe counts unless it's missing or its chosen take was heard off its pitch, and a session needs three
@@ -139,52 +136,106 @@ that count. The rank's pitch is their median error, and the scatter is their mea
   if it now counts and has each figure that it stood out by. It must also keep every remark that it stood
   out by when the earlier session is judged again, with only the pipes that count in both, of which there
   have to be three. Otherwise it's **not checked**. One that was heard off its pitch only has to count now.
-- So **a pipe that you really did mend may be "Not checked" if others were left out.** Record its sound
-  neighbors with it, or the whole rank.
 
-## What the sound can't tell
+## Limits, and what to do about them
 
-- A take that could be an earlier pipe out of turn, or the octave, twelfth or two octaves of the pipe
-  recorded just before or after it, is read as that pipe's overtone. So **a real late retake at one of
-  those intervals from its neighbor is read as the neighbor's.** Use `--name` on it, or record some other
-  pipe on each side.
-- A late retake may also be read as a slip of a pipe just recorded or skipped, or, if it's well out of
-  tune, as the pipe beside its own. One that overblew, or a take of a pipe far ahead in the walk, may get
-  the wrong name or none. Use `--name` on it.
+### How to record
+
+Most trouble can be avoided at the organ.
+
+- Record one pipe to a file, and put one row in a folder. Use WAV files, or raw samples whose `--rate` you know.
+- Number the files in the order that you record them, and give a retake the next number.
+- Hold each key for a second or two, or for two in a 16' octave and three in a 32'.
+- Press the key once, or at most twice, and let the pipe die away before you press again.
+- Turn the tremulant off, and keep the gain the same throughout.
+- Keep talk and the recorder's beep out of each take, and keep test tones out of the folder.
+- Record the pipes at both ends of the row, since they show whether the names have shifted.
+- When you come back to check your work, record the whole rank again.
+
+### A sound pipe is "unsteady" or "silent", or has the wrong pitch
+
+- Rumble that's within 9 dB of a soft pipe, before or after it, can make it waver. Trim the take to the note.
+- Hum near a bass pipe's pitch can make it waver, even from 20 dB down. Record it again, nearer the pipe.
+- Two presses may be unsteady, or have the wrong brightness, unless they're alike, each is long enough to be
+  named, and 0.1 s of silence parts them. An echo can fill that gap. Record it again with one press.
+- A pipe is named whichever harmonic is loudest, and however weak any one overtone is, if its fundamental is
+  within 13 dB of the loudest. With a fainter one, or several overtones missing, it may be heard at an overtone
+  or have "more than one pitch". Move the microphone, and record it again.
+- A slight, quick flutter in loudness, such as 2 dB at 25 times a second, may be heard as a far lower pitch.
+  Reject the take if it got another key's name, and record the pipe again once it's steady.
+- Pipes after a sudden drop of 25 dB may be taken for hum, and be "silent". Record them again at the same gain.
+  Loud test tones can silence a soft rank too, even if you reject them, so take them out of the folder.
+
+### A flawed take is named
+
+Each of these may even displace a good take. The remedy is to `--reject` it, and to record the pipe again if
+it has no other take.
+
+- A pipe that flies to an overtone may be named with no remark. It has "more than one pitch" only if that's the
+  octave or the twelfth, the two are within 9 dB, and each lasts half a second and 30% of the note. The note
+  includes its echo, down to 10 dB below it, and times are judged to about 0.1 s.
+- A waver may be named if it's below 130 Hz, under 20 cents each way, or quicker than 12 times a second. From
+  130 Hz up, one of 20 to 50 cents at 5 to 12 a second is unsteady.
+- A throb with only two swells may be named, since it's like two presses. Swells that are over 9 dB below the
+  loudest aren't counted.
+- Three quick presses, or two and a brief tap, may be named.
+- Two pipes that sound together may be heard as one, if they're a fourth, a fifth or whole octaves apart.
+- A dead pipe's hum is "silent" only if it's 25 dB below the pipes around it. So it may be named if it's
+  louder, or if the folder has nothing else. It may also be named among unsteady pipes, if the steady ones are soft.
+
+### A take has the wrong key, or "fits no key here"
+
+- A late retake is read as an overtone of the pipe recorded just before or after it, if it's an octave, a
+  twelfth or two octaves above that one. Use `--name` on it, or record some other pipe on each side.
+- A late retake may also be heard off the pitch of a pipe just recorded or skipped, or, if it's well out of
+  tune, be read as the pipe beside its own. One that overblew, or a take of a pipe far ahead in the walk, may
+  get the wrong name or none. Use `--name` on it.
 - An overblown take that comes straight after the pipe that it sounds like is read as a retake of that
   pipe, as when you go from A4 to D3 and D3 gives its twelfth. Use `--name` or `--reject` on it.
 - An overblown take at the pitch of a pipe you skipped may be read as that pipe. So may one at that
   pipe's overtone, unless it's beside a good take of its own pipe. A good take beside the gap may then
   lose its name. Use `--name` on both, or `--reject` on the overblown one.
-- If `--a4` is a semitone out, or the rank is over 50 cents from it, every name may be shifted. The
-  names are put in doubt if a stray take lies a semitone or two past one end of the row, and the other
-  end is missing. But **a shifted row with no stray take can't be noticed,** so record both end pipes.
-- A note that holds a pitch and its octave or twelfth in turn has "more than one pitch", if they're within
-  9 dB and each lasts half a second and 30% of the note. The note's length includes its echo, down to 10 dB
-  below it, and times are judged to about 0.1 s. **A briefer or fainter flight, or one of two octaves, may
-  be named with no remark,** as a pipe that only touches its octave as it speaks is.
-- Two like presses are measured as one, if each is long enough to be named and there's 0.1 s of silence
-  between. With less, with an echo that fills the gap, or with a third press, the take may be unsteady or
-  have the wrong brightness. So let the pipe die away before you press again.
-- A throb with only two swells may be named, since it's like a key that was pressed twice. Swells that
-  are over 9 dB below the loudest aren't counted.
-- From 130 Hz up, a tone that swings 20 to 50 cents each way, 5 to 12 times a second, is unsteady. **A waver
-  that's lower, narrower or quicker may be named,** so turn the tremulant off.
-- A steady pipe is named whichever harmonic is its loudest, and however weak any one overtone is, if its
-  fundamental is within 13 dB of the loudest. With a fainter one, or with several overtones missing, it may
-  be heard at an overtone or have "more than one pitch". Two pipes that are whole octaves apart, and in
-  tune, may be heard as one.
-- Two pipes that sound together a fourth or a fifth apart, or a pipe over loud hum that's exactly an
-  octave or a twelfth below it, may be heard as one lower pipe. Use `--name` on it if it was heard just
-  an octave low, and otherwise `--reject`.
-- A tone that's 25 dB below the pipes recorded around it is "silent", as a blower's hum is, however
-  many such takes there are. But **a folder with nothing but hum can't be told from a quiet pipe,** so
-  the hum may be given a note. A rank may grow gradually quieter, but keep the gain the same
-  throughout, since pipes after a sudden drop of 25 dB may be taken for hum.
-- **Keep test tones out of the folder.** Loud ones can make a soft rank pass for hum, even if you reject
-  them.
-- Hum within about 2 Hz of a pipe's harmonic, or 4 Hz in a short take, is measured as part of it, and
-  may move the brightness. Very loud hiss may move a very dull or very bright pipe's by a decibel or two.
+- An overblow to the fifth harmonic may displace the take of the key that it sounds like, as D3's does F#5's.
+  Use `--reject` on it.
+- A pipe that's over 70 cents from its rank, as an untuned reed may be, can take its neighbor's key with no
+  remark, and `--name` refuses its own. Reject the take, tune the pipe roughly, and record it again.
+- A pipe over loud hum that's exactly an octave or a twelfth below it may be heard as a lower pipe. Use
+  `--name` on it if it was heard just an octave low, and otherwise `--reject`.
+- A name is judged after the drift of the whole rank. If most of a folder's takes overblew, that may be
+  misjudged, and a right `--name` refused. Reject some of the overblown takes.
+
+### Every name is shifted, or the names are "in doubt"
+
+- If `--a4` is a semitone out, or the rank is over 50 cents from it, every name may be shifted. The names are
+  put in doubt if a stray take lies a semitone or two past one end of the row, and the other end is missing.
+  But **a shifted row with no stray take can't be noticed.** Check `--a4` against the preview's Hz.
+- Rejecting or naming the stray take can lift a doubt although the row is still shifted. Check `--a4`,
+  `--feet`, `--walk` and `--rate` before you do either.
+- Right names can be put in doubt if you skip a pipe and, in its place, go back for one an octave or a twelfth
+  below it. Look them over, and file with `--anyway`.
+
+### The wrong file is chosen, or the run stops
+
+- Of two files with the same number, `redo2.wav` comes before `take2.wav`, so the earlier take is chosen with
+  no remark. Rename it by adding to the first name, as in `retake2.wav` or `take2-again.wav`.
+- Photos, notes and an editor's peak files are left out. But a numbered file of a kind that it doesn't know,
+  such as .m4a, stops a run of WAVs with "isn't a WAV file". Convert it, or take it out of the folder.
+
+### A comparison or a survey misleads
+
+- `compare` shows an overblown take as an ordinary reading. Run `survey`, which lists it.
+- Two spellings of one length, such as `2-2/3` and `2 2/3`, are said to be different tunings. The figures are
+  still right, so ignore that line, or spell `--feet` the same way each time.
+- If one side of the chest is softer at the microphone, or the room colors each pipe, many sound pipes stand
+  out in a survey. A wider `--db` is the remedy.
+- Hum within about 2 Hz of a pipe's harmonic, or 4 Hz in a short take, may move its brightness. Very loud hiss
+  may move a very dull or very bright pipe's by a decibel or two. Record nearer the pipes.
+- A pipe that you really did mend may be "Not checked" if others were left out. Record its sound neighbors
+  with it, or the whole rank.
+- **An untouched pipe may be "Mended"** if others changed, were added or lost their takes, since only the
+  earlier session is judged again. Record the same pipes both times, and check its own change with `compare`.
+- `--since` doesn't say that an earlier take is lost. A pipe that was bright or dull may then be "New", or
+  leave the list without a word. Survey the earlier session by itself, which does say so.
 
 ## What's proved, and what's tested
 
@@ -195,7 +246,7 @@ Below, a slip is a take heard an octave, a twelfth or two octaves above its pipe
 good take is one that's named with no slip. Takes are neighbors if no steady take comes between them,
 other than a rejected one.
 
-Proved, for all inputs:
+These rules are proved for all inputs.
 - **Choosing.** In a session's plan, every take appears once. No key has two chosen takes, and a key
   with a named take has one: its last good take, or else its last take. The missing pipes are exactly
   the row's keys with no named take.
@@ -240,32 +291,49 @@ Proved, for all inputs:
   doesn't now is either mended or not checked, and it's mended just if it now counts and has each figure
   that it stood out by, and its earlier figures keep their remarks among the pipes that count in both
   sessions. If every pipe in the later session reads just as it did in the earlier, none is mended, however
-  many were left out. **An untouched pipe may still be called mended if others changed, were added or lost
-  their takes,** since it's judged against the rest of its own session.
+  many were left out.
 
-Checked on every run: it can write only inside the `--into` folder, and a take is filed only if its
+Two things are checked on every run. It can write only inside the `--into` folder, and a take is filed only if its
 checksum is still that of the bytes that were measured.
 
-Only tested:
-- Which files are takes, and the order in which they were recorded. That decides which take is "last".
-- Decoding a take, measuring its pitch and level, judging it silent or unsteady, and passing those
-  results on to the plan. The tests use made-up sounds, and **no recording of a real organ has been
-  tried.**
-- Hum at a folder's start or end, among unsteady pipes, or in a rank that fades by 25 dB or more, and
-  that such a rank's own pipes keep their names.
-- The pitch that a tuning gives each key. The proofs take that as given, along with the logarithm that
-  turns hertz into cents.
-- Finding a rank's drift, and the names in any session that Skipped pipes doesn't cover, even if just one
+The rest is only tested.
+- Tests check which files are takes, and the order in which they were recorded. That decides which take is "last".
+- They decode made-up takes, measure their pitch and level, judge them silent or unsteady, and pass those
+  results on to the plan. **No recording of a real organ has been tried.**
+- They try hum at a folder's start or end, among unsteady pipes, and in a rank that fades by 25 dB or more,
+  whose own pipes have to keep their names.
+- They check the pitch that a tuning gives each key. The proofs take that as given, along with the logarithm
+  that turns hertz into cents.
+- They check a rank's drift, and the names in any session that Skipped pipes doesn't cover, even if just one
   take is too far out. That includes an overblown take getting its own pipe's name, and a run of them
   displacing no other key's take and filling no gap. Some sequences have two readings, so look over the
   takes that have remarks, and the missing pipes.
-- Reading `--name` and refusing its mistakes, that a name is accepted if the take sounds like the key, and
-  the remark "named by hand".
-- Noticing that a row has shifted, which is what puts its names in doubt.
-- That the bytes handed over reach the disk, and that a session appears whole or not at all through
+- They check that `--name` refuses each mistake, accepts a take that sounds like its key, and adds the remark
+  "named by hand".
+- They check that a shifted row is noticed, which is what puts its names in doubt.
+- They check that the bytes handed over reach the disk, and that a session appears whole or not at all through
   kills, power cuts, disk errors and a second run at the same time.
-- The text of the preview and of the comparison, and the changes and means that the comparison works out.
-- Reading a session for a survey: which pipes count, finding their takes, noticing that one has changed,
-  measuring its brightness, and turning the filed numbers into millionths.
-- A survey's neighbors, medians, rounding and limits, and the figures of an earlier session that's judged
-  again, which are compared with a plain model, and its text.
+- They check the text of a preview, a comparison and a survey, and the changes and means in a comparison.
+- They check how a survey reads a session: which pipes count, where their takes are, whether one has changed,
+  how bright it is, and how the filed numbers are rounded.
+- They compare a survey's neighbors, medians, rounding and limits with a plain model, along with the figures
+  of an earlier session that's judged again.
+
+## For the next programmer
+
+`stet test --fix` checks an edit. A change has to pass `stet prove --thorough` and
+`stet test --thorough --scripts`, which also runs the example above. NOTES.md has the rules to keep.
+
+A folder of takes passes through the modules of src/ in this order.
+
+1. `inbox` lists and reads the files, and `audio` decodes each one.
+2. `hearing` judges each take alone, with `envelope`, `spectrum`, `harmonics`, `steadiness`, `presses` and
+   `flight`. Then `hum` judges the takes against each other.
+3. `alignment` matches the pitches with the walk, in the stages that are listed at its top.
+4. `plan` chooses a take for each key, and `hand_names` applies `--name`.
+5. `preview` shows the plan with its `remarks`, and `archive` files it with its record, a `session`.
+6. `comparison` and `survey` work from filed sessions. `progress` says what's mended, and `work_list` shows it.
+
+The terms of the longer claims are in src/specs/, and their lemmas in src/proofs/. A rule's tests, including
+those that run the whole command, are beside the file that has the rule, or else in `wavers.tests`,
+`fades.tests` or `doubt.tests`. They share the helpers in `synth.tests`, `commands.tests` and `sample_*.tests`.
