@@ -111,9 +111,10 @@ It exits with 1 if it couldn't do the work, and with 2 for a mistake in the comm
 
 ## Putting a name right
 
-A take that you `--name` is measured against that key, with any slip taken out, and its last remark is
-"named by hand". No other take's reading changes, so name each one that's wrong. It gets no preference:
-if another take of the key is chosen and you don't want it, `--reject` that one.
+A take may slip, which means that it's heard an octave, a twelfth or two octaves above its pipe, or an
+octave below. A take that you `--name` is measured against that key, with any slip taken out, and its last
+remark is "named by hand". No other take's reading changes, so name each one that's wrong. It gets no
+preference: if another take of the key is chosen and you don't want it, `--reject` that one.
 
 The key has to be in the walk, and a take can't be named twice, or both named and rejected. Nor can you
 name one that's silent, unsteady or unreadable, or that doesn't sound like the key, slips aside. Each of
@@ -187,8 +188,8 @@ it has no other take.
 
 - A late retake is read as an overtone of the pipe recorded just before or after it, if it's an octave, a
   twelfth or two octaves above that one. Use `--name` on it, or record some other pipe on each side.
-- A late retake may also be heard off the pitch of a pipe just recorded or skipped, or, if it's well out of
-  tune, be read as the pipe beside its own. One that overblew, or a take of a pipe far ahead in the walk, may
+- A late retake may also be read as a slip of a pipe just recorded or skipped, or, if it's well out of
+  tune, as the pipe beside its own. One that overblew, or a take of a pipe far ahead in the walk, may
   get the wrong name or none. Use `--name` on it.
 - An overblown take that comes straight after the pipe that it sounds like is read as a retake of that
   pipe, as when you go from A4 to D3 and D3 gives its twelfth. Use `--name` or `--reject` on it.
@@ -242,9 +243,8 @@ it has no other take.
 The proofs start from what was heard in each take: its pitch and level, and whether it's steady. **That
 hearing is only tested,** so a take that's misheard can still be named and chosen.
 
-Below, a slip is a take heard an octave, a twelfth or two octaves above its pipe, or an octave below. A
-good take is one that's named with no slip. Takes are neighbors if no steady take comes between them,
-other than a rejected one.
+Below, a good take is one that's named with no slip. Takes are neighbors if no steady take comes between
+them, other than a rejected one.
 
 These rules are proved for all inputs.
 - **Choosing.** In a session's plan, every take appears once. No key has two chosen takes, and a key
